@@ -1,0 +1,100 @@
+const sample = """
+  North Shaft,Relay 7,1999
+  4,3A,1D
+  1,VA,A,,kV,0.5,1,0,-32767,32767,11000,110,P
+  2,IA,A,,A,0.25,-2,62.5,-32767,32767,400,5,S
+  3,,,,Hz,0.01,0,,,,1,1,P
+  1,52A,,,1
+  50
+  2
+  4000,80
+  1000,100
+  02/03/2026,14:05:09.000000
+  02/03/2026,14:05:09.010000
+  ASCII
+  2
+  """
+
+test "each channel is scaled to primary volts or amperes" {
+  expect parse(sample).analogs == [
+    AnalogChannel {
+      name: "VA",
+      unit: :volts,
+      scale: 500.0,
+      offset: 1000.0,
+      skew: 0,
+      largest_raw: 32767.0,
+    },
+    AnalogChannel {
+      name: "IA",
+      unit: :amperes,
+      scale: 20.0,
+      offset: -160.0,
+      skew: 63,
+      largest_raw: 32767.0,
+    },
+    AnalogChannel {
+      name: "A3",
+      unit: :other("Hz"),
+      scale: 0.01,
+      offset: 0.0,
+      skew: 0,
+      largest_raw: none,
+    },
+  ]
+}
+
+test "units are recognized with their prefixes" {
+  expect real_unit("KV") == (:volts, 1000.0)
+  expect real_unit("mV") == (:volts, 0.001)
+  expect real_unit("MV") == (:other("MV"), 1.0)
+  expect real_unit("Amps") == (:amperes, 1.0)
+  expect real_unit("kA") == (:amperes, 1000.0)
+  expect real_unit("mA") == (:amperes, 0.001)
+}
+
+test "the rest of a description" {
+  found = parse(sample)
+  expect (found.station, found.device, found.status_names) == ("North Shaft", "Relay 7", ["52A"])
+  expect (found.line_hertz, found.sample_count) == (50.0, 100)
+  expect found.timing
+    == :rates([Rate { hertz: 4000.0, last_sample: 80 }, Rate { hertz: 1000.0, last_sample: 100 }])
+  expect clock.format(found.start) == "2026-03-02T14:05:09.000000"
+}
+
+test "a description from 1991, in Latin-1 with DOS line endings" {
+  rest = "d,7\r\n2,1A,1D\r\n1, IA ,A,,A,2,0,0,0,4095\r\n1,52B,0\r\n60\r\n0\r\n0,9\r\n"
+    + "02/03/96,14:05:09.0\r\n02/03/96,14:05:09.1\r\nascii\r\n\u{1a}"
+  found = parse(concat(["S", [0xfc], rest]))
+  expect (found.station, found.analogs[0].name, found.analogs[0].scale) == ("Süd", "IA", 2.0)
+  expect (found.timing, found.sample_count) == (:timestamps(1.0), 9)
+  expect clock.format(found.start) == "1996-02-03T14:05:09.000000"
+}
+
+test "timestamps are in the unit of the start time, times the multiplier" {
+  stamped = sample.replace("2\n4000,80\n1000,100", "0\n0,100")
+  expect parse(stamped).timing == :timestamps(2.0)
+  expect parse(stamped.replace("1999", "2013").replace("09.000000", "09.000000000")).timing
+    == :timestamps(0.002)
+}
+
+fn problem_after(from: Str, to: Str) -> Text {
+  _ = parse(sample.replace(from, to)) catch e { return "{e.line}: {e.problem}" }
+  "accepted"
+}
+
+test problem_after {
+  "1999", "2030"        => "1: expected the COMTRADE revision 1991, 1999 or 2013"
+  "4,3A", "5,3A"        => "2: the channel counts don't add up"
+  "3A,1D", "2A,2D"      => "5: expected an on/off channel, with 3 or 5 fields"
+  "3A,1D", "4A,0D"      => "6: expected an analog channel, with 10 or 13 fields"
+  "0.5", "half"         => "3: the multiplier isn't a number"
+  "400,5,S", "400,0,S"  => "4: the transformer's ratio isn't a positive number"
+  "400,5,S", "400,5,"   => "4: expected P or S, for primary or secondary values"
+  "62.5", "1e9"         => "4: the skew is more than a second"
+  "4000,80", "0,80"     => "9: the sample rate must be above 0, and at most 1 MHz"
+  "1000,100", "1000,80" => "10: this sample rate has no samples"
+  "02/03", "02/13"      => "11: expected the start time as dd/mm/yyyy,hh:mm:ss.ssssss"
+  "ASCII", "BINARY"     => "13: the samples aren't comma-separated: export the record as ASCII COMTRADE"
+  "\nASCII\n2", ""      => "13: the file ends before the file type"
+}
