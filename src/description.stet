@@ -22,7 +22,7 @@ pub data AnalogChannel {
 // Samples are numbered from 1, and this rate applies up to and including `last_sample`.
 pub data Rate { hertz: F64, last_sample: Size }
 
-pub type Timing = rates(List<Rate>) | timestamps(micros_per_tick: F64)
+pub type Timing = rates(List<Rate>) | timestamps
 
 pub type Revision = of_1991 | of_1999 | of_2013
 
@@ -34,6 +34,7 @@ pub data Description {
   status_names: List<Text>,
   line_hertz: F64?,
   timing: Timing,
+  micros_per_tick: F64,  // the unit of the timestamps
   sample_count: Size,
   start: clock.Instant,
 }
@@ -81,11 +82,8 @@ pub fn parse(file: [u8]) -> Description {
   _ = reader.fields("the trigger time")
   reader.check_file_type()
 
-  timing: Timing = if rates.is_empty() {
-    :timestamps(reader.time_multiplier() * if is_in_nanoseconds { 0.001 } else { 1.0 })
-  } else {
-    :rates(rates)
-  }
+  micros_per_tick = reader.time_multiplier() * if is_in_nanoseconds { 0.001 } else { 1.0 }
+  timing: Timing = if rates.is_empty() { :timestamps } else { :rates(rates) }
 
   Description {
     station,
@@ -95,6 +93,7 @@ pub fn parse(file: [u8]) -> Description {
     status_names,
     line_hertz,
     timing,
+    micros_per_tick,
     sample_count,
     start,
   }

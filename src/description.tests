@@ -67,15 +67,15 @@ test "a description from 1991, in Latin-1 with DOS line endings" {
     + "02/03/96,14:05:09.0\r\n02/03/96,14:05:09.1\r\nascii\r\n\u{1a}"
   found = parse(concat(["S", [0xfc], rest]))
   expect (found.station, found.analogs[0].name, found.analogs[0].scale) == ("Süd", "IA", 2.0)
-  expect (found.timing, found.sample_count) == (:timestamps(1.0), 9)
+  expect (found.timing, found.micros_per_tick, found.sample_count) == (:timestamps, 1.0, 9)
   expect clock.format(found.start) == "1996-02-03T14:05:09.000000"
 }
 
 test "timestamps are in the unit of the start time, times the multiplier" {
   stamped = sample.replace("2\n4000,80\n1000,100", "0\n0,100")
-  expect parse(stamped).timing == :timestamps(2.0)
-  expect parse(stamped.replace("1999", "2013").replace("09.000000", "09.000000000")).timing
-    == :timestamps(0.002)
+  expect (parse(stamped).timing, parse(stamped).micros_per_tick) == (:timestamps, 2.0)
+  in_nanoseconds = stamped.replace("1999", "2013").replace("09.000000", "09.000000000")
+  expect parse(in_nanoseconds).micros_per_tick == 0.002
 }
 
 fn problem_after(from: Str, to: Str) -> Text {

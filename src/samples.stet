@@ -1,0 +1,191 @@
+// Reads a relay's raw samples, which are a COMTRADE .dat file, as its description says to.
+import ./clock { Instant }
+import ./description { AnalogChannel, Damaged, Description, Rate, Revision }
+import ./recording { Analog, Recording, Status }
+
+// The file's columns, as far as they've been read. Row `i` is on line `i + 1`.
+type Columns {
+  stamps: List<F64?> = [],
+  readings: List<List<F64?>>,
+  states: List<List<Bool>>,
+  last_number: u64? = none,
+}
+
+pub fn parse(described: Description, file: [u8]) -> Recording {
+  var columns = Columns {
+    readings: List.filled(described.analogs.size, List<F64?>()),
+    states: List.filled(described.status_names.size, List<Bool>()),
+  }
+
+  for line in description.without_end_mark(file).split('\n') { columns.add_row(described, line) }
+  count = columns.stamps.size
+  if count != described.sample_count {
+    fail Damaged {
+      line: min(count, described.sample_count + 1),
+      problem: "the description promises {described.sample_count} samples, but there are {count}",
+    }
+  }
+
+  offsets = match described.timing {
+    :rates(rates) => offsets_by_rate(rates, columns.stamps, described.micros_per_tick)
+    :timestamps => offsets_by_stamp(columns.stamps, described.micros_per_tick)
+  }
+
+  var analogs = List<Analog>(), statuses = List<Status>()
+  for at, values in take columns.readings {
+    channel = described.analogs[at]
+    resolution = resolution_of(values, channel.scale)
+    analogs.push(Analog {
+      name: channel.name,
+      unit: channel.unit,
+      skew: channel.skew,
+      resolution,
+      values,
+    })
+  }
+
+  for at, states in take columns.states {
+    statuses.push(Status { name: described.status_names[at], states })
+  }
+
+  Recording {
+    station: described.station,
+    device: described.device,
+    line_hertz: described.line_hertz,
+    times: sample_times(described.start, offsets),
+    analogs,
+    statuses,
+  }
+}
+
+fn Columns.add_row(edit self, described: Description, row: [u8]) {
+  line = @stamps.size + 1
+  fields = row.split(',').map(field => field.trim())
+  expected = 2 + @readings.size + @states.size
+  has_trailing_comma = fields.size == expected + 1 and fields[expected].is_empty()
+  if fields.size != expected and not has_trailing_comma {
+    fail Damaged { line, problem: "expected {expected} fields, but found {fields.size}" }
+  }
+
+  number = fields[0].to_u64() else fail Damaged { line, problem: "expected a sample number" }
+  if @last_number is some(last) and last.checked_add(1) != number {
+    fail Damaged { line, problem: "sample {number} comes after sample {last}" }
+  }
+
+  @last_number = number
+  @stamps.push(optional_number(fields[1], line, "the timestamp"))
+
+  for at, channel in described.analogs {
+    raw = optional_number(fields[2 + at], line, channel.name)
+    @readings[at].push(real_value(raw, channel, described.revision, line))
+  }
+
+  for at, name in described.status_names {
+    field = fields[2 + @readings.size + at]
+    if field != "0" and field != "1" { fail Damaged { line, problem: "{name} isn't 0 or 1" } }
+    @states[at].push(field == "1")
+  }
+}
+
+fn optional_number(field: [u8], line: Int, what: Str) -> F64? {
+  if field.is_empty() { return none }
+  number = field.to_float() else fail Damaged { line, problem: "{what} isn't a number" }
+  number
+}
+
+fn real_value(raw: F64?, channel: AnalogChannel, revision: Revision, line: Int) -> F64? {
+  reading = try raw
+  if is_missing_mark(reading, channel, revision) { return none }
+  value = reading * channel.scale + channel.offset
+  if not value.is_finite() {
+    fail Damaged { line, problem: "{channel.name} is too large" }
+  }
+
+  value
+}
+
+// Each revision marks a missed reading in its own way, and some relays use another's mark.
+fn is_missing_mark(raw: F64, channel: AnalogChannel, revision: Revision) -> Bool {
+  is_out_of_range = channel.largest_raw is some(largest) and raw > largest
+  (raw == 99_999.0 and (revision is :of_1999 or is_out_of_range))
+    or (raw == 999_999.0 and (revision is :of_1991 or is_out_of_range))
+}
+
+// This is one raw count, unless the file has fractions of one.
+fn resolution_of(values: [F64?], scale: F64) -> F64 {
+  var smallest = scale.abs()
+  for i in 1..values.size {
+    if values[i - 1] is some(before) and values[i] is some(after) and before != after {
+      smallest = min(smallest, (after - before).abs())
+    }
+  }
+
+  smallest
+}
+
+// Returns each sample's microseconds after the first. They're counted from the start of each rate,
+// so that rounding doesn't add up.
+fn offsets_by_rate(rates: [Rate], stamps: [F64?], micros_per_tick: F64) -> List<F64> {
+  var offsets = List<F64>(), old_interval = 0.0
+  for rate in rates {
+    interval = 1e6 / rate.hertz
+    first = offsets.size
+    start = if offsets.last() is some(last) {
+      last + gap_between_rates(old_interval, interval, stamped_gap(stamps, first, micros_per_tick))
+    } else {
+      0.0
+    }
+
+    for i in first..rate.last_sample { offsets.push(start + F64(i - first) * interval) }
+    old_interval = interval
+  }
+
+  offsets
+}
+
+fn stamped_gap(stamps: [F64?], at: Int, micros_per_tick: F64) -> F64? {
+  (try stamps[at] - try stamps[at - 1]) * micros_per_tick
+}
+
+// Relays disagree on which rate spaces the first sample after a change. Most use the new one.
+fn gap_between_rates(old_interval: F64, new_interval: F64, stamped: F64?) -> F64 {
+  if stamped is some(gap)
+      and gap > 0.0
+      and (gap - old_interval).abs() < (gap - new_interval).abs() {
+    old_interval
+  } else {
+    new_interval
+  }
+}
+
+fn offsets_by_stamp(stamps: [F64?], micros_per_tick: F64) -> List<F64> {
+  var ticks = List<F64>()
+  for at, stamp in stamps {
+    ticks.push(stamp else fail Damaged {
+      line: at + 1,
+      problem: "the timestamp is missing, and the description has no sample rate",
+    })
+  }
+
+  ticks.map(tick => (tick - ticks[0]) * micros_per_tick)
+}
+
+fn sample_times(start: Instant, offsets: [F64]) -> List<Instant> {
+  var times = List<Instant>()
+  for at, offset in offsets {
+    line = at + 1
+    time = instant_after(start, offset)
+      else fail Damaged { line, problem: "the time is out of range" }
+    if times.last() is some(last) and time <= last {
+      fail Damaged { line, problem: "this sample isn't later than the one before it" }
+    }
+
+    times.push(time)
+  }
+
+  times
+}
+
+fn instant_after(start: Instant, micros: F64) -> Instant? {
+  Instant.of(try Int(start).checked_add(try micros.round().to_int()))
+}
