@@ -1,0 +1,154 @@
+// Compares one channel with itself a cycle earlier. A steady load repeats every cycle, whatever its
+// harmonics, so what's left of the difference is the disturbance.
+import math { tau }
+import ./clock { Instant }
+import ./description { Unit }
+import ./recording { Analog }
+
+// A change is clear if it's this share of the steady peak, and also this many times the noise.
+const clear_share = 0.1
+const clear_over_noise = 10.0
+
+// A disturbance began no sooner than `earliest` and no later than `latest`.
+pub data Onset { earliest: Int, likeliest: Int, latest: Int } where earliest <= likeliest <= latest
+
+pub fn Onset.width(self) -> Int { @latest - @earliest }
+
+// A reading, and what the channel read a cycle before it.
+pub data Pair { now: F64, before: F64 }
+
+pub type Waveform {
+  pub readonly unit: Unit,
+  times: [Instant],
+  cycle: F64,  // in microseconds
+  skew: Int,
+  resolution: F64,
+  steady_peak: F64,
+  pairs: List<Pair?>,
+}
+
+pub fn Waveform.new(analog: Analog, times: [Instant], cycle: F64) -> Waveform {
+  var pairs = List<Pair?>(), steady_peak = 0.0, earlier = 0
+  for i, value in analog.values {
+    while F64(times[i] - times[min(earlier + 1, i)]) >= cycle { earlier += 1 }
+    has_cycle_before = F64(times[i] - times[earlier]) >= cycle
+    if not has_cycle_before and value is some(steady) {
+      steady_peak = max(steady_peak, steady.abs())
+    }
+
+    pairs.push(
+      if has_cycle_before { pair_at(analog.values, times, i, earlier, cycle) } else { none }
+    )
+  }
+
+  Waveform {
+    unit: analog.unit,
+    times,
+    cycle,
+    skew: analog.skew,
+    resolution: analog.resolution,
+    steady_peak,
+    pairs,
+  }
+}
+
+// The time a cycle before sample `i` is between samples `earlier` and `earlier + 1`. This draws a
+// sine wave through them, since a straight line's error at a slow rate could pass for a fault.
+fn pair_at(values: [F64?], times: [Instant], i: Int, earlier: Int, cycle: F64) -> Pair? {
+  gap = tau * F64(times[earlier + 1] - times[earlier]) / cycle
+  if gap > tau / 3.0 { return none }
+  into = tau * (F64(times[i] - times[earlier]) - cycle) / cycle
+  before = (try values[earlier] * (gap - into).sin() + try values[earlier + 1] * into.sin())
+  Pair { now: try values[i], before: before / gap.sin() }
+}
+
+fn Waveform.change(self, i: Int) -> F64? {
+  pair = try (try @pairs.get(i))
+  (pair.now - pair.before).abs()
+}
+
+// The median change around sample `i`, which a stray reading can't raise.
+fn Waveform.typical_change(self, i: Int) -> F64? {
+  var around = [0.0; 5]
+  for k in 0..5 { around[k] = @change(i + k - 2) else try @change(i) }
+  around.sort_by(change => change)
+  around[2]
+}
+
+fn Waveform.cycles_between(self, from: Int, to: Int) -> F64 {
+  F64(@times[to] - @times[from]) / @cycle
+}
+
+// Finds where the first clear and lasting change began. Each sample is judged against the noise up
+// to a quarter of a cycle before it, once half a cycle of that has been seen.
+pub fn Waveform.onset(self) -> Onset? {
+  first = try @pairs.find_where(pair => pair is not none)
+  var noise = @resolution, measured = first
+  for i in first..@pairs.size {
+    while @cycles_between(measured, i) >= 0.25 {
+      if @typical_change(measured) is some(change) { noise = max(noise, change) }
+      measured += 1
+    }
+
+    clear = max(clear_share * @steady_peak, clear_over_noise * noise)
+    quiet = max(clear / 8.0, 3.0 * noise)
+    if @cycles_between(first, measured) >= 0.5
+        and @change(i) is some(change)
+        and change > clear
+        and not @is_stray(i, quiet)
+        and @lasts(i, clear / 2.0) {
+      return @trace_back(i, quiet, change / (quiet + noise))
+    }
+  }
+
+  none
+}
+
+fn Waveform.is_quiet(self, i: Int, level: F64) -> Bool {
+  @change(i) is some(change) and change <= level
+}
+
+// Whether the channel is quiet again straight after sample `i`. At a slow rate the next sample may
+// fall just where the change passes through zero, so it takes two to tell.
+fn Waveform.is_stray(self, i: Int, quiet: F64) -> Bool {
+  @is_quiet(i + 1, quiet) and (@cycles_between(i, i + 1) < 0.2 or @is_quiet(i + 2, quiet))
+}
+
+// Whether the change is above `level` for a third of the cycle that begins at sample `from`.
+fn Waveform.lasts(self, from: Int, level: F64) -> Bool {
+  var above = 0, i = from
+  while i < @times.size and @cycles_between(from, i) < 1.0 {
+    if @change(i) is some(change) and change > level { above += 1 }
+    i += 1
+  }
+
+  above >= 2 and 3 * above >= i - from
+}
+
+// Works out how much earlier than sample `clear` the disturbance may have begun. `growth` is the
+// change at that sample, as a multiple of the most that a quiet sample could hide.
+fn Waveform.trace_back(self, clear: Int, quiet: F64, growth: F64) -> Onset? {
+  var stirred = clear
+  for i in reverse 0..clear {
+    if not @is_quiet(i, quiet) {
+      stirred = i
+    } else if stirred - i >= 2 and @cycles_between(i, clear) > 0.25 {
+      break
+    }
+  }
+
+  // The hardest fault to see comes just before a voltage zero. Its current is a parabola, which
+  // dips as far as a quiet sample allows and then swings back through zero. The growth since the
+  // last quiet sample says how wide that parabola can be.
+  last_quiet = try @times.get(stirred - 1)
+  half_width = F64(@times[clear] - last_quiet) / ((growth + 1.0).sqrt() - 2.0.sqrt())
+  hidden = try (half_width * (1.0 + 2.0.sqrt()) / 2.0).ceil().to_int(0, 1 << 60)
+
+  // Half of the hidden time is the swing. Only a sample before that can show that all was quiet.
+  before_swing = try @times.get(@times.partition_point(at => at < last_quiet - hidden) - 1)
+  Onset {
+    earliest: before_swing - hidden + @skew,
+    likeliest: (last_quiet + @times[stirred]) / 2 + @skew,
+    latest: @times[clear] + @skew,
+  }
+}
