@@ -22,7 +22,7 @@ pub type Waveform {
   times: [Instant],
   cycle: F64,  // in microseconds
   skew: Int,
-  resolution: F64,
+  pub readonly resolution: F64,
   steady_peak: F64,
   pairs: List<Pair?>,
 }
@@ -151,4 +151,11 @@ fn Waveform.trace_back(self, clear: Int, quiet: F64, growth: F64) -> Onset? {
     likeliest: (last_quiet + @times[stirred]) / 2 + @skew,
     latest: @times[clear] + @skew,
   }
+}
+
+// Returns the pairs from one number of cycles after `at` until another.
+pub fn Waveform.pairs_after(self, at: Int, from: F64, until: F64) -> List<Pair> {
+  first = @times.partition_point(time => F64(time - at) < from * @cycle)
+  end = @times.partition_point(time => F64(time - at) < until * @cycle)
+  @pairs[first..end].filter_map(pair => pair)
 }

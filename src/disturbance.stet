@@ -1,0 +1,79 @@
+// Decides whether a recording shows a fault begin, clearly enough to set a clock by. A wrong answer
+// would shift every event in the recording, so any doubt leaves it unaligned.
+import ./description { Unit }
+import ./recording { Recording }
+import ./waveform { Onset, Pair, Waveform }
+
+pub table Doubt | reason: Str {
+  no_frequency  | "its description gives no line frequency"
+  no_change     | "no clear, lasting change follows two steady cycles of volts or amperes"
+  blurred       | "its samples don't show when the disturbance began"
+  cut_short     | "it ends within a cycle of the disturbance"
+  not_a_fault   | "its first change looks like a breaker opening, not a fault beginning"
+  two_faults    | "a much larger disturbance follows the first, and either could be the fault"
+}
+
+pub type Finding = found(Onset) | unclear(Doubt)
+
+pub fn find(recording: Recording) -> Finding {
+  hertz = recording.line_hertz else return :unclear(:no_frequency)
+  cycle = 1e6 / hertz
+  waves = recording.analogs
+    .filter(analog => analog.unit is :volts | :amperes)
+    .map(analog => Waveform(analog, recording.times, cycle))
+  onsets = waves.map(wave => wave.onset())
+  onset = onsets.filter_map(each => each).min_by(each => (each.latest, each.width()))
+    else return :unclear(:no_change)
+
+  if F64(onset.width()) > 2.0 * cycle { return :unclear(:blurred) }
+  if F64(recording.end() - onset.latest) < cycle { return :unclear(:cut_short) }
+  if not is_fault(waves, onsets, onset.latest, cycle) { return :unclear(:not_a_fault) }
+  if has_larger_sequel(waves, onset.latest) { return :unclear(:two_faults) }
+  :found(onset)
+}
+
+// A relay that triggers late records only the end of a fault, and one downstream may notice only
+// that its supply was cut. Neither is the moment that the other relays saw.
+fn is_fault(waves: [Waveform], onsets: [Onset?], at: Int, cycle: F64) -> Bool {
+  if rises(all_pairs(waves, :amperes, at, 0.0, 0.5)) { return true }
+
+  // A breaker's poles open at different times, but all within half a cycle.
+  if stops(all_pairs(waves, :amperes, at, 0.5, 1.0)) { return false }
+  if stops(all_pairs(waves, :volts, at, 0.5, 1.0)) { return false }
+
+  for i, wave in waves {
+    if onsets[i] is some(own) and F64(own.latest - at) <= cycle {
+      settled = wave.pairs_after(at, 0.5, 1.0)
+      if wave.unit is :amperes and rises(settled) { return true }
+      if wave.unit is :volts and falls(settled) { return true }
+    }
+  }
+
+  false
+}
+
+// The first disturbance may be a motor starting, which other relays didn't see.
+fn has_larger_sequel(waves: [Waveform], at: Int) -> Bool {
+  first = peak(all_pairs(waves, :amperes, at, -1.0, 2.0))
+  waves.any(wave => {
+    later = peak(wave.pairs_after(at, 2.0, F64.infinity()))
+    wave.unit is :amperes and later > 3.0 * first and later > 10.0 * wave.resolution
+  })
+}
+
+fn all_pairs(waves: [Waveform], unit: Unit, at: Int, from: F64, until: F64) -> List<Pair> {
+  waves.flat_map(wave => if wave.unit == unit { wave.pairs_after(at, from, until) } else { [] })
+}
+
+fn peak(pairs: [Pair]) -> F64 { pairs.map(pair => pair.now.abs()).max() else 0.0 }
+
+// These compare root-mean-square values with those of the cycle before.
+fn rises(pairs: [Pair]) -> Bool { size_now(pairs) > 1.05 * size_before(pairs) }
+
+fn falls(pairs: [Pair]) -> Bool { size_now(pairs) < 0.95 * size_before(pairs) }
+
+fn stops(pairs: [Pair]) -> Bool { size_now(pairs) < 0.1 * size_before(pairs) }
+
+fn size_now(pairs: [Pair]) -> F64 { pairs.sum(pair => pair.now * pair.now).sqrt() }
+
+fn size_before(pairs: [Pair]) -> F64 { pairs.sum(pair => pair.before * pair.before).sqrt() }
