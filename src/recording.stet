@@ -28,3 +28,45 @@ pub data Recording {
 pub fn Recording.start(self) -> Instant { @times[0] }
 
 pub fn Recording.end(self) -> Instant { @times[@times.size - 1] }
+
+// Returns the last sample that was taken at or before `at`, or none outside the recording.
+fn Recording.sample_at(self, at: Int) -> Int? {
+  if not @start() <= at <= @end() { return none }
+  @times.partition_point(time => time <= at) - 1
+}
+
+// Returns the state of each on/off channel, or none outside the recording.
+pub fn Recording.states_at(self, at: Int) -> List<Bool>? {
+  claim (result is none) == (at < @times[0] or at > @times[@times.size - 1])
+
+  // From one sample until the next, every channel keeps the state of the first.
+  claim every i in 0..@times.size {
+    if result is some(states) and @times[i] <= at and (i == @times.size - 1 or at < @times[i + 1]) {
+      states == @statuses.map(status => status.states[i])
+    }
+  }
+
+  sample = try @sample_at(at)
+  @statuses.map(status => status.states[sample])
+}
+
+// Returns what an analog channel read at `at`, on a straight line between the readings on either
+// side. There's no value outside the recording, or next to a missed reading.
+pub fn Recording.value_at(self, channel: Int, at: Int) -> F64? {
+  require 0 <= channel < @analogs.size
+
+  // At the time of a reading, it's that reading.
+  claim every i in 0..@times.size {
+    if at == @times[i] + @analogs[channel].skew { identical(result, @analogs[channel].values[i]) }
+  }
+
+  claim if at - @analogs[channel].skew < @times[0] { result is none }
+  claim if at - @analogs[channel].skew > @times[@times.size - 1] { result is none }
+
+  analog = @analogs[channel]
+  time = at - analog.skew
+  i = try @sample_at(time)
+  if @times[i] == time { return analog.values[i] }
+  share = F64(time - @times[i]) / F64(@times[i + 1] - @times[i])
+  (try analog.values[i]) * (1.0 - share) + (try analog.values[i + 1]) * share
+}
