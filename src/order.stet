@@ -1,0 +1,84 @@
+// Finds when breakers opened, and decides which openings are known to have come before which.
+import ./waveform { Onset }
+
+// The breaker was closed at the sample at `last_closed`, and open at the next, at `first_open`.
+// These and the onset are on the clock of the recording with that number, which has no onset if
+// it's unaligned.
+pub data Opening { recording: Int, last_closed: Int, first_open: Int, onset: Onset? }
+  where last_closed < first_open
+
+// Returns the samples at which a breaker is first seen open.
+pub fn opening_samples(states: [Bool], closed_state: Bool) -> List<Int> {
+  claim every i: Int {
+    result.has(i)
+      == (1 <= i < states.size and states[i - 1] == closed_state and states[i] != closed_state)
+  }
+
+  claim every k in 1..result.size { result[k - 1] < result[k] }
+
+  var found = List<Int>()
+  for i in 1..states.size {
+    if states[i - 1] == closed_state and states[i] != closed_state { found.push(i) }
+  }
+
+  found
+}
+
+// The opening came more than the first time after the fault began, and at most the second.
+pub fn Opening.after_fault(self) -> (Int, Int)? {
+  onset = try @onset
+  (@last_closed - onset.latest, @first_open - onset.earliest)
+}
+
+// One relay's samples are in order whatever its clock says. Between relays, the doubt about where
+// the fault began in each adds to the gaps between their samples.
+pub fn Opening.is_known_before(self, other: Opening) -> Bool {
+  // An unaligned recording's openings have no order against another recording's.
+  claim if @recording != other.recording and (@onset is none or other.onset is none) { not result }
+
+  if @recording == other.recording { return @first_open <= other.last_closed }
+  (_, latest) = @after_fault() else return false
+  (earliest, _) = other.after_fault() else return false
+  latest <= earliest
+}
+
+// What really happened, on one relay's clock.
+pub data Truth { opened: Int, fault: Int }
+
+spec fn fits(truth: Truth, seen: Opening) -> Bool {
+  seen.last_closed < truth.opened <= seen.first_open
+    and if seen.onset is some(onset) { onset.earliest <= truth.fault <= onset.latest } else { true }
+}
+
+// Both relays saw the same fault, so times since it can be compared whatever their clocks say.
+spec fn is_really_before(a: Truth, b: Truth) -> Bool { a.opened - a.fault < b.opened - b.fault }
+
+// Whatever happened between the samples, an order that's called known is the true one.
+pub proof fn known_order_is_true(a: Opening, b: Opening, real_a: Truth, real_b: Truth) {
+  require fits(real_a, a), fits(real_b, b)
+  require a.recording != b.recording or real_a.fault == real_b.fault
+
+  claim if a.is_known_before(b) { is_really_before(real_a, real_b) }
+}
+
+// An order is withheld between aligned recordings only if the samples allow the opposite, or a tie.
+pub proof fn unknown_order_could_be_false(a: Opening, b: Opening, onset_a: Onset, onset_b: Onset) {
+  require a.onset == onset_a, b.onset == onset_b
+  require a.recording != b.recording or onset_a == onset_b
+
+  claim a.is_known_before(b) or {
+    real_a = Truth { opened: a.first_open, fault: onset_a.earliest }
+    fault_b = if a.recording == b.recording { real_a.fault } else { onset_b.latest }
+    real_b = Truth { opened: b.last_closed + 1, fault: fault_b }
+    fits(real_a, a) and fits(real_b, b) and not is_really_before(real_a, real_b)
+  }
+}
+
+// Returns the first and the last place, counted from 1, that an opening could have among `all`, of
+// which it's one.
+pub fn Opening.places(self, all: [Opening]) -> (Int, Int) {
+  (
+    1 + all.count(other => other.is_known_before(self)),
+    all.size - all.count(other => @is_known_before(other)),
+  )
+}
