@@ -1,21 +1,32 @@
 import cli
 import io
 import system
+import ./breakers
 import ./combined
+import ./contacts { Choices }
 import ./description { Damaged }
 import ./disturbance
+import ./report
 import ./samples
-import ./timeline { Source }
+import ./timeline { Source, Timeline }
 
-// Joins relays' fault records on one timeline, using the fault to correct their clocks.
+// Joins relays' fault records on one timeline, using the fault to correct their clocks, and
+// prints the order in which the breakers opened.
 data Options {
-  records: Records,  // each relay's .cfg file, with its .dat file beside it
-  out: cli.File,     // where to write the combined record, as CSV
+  records: Records,    // each relay's .cfg file, with its .dat file beside it
+  out: cli.File,       // where to write the combined record, as CSV
+  closed: List<Text>,  // a CHANNEL or RECORD:CHANNEL that's 1 while its breaker is closed
+  open: List<Text>,    // a CHANNEL or RECORD:CHANNEL that's 1 while its breaker is open
 }
 
 type Records = List<cli.File> where it.size > 0, "name at least one .cfg file"
 
-Options is cli.Cli { records as "RECORD.cfg", out as "-o --out FILE.csv" }
+Options is cli.Cli {
+  records as "RECORD.cfg",
+  out as "-o --out FILE.csv",
+  closed as "--closed CHANNEL",
+  open as "--open CHANNEL"
+}
 
 // Why the run stopped, in words for the user.
 data Refusal { message: Text }
@@ -84,11 +95,22 @@ fn load(input: Input) -> Source {
   Source { name: input.name, finding: disturbance.find(recording), recording }
 }
 
+fn check_choices(choices: Choices, joined: Timeline) {
+  channels = joined.tracks.flat_map(track => {
+    track.recording.statuses.map(status => (track.name, status.name))
+  })
+
+  if choices.mistake(channels) is some(message) { fail Refusal { message } }
+}
+
 fn run(options: Options) {
   inputs = find_inputs(options.records)
   check_output(options.out, inputs)
   joined = timeline.align(inputs.map(input => load(input)))
+  choices = Choices { closed: options.closed, open: options.open }
+  check_choices(choices, joined)
   io.save_with(options.out.path(), add => combined.write(joined, add))
+  io.write_stdout(report.text(joined, breakers.survey(joined, choices)))
 }
 
 fn main() -> u8 {

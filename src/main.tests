@@ -109,3 +109,76 @@ test "whatever fails, the record is the old one or the whole new one" with scena
 test "two runs that write one file leave one whole record" with scenarios {
   with_relays(() => check_concurrent("a.cfg -o all.csv", "b.cfg -o all.csv"))
 }
+
+test "the report has the corrections, and the order by the corrected clocks" with scenarios {
+  with_relays(() => {
+    add_relay("d", "09:00:00.000000", 20, 37)
+    expect run_command("c.cfg a.cfg b.cfg d.cfg -o all.csv --open c:in3") == CommandResult {
+      stdout: """
+        Clocks:
+          Recording  Relay   Fault by its own clock      Correction (s)
+          c          Pit R1  not clear                        unaligned
+          a          Pit R1  2026-03-02T10:00:00.058750       reference
+          b          Pit R1  2026-03-02T10:00:07.078750       -7.020000
+          d          Pit R1  2026-03-02T09:00:00.048750    +3600.010000
+
+        Unaligned, and left on their own clocks:
+          c: no clear, lasting change follows two steady cycles of volts or amperes
+
+        Breaker openings, in ms after the fault began:
+          Order  Breaker  Seen open  Earliest  Latest
+          1-2    b:52A       41.250    37.500  45.222
+          1-2    d:52A       43.750    40.000  47.722
+          3      a:52A       91.250    87.500  95.222
+          No known order: b:52A and d:52A
+
+        Breaker openings in c (unaligned), with no known order against other recordings:
+          Order  Breaker  Seen open, by its own clock
+          1-2    c:52A    2026-03-02T10:00:00.110000
+          1-2    c:IN3    2026-03-02T10:00:00.110000
+          No known order: c:52A and c:IN3
+
+        Changed, but not taken for a breaker (name one with --closed or --open):
+          a:IN3
+          b:IN3
+          d:IN3
+
+        """,
+    }
+  })
+}
+
+test "the report says if no breaker opened" with scenarios {
+  with_relays(() => {
+    add_relay("d", "09:00:00.000000", 20, 99)
+    expect run_command("d.cfg -o all.csv --closed IN3").stdout.ends_with("""
+      No breaker was seen to open.
+
+      Stayed closed:
+        d:52A
+
+      Already open when the recording began:
+        d:IN3
+
+      """)
+  })
+}
+
+test "a mistyped channel is refused" with scenarios {
+  with_relays(() => {
+    expect run_command("a.cfg -o o --closed IN4")
+      == refused("no recording has an on/off channel named IN4")
+    expect read_file("o") is none
+  })
+}
+
+test "a channel's name can't control the terminal" with scenarios {
+  with_relays(() => {
+    write_file(
+      "c.cfg",
+      (read_file("c.cfg") else "").replace("IN3", "\u{1b}[2J").replace("Pit", "\u{1b}"),
+    )
+    printed = run_command("c.cfg -o o").stdout
+    expect printed.contains("c:\u{fffd}[2J") and not printed.contains("\u{1b}")
+  })
+}
