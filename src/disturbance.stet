@@ -35,9 +35,9 @@ pub fn find(recording: Recording) -> Finding {
 // A relay that triggers late records only the end of a fault, and one downstream may notice only
 // that its supply was cut. Neither is the moment that the other relays saw.
 fn is_fault(waves: [Waveform], onsets: [Onset?], at: Int, cycle: F64) -> Bool {
-  if rises(all_pairs(waves, :amperes, at, 0.0, 0.5)) { return true }
-
   // A breaker's poles open at different times, but all within half a cycle.
+  if voltage_recovers(waves, at) { return false }
+  if rises(all_pairs(waves, :amperes, at, 0.0, 0.5)) { return true }
   if stops(all_pairs(waves, :amperes, at, 0.5, 1.0)) { return false }
   if stops(all_pairs(waves, :volts, at, 0.5, 1.0)) { return false }
 
@@ -50,6 +50,24 @@ fn is_fault(waves: [Waveform], onsets: [Onset?], at: Int, cycle: F64) -> Bool {
   }
 
   false
+}
+
+// When a fault is cleared, the load's current rises with the voltage. And when an earth fault is
+// cleared from a mine's resistance-earthed supply, two phases fall back to the level of the third.
+fn voltage_recovers(waves: [Waveform], at: Int) -> Bool {
+  channels = waves.filter_map(wave => {
+    if wave.unit is :volts { some(wave.pairs_after(at, 0.5, 1.0)) } else { none }
+  })
+
+  all = channels.flat_map(pairs => pairs)
+  was_live = size_before(all) > 0.1 * size_now(all)  // A neutral's voltage rises from nothing.
+  (was_live and rises(all) and not channels.any(pairs => falls(pairs)))
+    or balanced_count(channels.map(size_now)) > balanced_count(channels.map(size_before))
+}
+
+// Counts the sizes that match two others, as those of three healthy phases do.
+fn balanced_count(sizes: [F64]) -> Int {
+  sizes.count(size => sizes.count(other => (other - size).abs() < 0.1 * size) >= 3)
 }
 
 // The first disturbance may be a motor starting, which other relays didn't see.

@@ -85,3 +85,31 @@ test "a flicker on an idle feeder isn't a second disturbance" {
   idle.values[400] = 1.0
   expect verdict(Recording { ..plan.recording(), analogs: [plan.volts(), idle] }) == "found"
 }
+
+test "the end of a sag isn't taken for the fault, though the load's current rises" {
+  expect outcome([1.5, 1.5], [1.5, 1.5]) == "not_a_fault"
+}
+
+// The three phase voltages of a resistance-earthed supply, which change at `fault_at`.
+fn phases(before: [F64; 3], after: [F64; 3]) -> Recording {
+  rates: List<(F64, Int)> = [(each(480.0, 1000.0, 4000.0), 160_000)]
+  angle = F64(each(0..6)) * 0.52
+  analogs = List.filled_by(3, i => {
+    voltage: List<Step> = [Step { at: 0, size: before[i] }, Step { at: fault_at, size: after[i] }]
+    Plan { rates, angle: angle + 2.094 * F64(i), voltage }.volts()
+  })
+
+  Recording { ..Plan { rates }.recording(), analogs }
+}
+
+test "an earth fault is found by its voltages" {
+  expect verdict(phases([1.0, 1.0, 1.0], [0.05, 1.7, 1.7])) == "found"
+}
+
+test "a fault on all three phases is found by its voltages" {
+  expect verdict(phases([1.0, 1.0, 1.0], [0.5, 0.5, 0.5])) == "found"
+}
+
+test "the end of an earth fault isn't taken for its start" {
+  expect verdict(phases([0.05, 1.7, 1.7], [1.0, 1.0, 1.0])) == "not_a_fault"
+}
