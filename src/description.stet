@@ -76,6 +76,7 @@ pub fn parse(file: [u8]) -> Description {
   var analogs = List<AnalogChannel>(), status_names = List<Text>()
   for _ in 0..analog_count { analogs.push(reader.analog_channel()) }
   for _ in 0..status_count { status_names.push(reader.status_name()) }
+  number_repeated_names(edit analogs, edit status_names)
   line_hertz = reader.line_hertz()
   (rates, sample_count) = reader.rates()
   (start, is_in_nanoseconds) = reader.start(revision)
@@ -97,6 +98,19 @@ pub fn parse(file: [u8]) -> Description {
     sample_count,
     start,
   }
+}
+
+// Relays often give channels the same name, and a report couldn't tell those apart.
+fn number_repeated_names(edit analogs: [AnalogChannel], edit status_names: [Text]) {
+  var analogs_seen = Map<Text, Int>(), statuses_seen = Map<Text, Int>()
+  for edit analog in analogs { number_if_repeated(edit analog.name, edit analogs_seen) }
+  for edit name in status_names { number_if_repeated(edit name, edit statuses_seen) }
+}
+
+fn number_if_repeated(edit name: Text, edit seen: Map<Text, Int>) {
+  edit count = seen.get_or_insert(name, 0)
+  count += 1
+  if count > 1 { name += " #{count}" }
 }
 
 fn Reader.heading(edit self) -> (Text, Text, Revision) {

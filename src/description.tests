@@ -78,6 +78,15 @@ test "timestamps are in the unit of the start time, times the multiplier" {
   expect parse(in_nanoseconds).micros_per_tick == 0.002
 }
 
+test "channels with the same name are numbered" {
+  repeated = sample
+    .replace("4,3A,1D", "5,3A,2D")
+    .replace("IA", "VA")
+    .replace("1,52A,,,1", "1,52A,,,1\n2,52A,,,1")
+  expect parse(repeated).analogs.map(analog => analog.name) == ["VA", "VA #2", "A3"]
+  expect parse(repeated).status_names == ["52A", "52A #2"]
+}
+
 fn problem_after(from: Str, to: Str) -> Text {
   _ = parse(sample.replace(from, to)) catch e { return "{e.line}: {e.problem}" }
   "accepted"
