@@ -19,3 +19,30 @@
    time that a relay didn't record.
 6. Every opening that a breaker's contact recorded is reported, and no other.
 7. My recordings are never overwritten, and a damaged one is refused and not guessed at.
+
+## Other rules
+- A change is clear if it differs from the cycle before by a tenth of the steady peak and ten times
+  the noise, for a third of a cycle. It needs about two steady cycles before it, and one after.
+- Only channels in volts or amperes are searched. Other units are scaled and copied. That includes
+  "MV", which could mean mega or milli.
+- A recording is also unaligned if its first change is current stopping or voltage recovering, if a
+  current over three times as large comes two or more cycles later, if the start can't be placed
+  within two cycles, or if it has no line frequency.
+- Two openings in one recording have a known order if they're in different samples.
+- Every opening is listed, including a reclose's or a bouncing contact's. A breaker whose 52A and 52B
+  are both recorded is listed once for each.
+- A trip signal isn't an opening, and a bare name such as "CB1" isn't guessed at.
+- A recording is named after its file, or by its path if two share a name. A relay's second channel
+  of one name gets " #2".
+- Times are kept to the microsecond, so a rate above 1 MHz is refused. Time zones are ignored, and a
+  two-digit year is from 1970 to 2069.
+- Sample rates time the samples, and timestamps do only if there's no rate. After a change of rate,
+  the first gap is the new rate's, unless the timestamps show the old one's.
+- A channel's skew is applied. A missed reading (blank, 99999 or 999999, by the revision) leaves its
+  channel empty between the readings on either side.
+- A 1991 description has no transformer ratios, so its values are taken as primary.
+- A sample file is refused if it has too few or too many samples, or they're out of sequence. Binary
+  COMTRADE is refused. One refused input stops the run, and nothing is written.
+- The output replaces an existing file, but never an input or any file named .cfg or .dat.
+- If nothing is aligned, the record's seconds count from the earliest sample.
+- Values are rounded to seven digits of the channel's peak, or a tenth of a count if that's finer.
