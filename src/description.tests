@@ -45,6 +45,7 @@ test "each channel is scaled to primary volts or amperes" {
 }
 
 test "units are recognized with their prefixes" {
+  expect real_unit("V") == (:volts, 1.0)
   expect real_unit("KV") == (:volts, 1000.0)
   expect real_unit("mV") == (:volts, 0.001)
   expect real_unit("MV") == (:other("MV"), 1.0)
@@ -87,23 +88,35 @@ test "channels with the same name are numbered" {
   expect parse(repeated).status_names == ["52A", "52A #2"]
 }
 
+test "the line frequency may be left out" {
+  expect parse(sample.replace("\n50\n", each("\n\n", "\n0\n"))).line_hertz is none
+}
+
 fn problem_after(from: Str, to: Str) -> Text {
   _ = parse(sample.replace(from, to)) catch e { return "{e.line}: {e.problem}" }
   "accepted"
 }
 
 test problem_after {
-  "1999", "2030"        => "1: expected the COMTRADE revision 1991, 1999 or 2013"
-  "4,3A", "5,3A"        => "2: the channel counts don't add up"
-  "3A,1D", "2A,2D"      => "5: expected an on/off channel, with 3 or 5 fields"
-  "3A,1D", "4A,0D"      => "6: expected an analog channel, with 10 or 13 fields"
-  "0.5", "half"         => "3: the multiplier isn't a number"
-  "400,5,S", "400,0,S"  => "4: the transformer's ratio isn't a positive number"
-  "400,5,S", "400,5,"   => "4: expected P or S, for primary or secondary values"
-  "62.5", "1e9"         => "4: the skew is more than a second"
-  "4000,80", "0,80"     => "9: the sample rate must be above 0, and at most 1 MHz"
-  "1000,100", "1000,80" => "10: this sample rate has no samples"
-  "02/03", "02/13"      => "11: expected the start time as dd/mm/yyyy,hh:mm:ss.ssssss"
-  "ASCII", "BINARY"     => "13: the samples aren't comma-separated: export the record as ASCII COMTRADE"
-  "\nASCII\n2", ""      => "13: the file ends before the file type"
+  "1999", "2030"                        => "1: expected the COMTRADE revision 1991, 1999 or 2013"
+  "4,3A", "5,3A"                        => "2: the channel counts don't add up"
+  "3A,1D", "2A,2D"                      => "5: expected an on/off channel, with 3 or 5 fields"
+  "3A,1D", "4A,0D"                      => "6: expected an analog channel, with 10 or 13 fields"
+  "0.5", "half"                         => "3: the multiplier isn't a number"
+  "400,5,S", "400,0,S"                  => "4: the transformer's ratio isn't a positive number"
+  "400,5,S", "400,5,"                   => "4: expected P or S, for primary or secondary values"
+  "62.5", "1e9"                         => "4: the skew is more than a second"
+  "4000,80", "0,80"                     => "9: the sample rate must be above 0, and at most 1 MHz"
+  "1000,100", "1000,80"                 => "10: this sample rate has no samples"
+  "02/03", "02/13"                      => "11: expected the start time as dd/mm/yyyy,hh:mm:ss.ssssss"
+  "ASCII", "BINARY"                     => "13: the samples aren't comma-separated: export the record as ASCII COMTRADE"
+  "\nASCII\n2", ""                      => "13: the file ends before the file type"
+  "North Shaft,Relay 7,", ""            => "1: expected a station's and a device's name"
+  "4,3A,1D", "4"                        => "2: expected channel counts, such as 6,4A,2D"
+  "3A", "-3A"                           => "2: the count of analog channels isn't a whole number"
+  "400,5,S", "400"                      => "4: expected an analog channel, with 10 or 13 fields"
+  "4000,80", "4000"                     => "9: expected a sample rate and the number of its last sample"
+  "1000,100", "1000,999999999999999999" => "10: the number of the last sample is too large"
+  "14:05:09.000000", "14:05"            => "11: expected the start time as dd/mm/yyyy,hh:mm:ss.ssssss"
+  "ASCII\n2", "ASCII\n0"                => "14: the time multiplier must be above 0"
 }

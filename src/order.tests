@@ -25,3 +25,8 @@ test "an opening that's close to two others doesn't hide their order" {
   all = [seen(0, 50_000, 2000), seen(1, 52_000, 2000), seen(2, 54_000, 2000), seen(3, 90_000, 2000)]
   expect all.map(opening => opening.places(all)) == [(1, 2), (1, 3), (2, 3), (4, 4)]
 }
+
+test "an unaligned relay's opening has no order against another relay's, however far apart" {
+  expect not seen(0, 50_000, none).is_known_before(seen(1, 900_000, 0))
+  expect not seen(0, 50_000, 0).is_known_before(seen(1, 900_000, none))
+}
