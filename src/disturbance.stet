@@ -35,7 +35,7 @@ pub fn find(recording: Recording) -> Finding {
 // A relay that triggers late records only the end of a fault, and one downstream may notice only
 // that its supply was cut. Neither is the moment that the other relays saw.
 fn is_fault(waves: [Waveform], onsets: [Onset?], at: Int, cycle: F64) -> Bool {
-  // A breaker's poles open at different times, but all within half a cycle.
+  // Most of these look at the second half cycle, by when all of a breaker's poles have opened.
   if voltage_recovers(waves, at) { return false }
   if rises(all_pairs(waves, :amperes, at, 0.0, 0.5)) { return true }
   if stops(all_pairs(waves, :amperes, at, 0.5, 1.0)) { return false }
