@@ -2,6 +2,9 @@
 import server/scenarios {
   CommandResult, check_all_or_nothing, check_concurrent, read_file, run_command, write_file,
 }
+import time
+import ./clock
+import ./three_phase { Relay, Wave, sag, supply, surge }
 
 // A relay that takes 8 samples a cycle. Its current jumps at sample `fault`, if there is one, and
 // its breaker opens at sample `opens`. Samples are counted from 0.
@@ -180,5 +183,195 @@ test "a channel's name can't control the terminal" with scenarios {
     )
     printed = run_command("c.cfg -o o").stdout
     expect printed.contains("c:\u{fffd}[2J") and not printed.contains("\u{1b}")
+  })
+}
+
+// Saves the files of a relay whose clock puts the fault at 03:20 and `second`.
+fn add_record(name: Str, second: Int, relay: Relay) {
+  minute = time.parse("2026-12-04T03:20:00Z") else panic("it's a time")
+  record = Relay { ..relay, fault: minute.micros() + second * clock.second }.recording()
+  var cfg = "St,{name},1999\n{record.analogs.size + 1},{record.analogs.size}A,1D\n"
+  for i, analog in record.analogs {
+    unit = if analog.unit is :volts { "V" } else { "A" }
+    cfg += "{i + 1},{analog.name},,,{unit},{analog.resolution},0,0,-99998,99998,600,5,P\n"
+  }
+
+  start = clock.format(record.start()).replace("2026-12-04T", "04/12/2026,")
+  cfg += "1,52A,,,0\n{relay.line_hertz}\n1\n{relay.rate},{relay.samples}\n"
+  write_file("{name}.cfg", cfg + "{start}\n{start}\nASCII\n1\n")
+
+  var rows = ""
+  for i, at in record.times {
+    counts = record.analogs.map(analog => {
+      "{((analog.values[i] else panic("none is missed")) / analog.resolution).round()}"
+    })
+
+    state = if record.statuses[0].states[i] { 1 } else { 0 }
+    rows += "{i + 1},{at - record.start()},{counts.join(",")},{state}\n"
+  }
+
+  write_file("{name}.dat", rows)
+}
+
+fn reported(stdout: Str) -> CommandResult { CommandResult { stdout } }
+
+// The feeder's breaker clears a fault after 80 ms, and the incomer's opens 10 ms later.
+fn short_circuit() -> Wave { surge(4000.0, 0, 80_000) }
+
+fn feeder(fault: List<Wave>) -> Relay {
+  Relay { currents: [three_phase.load(200.0, 80_000)] + fault }
+}
+
+fn incomer(fault: List<Wave>) -> Relay {
+  Relay { currents: [three_phase.load(600.0, 90_000)] + fault, opens: 90_000 }
+}
+
+fn leaking_feeder(since: Int) -> Relay {
+  Relay { ..feeder([short_circuit()]), earth: [surge(10.0, since, 80_000, x_over_r: 0.1)] }
+}
+
+test "an earth fault that becomes a phase fault is left unaligned" with scenarios {
+  scenarios.run(main, autostart: false, () => {
+    gap = each(20_000, 60_000)
+    add_record("feeder", 15, Relay {
+      ..leaking_feeder(-gap),
+      lead: 70_400 + gap,
+      samples: 220 + gap / 1000,
+    })
+
+    add_record("incomer", 10, incomer([short_circuit()]))
+    expect run_command("feeder.cfg incomer.cfg -o all.csv") == reported("""
+      Clocks:
+        Recording  Relay       Fault by its own clock      Correction (s)
+        feeder     St feeder   not clear                        unaligned
+        incomer    St incomer  2026-12-04T03:20:10.000100       reference
+
+      Unaligned, and left on their own clocks:
+        feeder: a much larger disturbance follows the first, and either could be the fault
+
+      Breaker openings, in ms after the fault began:
+        Order  Breaker      Seen open  Earliest  Latest
+        1      incomer:52A     90.500    89.000  92.158
+
+      Breaker openings in feeder (unaligned), with no known order against other recordings:
+        Order  Breaker     Seen open, by its own clock
+        1      feeder:52A  2026-12-04T03:20:15.080600
+
+      """)
+  })
+}
+
+test "the relays that saw only the second stage are aligned with each other" with scenarios {
+  scenarios.run(main, autostart: false, () => {
+    add_record("incomer", 10, Relay {
+      ..incomer([short_circuit()]),
+      line_hertz: 60.0,
+      rate: 960.0,
+      samples: 211,
+    })
+
+    add_record("feeder", 15, Relay {
+      ..leaking_feeder(-12_500),
+      line_hertz: 60.0,
+      rate: 1200.0,
+      samples: 264,
+    })
+
+    voltages: List<Wave> = [supply(), sag(0.4, 0, 80_000)]
+    add_record("pumps", 3, Relay {
+      voltages,
+      opens: 110_000,
+      line_hertz: 60.0,
+      rate: 720.0,
+      samples: 158,
+    })
+
+    expect run_command("incomer.cfg feeder.cfg pumps.cfg -o all.csv") == reported("""
+      Clocks:
+        Recording  Relay       Fault by its own clock      Correction (s)
+        incomer    St incomer  2026-12-04T03:20:09.999912       reference
+        feeder     St feeder   not clear                        unaligned
+        pumps      St pumps    2026-12-04T03:20:02.999738       +7.000174
+
+      Unaligned, and left on their own clocks:
+        feeder: a much larger disturbance follows the first, and either could be the fault
+
+      Breaker openings, in ms after the fault began:
+        Order  Breaker      Seen open  Earliest   Latest
+        1      incomer:52A     90.105    88.542   91.846
+        2      pumps:52A      110.418   108.334  112.910
+
+      Breaker openings in feeder (unaligned), with no known order against other recordings:
+        Order  Breaker     Seen open, by its own clock
+        1      feeder:52A  2026-12-04T03:20:15.080433
+
+      """)
+  })
+}
+
+test "a voltage that a breaker cuts isn't a second beginning" with scenarios {
+  scenarios.run(main, autostart: false, () => {
+    voltages: List<Wave> = [Wave { ..supply(), until: 80_000 }]
+    add_record("feeder", 15, Relay { ..feeder([short_circuit()]), voltages })
+    add_record("incomer", 10, incomer([short_circuit()]))
+    expect run_command("feeder.cfg incomer.cfg -o all.csv") == reported("""
+      Clocks:
+        Recording  Relay       Fault by its own clock      Correction (s)
+        feeder     St feeder   2026-12-04T03:20:15.000100       reference
+        incomer    St incomer  2026-12-04T03:20:10.000100       +5.000000
+
+      Breaker openings, in ms after the fault began:
+        Order  Breaker      Seen open  Earliest  Latest
+        1      feeder:52A      80.500    79.000  82.093
+        2      incomer:52A     90.500    89.000  92.158
+
+      """)
+  })
+}
+
+fn spreading(wave: Wave) -> List<Wave> {
+  [Wave { ..wave, phases: [0, 1] }, Wave { ..wave, phases: [2], from: 20_000 }]
+}
+
+test "a fault that spreads from two phases to three stays aligned" with scenarios {
+  scenarios.run(main, autostart: false, () => {
+    fault = spreading(short_circuit())
+    near = [supply()] + spreading(sag(0.4, 0, 80_000))
+    far = [supply()] + spreading(sag(0.3, 0, 80_000))
+    add_record("feeder", 15, Relay { ..feeder(fault), voltages: near })
+    add_record("incomer", 10, Relay { ..incomer(fault), voltages: far })
+    expect run_command("feeder.cfg incomer.cfg -o all.csv") == reported("""
+      Clocks:
+        Recording  Relay       Fault by its own clock      Correction (s)
+        feeder     St feeder   2026-12-04T03:20:15.000100       reference
+        incomer    St incomer  2026-12-04T03:20:10.000100       +5.000000
+
+      Breaker openings, in ms after the fault began:
+        Order  Breaker      Seen open  Earliest  Latest
+        1      feeder:52A      80.500    79.000  82.093
+        2      incomer:52A     90.500    89.000  92.158
+
+      """)
+  })
+}
+
+test "a fault that starts at once stays aligned at four samples a cycle" with scenarios {
+  scenarios.run(main, autostart: false, () => {
+    slow = Relay { ..feeder([short_circuit()]), phases: 1, rate: 200.0, samples: 44 }
+    add_record("feeder", 15, Relay { ..slow, angle: short_circuit().lag })
+    add_record("incomer", 10, incomer([short_circuit()]))
+    expect run_command("feeder.cfg incomer.cfg -o all.csv") == reported("""
+      Clocks:
+        Recording  Relay       Fault by its own clock      Correction (s)
+        feeder     St feeder   2026-12-04T03:20:15.002100       reference
+        incomer    St incomer  2026-12-04T03:20:10.000100       +5.002000
+
+      Breaker openings, in ms after the fault began:
+        Order  Breaker      Seen open  Earliest  Latest
+        1-2    feeder:52A      82.500    75.000  90.168
+        1-2    incomer:52A     90.500    89.000  92.158
+        No known order: feeder:52A and incomer:52A
+
+      """)
   })
 }

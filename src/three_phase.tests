@@ -1,0 +1,90 @@
+// Makes up what a relay records on a three-phase supply, where several things may happen in turn.
+// Times are microseconds after the fault that every relay sees.
+import math { tau }
+import random
+import ./clock { Instant }
+import ./description { Unit }
+import ./recording { Analog, Recording, Status }
+
+// A channel reads the sum of its waves.
+pub data Wave {
+  peak: F64,
+  from: Int = -1_000_000,
+  until: Int = 1_000_000,
+  phases: List<Int> = [0, 1, 2],
+  lag: F64 = 0.0,
+  offset: F64 = 0.0,  // 1 is the whole DC offset that lets the wave start from zero
+}
+
+pub fn load(amperes: F64, until: Int) -> Wave {
+  Wave { peak: amperes * 2.0.sqrt(), until, lag: 0.5 }
+}
+
+// The current of a fault, or of a motor starting.
+pub fn surge(amperes: F64, from: Int, until: Int, x_over_r: F64 = 8.0) -> Wave {
+  Wave { peak: amperes * 2.0.sqrt(), from, until, lag: x_over_r.atan(), offset: 1.0 }
+}
+
+pub fn supply() -> Wave { Wave { peak: 8981.0 } }
+
+pub fn sag(depth: F64, from: Int, until: Int) -> Wave {
+  Wave { peak: -depth * supply().peak, from, until }
+}
+
+// A relay has no channels for a list of waves that's empty.
+pub data Relay {
+  fault: Instant = 0,  // by its own clock
+  lead: Int = 70_400,  // how long before the fault it began to record
+  samples: Size = 220,
+  rate: F64 = 1000.0,
+  line_hertz: F64 = 50.0,
+  angle: F64 = 1.0,
+  noise: F64 = 0.0,  // in counts
+  seed: u64 = 1,
+  phases: Int = 3,
+  currents: List<Wave> = [],
+  earth: List<Wave> = [],
+  voltages: List<Wave> = [],
+  opens: Int = 80_000,
+}
+
+fn Relay.level(self, wave: Wave, phase: Int, at: F64) -> F64 {
+  if not (wave.phases.has(phase) and F64(wave.from) <= at < F64(wave.until)) { return 0.0 }
+  speed = tau * @line_hertz / 1e6
+  first = @angle + speed * F64(wave.from) - wave.lag - tau * F64(phase) / 3.0
+  turned = speed * (at - F64(wave.from))
+  decay = if wave.lag > 0.0 { (-turned / wave.lag.tan()).exp() } else { 0.0 }
+  wave.peak * ((first + turned).sin() - wave.offset * first.sin() * decay)
+}
+
+fn Relay.time(self, sample: Int) -> F64 { F64(sample) * 1e6 / @rate - F64(@lead) }
+
+pub fn Relay.recording(self) -> Recording {
+  var channels = List<(Text, Unit, F64, Int, List<Wave>)>()
+  for p in 0..@phases {
+    channels.push(("I{Char("ABC"[p])}", :amperes, 1.0, p, @currents))
+  }
+
+  channels.push(("IN", :amperes, 0.01, 0, @earth))
+  for p in 0..@phases {
+    channels.push(("V{Char("ABC"[p])}", :volts, 1.0, p, @voltages))
+  }
+
+  var analogs = List<Analog>(), rng = random.new(@seed)
+  for (name, unit, resolution, phase, waves) in channels {
+    if waves.is_empty() { continue }
+    values = List.filled_by(@samples, i => {
+      level = waves.sum(wave => @level(wave, phase, @time(i)))
+      some((level / resolution + @noise * rng.normal()).round() * resolution)
+    })
+
+    analogs.push(Analog { name, unit, skew: 0, resolution, values })
+  }
+
+  times: List<Instant> = List.filled_by(@samples, i => {
+    @fault + (@time(i).round().to_int() else panic("a recording is short"))
+  })
+
+  statuses: List<Status> = [Status { name: "52A", states: times.map(at => at < @fault + @opens) }]
+  Recording { station: "St", device: "7", line_hertz: @line_hertz, times, analogs, statuses }
+}
