@@ -329,15 +329,11 @@ test "a voltage that a breaker cuts isn't a second beginning" with scenarios {
   })
 }
 
-fn spreading(wave: Wave) -> List<Wave> {
-  [Wave { ..wave, phases: [0, 1] }, Wave { ..wave, phases: [2], from: 20_000 }]
-}
-
 test "a fault that spreads from two phases to three stays aligned" with scenarios {
   scenarios.run(main, autostart: false, () => {
-    fault = spreading(short_circuit())
-    near = [supply()] + spreading(sag(0.4, 0, 80_000))
-    far = [supply()] + spreading(sag(0.3, 0, 80_000))
+    fault = short_circuit().spreading(20_000)
+    near = [supply()] + sag(0.4, 0, 80_000).spreading(20_000)
+    far = [supply()] + sag(0.3, 0, 80_000).spreading(20_000)
     add_record("feeder", 15, Relay { ..feeder(fault), voltages: near })
     add_record("incomer", 10, Relay { ..incomer(fault), voltages: far })
     expect run_command("feeder.cfg incomer.cfg -o all.csv") == reported("""

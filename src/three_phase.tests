@@ -31,6 +31,11 @@ pub fn sag(depth: F64, from: Int, until: Int) -> Wave {
   Wave { peak: -depth * supply().peak, from, until }
 }
 
+// Starts on two phases, and reaches the third at `from`.
+pub fn Wave.spreading(self, from: Int) -> List<Wave> {
+  [Wave { ..self, phases: [0, 1] }, Wave { ..self, phases: [2], from }]
+}
+
 // A relay has no channels for a list of waves that's empty.
 pub data Relay {
   fault: Instant = 0,  // by its own clock
@@ -57,7 +62,7 @@ fn Relay.level(self, wave: Wave, phase: Int, at: F64) -> F64 {
   wave.peak * ((first + turned).sin() - wave.offset * first.sin() * decay)
 }
 
-fn Relay.time(self, sample: Int) -> F64 { F64(sample) * 1e6 / @rate - F64(@lead) }
+fn Relay.time(self, sample: Int) -> F64 { (F64(sample) * 1e6 / @rate).round() - F64(@lead) }
 
 pub fn Relay.recording(self) -> Recording {
   var channels = List<(Text, Unit, F64, Int, List<Wave>)>()
@@ -82,7 +87,7 @@ pub fn Relay.recording(self) -> Recording {
   }
 
   times: List<Instant> = List.filled_by(@samples, i => {
-    @fault + (@time(i).round().to_int() else panic("a recording is short"))
+    @fault + (@time(i).to_int() else panic("a recording is short"))
   })
 
   statuses: List<Status> = [Status { name: "52A", states: times.map(at => at < @fault + @opens) }]

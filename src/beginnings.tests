@@ -1,0 +1,150 @@
+// Draws faults whose true beginnings are known, and checks which recordings may set a clock.
+import math { tau }
+import random
+import ./breakers
+import ./contacts { Choices }
+import ./disturbance { Finding }
+import ./three_phase { Relay, Wave, load, sag, supply, surge }
+import ./timeline { Source }
+
+fn between(edit rng: random.Rng, low: F64, high: F64) -> F64 { low + (high - low) * rng.float() }
+
+fn micros(relay: Relay, cycles: F64) -> Int {
+  (cycles * 1e6 / relay.line_hertz).ceil().to_int() else panic("a recording is short")
+}
+
+fn per_cycle(relay: Relay) -> F64 { relay.rate / relay.line_hertz }
+
+// A relay with no channels yet. Half of them take only 4 to 12 samples a cycle.
+fn any_relay(edit rng: random.Rng) -> Relay {
+  line_hertz = [50.0, 60.0][rng.below(2)]
+  density = if rng.chance(0.5) {
+    between(edit rng, 4.0, 12.0)
+  } else {
+    between(edit rng, 12.0, 64.0)
+  }
+
+  rate = line_hertz * (if rng.chance(0.5) { density.floor() } else { density })
+  Relay {
+    fault: rng.between(1 << 30, 1 << 50),
+    lead: rng.between(170_000, 180_000),
+    samples: (0.33 * rate).ceil().to_int(0, 2000) else panic("a recording is short"),
+    rate,
+    line_hertz,
+    angle: tau * rng.float(),
+    noise: rng.float(),
+    seed: rng.next(),
+    phases: [1, 3][rng.below(2)],
+  }
+}
+
+fn any_fault(edit rng: random.Rng, until: Int) -> Wave {
+  x_over_r = between(edit rng, -2.0, 4.0).exp()
+  fault = surge(between(edit rng, 4000.0, 12_000.0), 0, until, x_over_r)
+  Wave { ..fault, offset: if rng.chance(0.7) { 1.0 } else { rng.float() } }
+}
+
+// Half a cycle or more, even as the samples place it: a slow relay may take a few to show the first
+// beginning. Most gaps are close to that, where two beginnings are hardest to tell from one.
+fn any_gap(edit rng: random.Rng, relay: Relay) -> Int {
+  samples = if per_cycle(relay) < 16.0 { 3.0 } else { 1.0 }
+  micros(relay, 0.5 + samples / per_cycle(relay) + 4.0 * rng.float().powi(3))
+}
+
+fn finding(relay: Relay) -> Finding { disturbance.find(relay.recording()) }
+
+// A slow relay has so few samples in half a cycle that three healthy phases can seem unequal, and a
+// sag is then taken for their recovery. That's decided before a second beginning is looked for.
+fn has_one_beginning(relay: Relay) -> Bool {
+  match finding(relay) {
+    :found(onset) => onset.earliest <= relay.fault <= onset.latest
+    :unclear(doubt) => doubt is :not_a_fault and per_cycle(relay) < 20.0
+  }
+}
+
+// Joins `relay` with one that saw only the fault, and whose breaker opened `delay` after its own.
+fn is_told_false_order(relay: Relay, delay: Int) -> Bool {
+  opens = relay.opens + delay
+  other = Relay { currents: [load(600.0, opens), surge(4000.0, 0, opens)], opens }
+  sources = [relay, other].map(each => {
+    Source { name: "relay", finding: finding(each), recording: each.recording() }
+  })
+
+  events = breakers.survey(timeline.align(sources), Choices {}).events
+  [first, second] = events.sorted_by(event => event.opening.recording) else panic("both opened")
+  second.opening.is_known_before(first.opening)
+}
+
+test "whatever comes before a much larger current, no false order is told" (seed: u64) {
+  var rng = random.new(seed), relay = any_relay(edit rng)
+  gap = any_gap(edit rng, relay)
+  relay.currents = [load(100.0, 80_000), any_fault(edit rng, 80_000)]
+  match rng.below(3) {
+    0 => relay.earth = [surge(10.0, -gap, 80_000, x_over_r: 0.1)]
+    1 => relay.currents.push(surge(400.0, -gap, 80_000))
+    else => relay.voltages = [supply(), sag(0.4, -gap, 80_000)]
+  }
+
+  expect not is_told_false_order(relay, gap / 4)
+  if per_cycle(relay) >= 20.0 { expect finding(relay) == :unclear(:two_faults) }
+}
+
+test "a fault that starts at once has one beginning, at any angle, offset and rate" (seed: u64) {
+  var rng = random.new(seed), relay = any_relay(edit rng)
+  cleared = rng.between(25_000, 150_000)
+  relay.currents = [load(600.0 * rng.float(), cleared), any_fault(edit rng, cleared)]
+  if rng.chance(0.7) {
+    relay.voltages = [supply(), sag(rng.float().powi(2), 0, cleared)]
+  }
+
+  expect has_one_beginning(relay)
+}
+
+test "a fault that spreads to a third phase has one beginning" (seed: u64) {
+  var rng = random.new(seed), relay = Relay { ..any_relay(edit rng), phases: 3 }
+  from = any_gap(edit rng, relay)
+  relay.currents = [load(200.0, 140_000)] + any_fault(edit rng, 140_000).spreading(from)
+  relay.voltages = [supply()] + sag(0.4, 0, 140_000).spreading(from)
+  expect has_one_beginning(relay)
+}
+
+fn each_angle() -> F64 { tau * F64(each(0..24)) / 24.0 }
+
+test "a larger current is a second beginning after half a cycle, but not after a quarter" {
+  (gap, is_aligned) = each((10_000, false), (5000, true))
+  var relay = Relay { angle: each_angle(), rate: each(400.0, 1000.0, 4000.0), samples: 600 }
+  relay.currents = [load(100.0, 80_000), surge(4000.0, 0, 80_000)]
+  if each(true, false) {
+    relay.earth = [surge(10.0, -gap, 80_000, x_over_r: 0.1)]
+  } else {
+    relay.currents.push(surge(400.0, -gap, 80_000))
+  }
+
+  expect if is_aligned {
+    finding(relay) is :found(_)
+  } else {
+    finding(relay) is :unclear(:two_faults)
+  }
+}
+
+test "a later current has to be over three times as large" {
+  (times, from) = (each(2.9, 3.1), each(10_000, 30_000, 60_000))
+  currents: List<Wave> = [
+    Wave { peak: 200.0 },
+    Wave { peak: 800.0, from: 0 },
+    Wave { peak: 1000.0 * (times - 1.0), from },
+  ]
+  found = finding(Relay { angle: each_angle(), currents })
+  expect if times < 3.0 { found is :found(_) } else { found is :unclear(:two_faults) }
+}
+
+test "missed readings as a fault begins don't make it two" {
+  relay = Relay { angle: each_angle(), currents: [load(100.0, 80_000), surge(4000.0, 0, 80_000)] }
+  var recording = relay.recording()
+  (from, until) = each((62, 72), (73, 76), (53, 60))
+  for edit analog in recording.analogs {
+    for i in from..until { analog.values[i] = none }
+  }
+
+  expect disturbance.find(recording) is :found(_)
+}
