@@ -25,9 +25,10 @@
   the noise, for a third of a cycle. It needs about two steady cycles before it, and one after.
 - Only channels in volts or amperes are searched. Other units are scaled and copied. That includes
   "MV", which could mean mega or milli.
-- A recording is also unaligned if its first change is current stopping or voltage recovering, if a
-  current over three times as large comes two or more cycles later, if the start can't be placed
-  within two cycles, or if it has no line frequency.
+- A recording is also unaligned if its first change is current stopping or voltage recovering, if the
+  start can't be placed within two cycles, or if it has no line frequency.
+- Failing those, it's unaligned if a current over three times as large comes half a cycle or more
+  after its first disturbance.
 - Two openings in one recording have a known order if they're in different samples.
 - Every opening is listed, including a reclose's or a bouncing contact's. A breaker whose 52A and 52B
   are both recorded is listed once for each.

@@ -28,7 +28,7 @@ pub fn find(recording: Recording) -> Finding {
   if F64(onset.width()) > 2.0 * cycle { return :unclear(:blurred) }
   if F64(recording.end() - onset.latest) < cycle { return :unclear(:cut_short) }
   if not is_fault(waves, onsets, onset.latest, cycle) { return :unclear(:not_a_fault) }
-  if has_larger_sequel(waves, onset.latest) { return :unclear(:two_faults) }
+  if has_larger_sequel(waves, onsets, onset, cycle) { return :unclear(:two_faults) }
   :found(onset)
 }
 
@@ -70,20 +70,38 @@ fn balanced_count(sizes: [F64]) -> Int {
   sizes.count(size => sizes.count(other => (other - size).abs() < 0.1 * size) >= 3)
 }
 
-// The first disturbance may be a motor starting, which other relays didn't see.
-fn has_larger_sequel(waves: [Waveform], at: Int) -> Bool {
-  first = peak(all_pairs(waves, :amperes, at, -1.0, 2.0))
-  waves.any(wave => {
-    later = peak(wave.pairs_after(at, 2.0, F64.infinity()))
-    wave.unit is :amperes and later > 3.0 * first and later > 10.0 * wave.resolution
-  })
+// The first disturbance may be a motor starting or a leak to earth, which other relays didn't see.
+fn has_larger_sequel(waves: [Waveform], onsets: [Onset?], first: Onset, cycle: F64) -> Bool {
+  at = first.latest
+
+  // A DC offset can hold one fault's current under a third of its peak for 150 degrees, so the
+  // first half cycle has to take in a reading beyond that. As that may already be a second fault's,
+  // look again with the shortest half cycle. By 130 degrees, one fault shows a sixth of its peak.
+  for (began, degrees, ratio) in [(first.likeliest, 150.0, 3.0), (first.earliest, 130.0, 6.0)] {
+    half_cycle = F64(began - at) / cycle + 0.5
+    var early = 0.0, late = 0.0
+    for i, wave in waves {
+      if wave.unit is not :amperes { continue }
+      end = if onsets[i] is some(own) and own.follows(first, cycle) {
+        min(F64(own.likeliest - at) / cycle, 0.5)
+      } else {
+        max(wave.past_next_reading(at, degrees / 360.0), half_cycle)
+      }
+
+      early = max(early, wave.peak_after(at, -1.0, end))
+      later = wave.peak_after(at, end, F64.infinity())
+      if later > 10.0 * wave.resolution { late = max(late, later) }
+    }
+
+    if late > ratio * early { return true }
+  }
+
+  false
 }
 
 fn all_pairs(waves: [Waveform], unit: Unit, at: Int, from: F64, until: F64) -> List<Pair> {
   waves.flat_map(wave => if wave.unit == unit { wave.pairs_after(at, from, until) } else { [] })
 }
-
-fn peak(pairs: [Pair]) -> F64 { pairs.map(pair => pair.now.abs()).max() else 0.0 }
 
 // These compare root-mean-square values with those of the cycle before.
 fn rises(pairs: [Pair]) -> Bool { size_now(pairs) > 1.05 * size_before(pairs) }

@@ -14,12 +14,19 @@ pub data Onset { earliest: Int, likeliest: Int, latest: Int } where earliest <= 
 
 pub fn Onset.width(self) -> Int { @latest - @earliest }
 
+// Whether this may have begun half a cycle or more after `first`. At a slow rate the margin alone
+// is that wide, so the channel must also have stayed quiet for a quarter of a cycle.
+pub fn Onset.follows(self, first: Onset, cycle: F64) -> Bool {
+  F64(@likeliest - first.earliest) >= 0.5 * cycle and F64(@likeliest - first.latest) > 0.25 * cycle
+}
+
 // A reading, and what the channel read a cycle before it.
 pub data Pair { now: F64, before: F64 }
 
 pub type Waveform {
   pub readonly unit: Unit,
   times: [Instant],
+  values: [F64?],
   cycle: F64,  // in microseconds
   skew: Int,
   pub readonly resolution: F64,
@@ -44,6 +51,7 @@ pub fn Waveform.new(analog: Analog, times: [Instant], cycle: F64) -> Waveform {
   Waveform {
     unit: analog.unit,
     times,
+    values: analog.values,
     cycle,
     skew: analog.skew,
     resolution: analog.resolution,
@@ -158,4 +166,21 @@ pub fn Waveform.pairs_after(self, at: Int, from: F64, until: F64) -> List<Pair> 
   first = @times.partition_point(time => F64(time - at) < from * @cycle)
   end = @times.partition_point(time => F64(time - at) < until * @cycle)
   @pairs[first..end].filter_map(pair => pair)
+}
+
+// Returns the size of the largest reading from one number of cycles after `at` until another.
+pub fn Waveform.peak_after(self, at: Int, from: F64, until: F64) -> F64 {
+  readings = @values[@reading_after(at, from)..@reading_after(at, until)]
+  readings.filter_map(value => value?.abs()).max() else 0.0
+}
+
+// Lengthens a number of cycles after `at` just enough to take in the next reading, unless there's
+// a gap in the samples.
+pub fn Waveform.past_next_reading(self, at: Int, cycles: F64) -> F64 {
+  next = @times.get(@reading_after(at, cycles)) else return cycles
+  min(F64(next + @skew + 1 - at) / @cycle, cycles + 1.0 / 3.0)
+}
+
+fn Waveform.reading_after(self, at: Int, cycles: F64) -> Int {
+  @times.partition_point(time => F64(time + @skew - at) < cycles * @cycle)
 }
