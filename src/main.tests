@@ -371,3 +371,35 @@ test "a fault that starts at once stays aligned at four samples a cycle" with sc
       """)
   })
 }
+
+test "a motor that starts before a fault elsewhere is left unaligned" with scenarios {
+  scenarios.run(main, autostart: false, () => {
+    add_record("feeder", 15, feeder([short_circuit()]))
+    add_record("pumps", 3, Relay {
+      lead: 170_400,
+      samples: 320,
+      currents: [three_phase.load(100.0, 60_000), surge(400.0, -100_000, 60_000)],
+      voltages: [supply(), sag(0.4, 0, 80_000)],
+      opens: 60_000,
+    })
+
+    expect run_command("feeder.cfg pumps.cfg -o all.csv") == reported("""
+      Clocks:
+        Recording  Relay      Fault by its own clock      Correction (s)
+        feeder     St feeder  2026-12-04T03:20:15.000100       reference
+        pumps      St pumps   not clear                        unaligned
+
+      Unaligned, and left on their own clocks:
+        pumps: a voltage sag follows the first disturbance, and either could be the fault
+
+      Breaker openings, in ms after the fault began:
+        Order  Breaker     Seen open  Earliest  Latest
+        1      feeder:52A     80.500    79.000  82.093
+
+      Breaker openings in pumps (unaligned), with no known order against other recordings:
+        Order  Breaker    Seen open, by its own clock
+        1      pumps:52A  2026-12-04T03:20:03.060600
+
+      """)
+  })
+}
