@@ -58,7 +58,7 @@ fn finding(relay: Relay) -> Finding { disturbance.find(relay.recording()) }
 fn has_one_beginning(relay: Relay) -> Bool {
   match finding(relay) {
     :found(onset) => onset.earliest <= relay.fault <= onset.latest
-    :unclear(doubt) => doubt is :not_a_fault and per_cycle(relay) < 20.0
+    :unclear(doubt) => doubt is :not_a_fault and per_cycle(relay) < 24.0
   }
 }
 
@@ -86,7 +86,7 @@ test "whatever comes before a much larger current, no false order is told" (seed
   }
 
   expect not is_told_false_order(relay, gap / 4)
-  if per_cycle(relay) >= 20.0 { expect finding(relay) == :unclear(:two_faults) }
+  if per_cycle(relay) >= 24.0 { expect finding(relay) == :unclear(:two_faults) }
 }
 
 test "a fault that starts at once has one beginning, at any angle, offset and rate" (seed: u64) {
@@ -147,4 +147,101 @@ test "missed readings as a fault begins don't make it two" {
   }
 
   expect disturbance.find(recording) is :found(_)
+}
+
+fn is_unaligned_by_sag(relay: Relay) -> Bool {
+  finding(relay) is :unclear(doubt) and doubt.reason.starts_with("a voltage sag follows")
+}
+
+test "whatever current comes before a sag, no false order is told" (seed: u64) {
+  var rng = random.new(seed), relay = any_relay(edit rng)
+  gap = any_gap(edit rng, relay)
+  phases = List.filled_by(rng.between(1, 3), phase => phase)
+  relay.opens = rng.between(30_000 - gap, 100_000)
+  relay.currents = [load(100.0, relay.opens)]
+  relay.voltages = [supply(), Wave { ..sag(between(edit rng, 0.25, 0.8), 0, 80_000), phases }]
+  if rng.chance(0.3) {
+    relay.earth = [surge(10.0, -gap, relay.opens, x_over_r: 0.1)]
+  } else {
+    relay.currents.push(surge(400.0, -gap, relay.opens))
+    if rng.chance(0.5) {
+      relay.voltages.push(sag(0.05 * rng.float(), -gap, relay.opens))
+    }
+  }
+
+  expect not is_told_false_order(relay, gap / 4)
+  if per_cycle(relay) >= 24.0 { expect is_unaligned_by_sag(relay) }
+}
+
+test "a fault whose supply is cut has one beginning, however the poles open" (seed: u64) {
+  var rng = random.new(seed), relay = any_relay(edit rng)
+  fault = any_fault(edit rng, 0)
+  cut = rng.between(25_000, 160_000)  // It may be as the recording ends.
+  is_cleared_first = rng.chance(0.5)
+  for phase in 0..3 {
+    until = cut + micros(relay, 0.5 * rng.float())
+    cleared = if is_cleared_first { 25_000 } else { until }
+    relay.currents.push(Wave { ..load(200.0, until), phases: [phase] })
+    relay.currents.push(Wave { ..fault, until: cleared, phases: [phase] })
+    relay.voltages.push(Wave { ..supply(), until, phases: [phase] })
+  }
+
+  expect has_one_beginning(relay)
+}
+
+// Their motor starts `gap` before the fault, and `changes` are added to a healthy supply.
+fn pumps(gap: Int, changes: List<Wave>) -> Relay {
+  Relay {
+    angle: each_angle(),
+    lead: 170_400,
+    samples: 320,
+    currents: [load(100.0, 80_000), surge(400.0, -gap, 80_000)],
+    voltages: [supply()] + changes,
+  }
+}
+
+test "a sag is a second beginning after half a cycle, but not after a quarter" {
+  depth = each(0.15, 0.4)
+  expect is_unaligned_by_sag(pumps(10_000, [sag(depth, 0, 80_000)]))
+  expect finding(pumps(5000, [sag(depth, 0, 80_000)])) is :found(_)
+}
+
+test "a sag counts even if it's brief, or the recording ends during it" {
+  expect is_unaligned_by_sag(pumps(100_000, [sag(0.4, 0, 10_000)]))
+  expect is_unaligned_by_sag(Relay { ..pumps(100_000, [sag(0.4, 0, 80_000)]), samples: 188 })
+}
+
+test "a slight dip or a swell isn't a sag" {
+  expect finding(pumps(100_000, [sag(each(0.08, -0.3), 0, 80_000)])) is :found(_)
+}
+
+test "a sag isn't a second beginning if a voltage had already changed" {
+  (depth, from) = each((0.3, -100_000), (-0.3, -50_000))
+  earlier = Wave { ..sag(depth, from, 80_000), phases: [0] }
+  expect finding(pumps(100_000, [earlier, sag(0.4, 0, 80_000)])) is :found(_)
+}
+
+test "a voltage that collapses while current flows wasn't cut by a breaker" {
+  expect is_unaligned_by_sag(pumps(100_000, [sag(0.97, 0, 80_000)]))
+}
+
+test "after the current stops, a voltage that dies away was cut, but one that recovers sagged" {
+  steps = List.filled_by(10, i => sag(0.1, 8000 * i, 1_000_000))
+  currents: List<Wave> = [load(100.0, 0), surge(400.0, -100_000, 0)]
+  expect finding(Relay { ..pumps(100_000, steps), currents }) is :found(_)
+  recovering = steps.first_items(5).map(step => Wave { ..step, until: 80_000 })
+  expect is_unaligned_by_sag(Relay { ..pumps(100_000, recovering), currents })
+}
+
+test "a larger current is the reason given, if a sag comes with it" {
+  var relay = pumps(each(20_000, 100_000), [sag(0.4, 0, 80_000)])
+  relay.currents.push(surge(4000.0, 0, 80_000))
+  expect finding(relay) == :unclear(:two_faults)
+}
+
+// Times are rounded, so half a cycle may hold just one of these samples.
+test "a sag isn't taken for a cut because a slow relay read the voltage near zero" {
+  currents: List<Wave> = [load(100.0, 0), surge(400.0, -100_000, 0)]
+  relay = Relay { ..pumps(100_000, [sag(0.6, 0, 80_000)]), currents, line_hertz: 60.0, rate: 240.0 }
+  expect is_unaligned_by_sag(Relay { ..relay, phases: 1, lead: 170_400 + 4167 * each(0..3) })
 }
