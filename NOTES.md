@@ -9,9 +9,15 @@
   that has a clear disturbance sets the clock.
 - **Are the recordings all of one fault?** That's taken on trust, since a relay's clock can be
   years out. The report shows each correction, so that an absurd one can be seen.
+- **Two beginnings, or one, where the samples can't tell?** Both "a plain fault stays aligned" and
+  "half a cycle apart is two" can't hold exactly, since a beginning falls between samples. So the half
+  cycle is good to about a sample either way, or three at under 16 samples a cycle. And at four
+  samples a cycle, a plain fault whose voltage sags but whose current happens to be unchanged at
+  both of its first two samples is taken for two.
 
 ## Rules that must always hold
-1. I'm never told that one breaker opened before another unless the samples show it.
+1. I'm never told that one breaker opened before another unless the samples show it, within
+   README.md's limit on two beginnings.
 2. An on/off channel only ever shows the state that its relay last sampled.
 3. A recording with no clear disturbance keeps its own clock, and is marked unaligned.
 4. The fault is at the same moment in every aligned recording, and none is stretched.
@@ -19,6 +25,9 @@
    time that a relay didn't record.
 6. Every opening that a breaker's contact recorded is reported, and no other.
 7. My recordings are never overwritten, and a damaged one is refused and not guessed at.
+8. A recording with two beginnings keeps its own clock, is marked unaligned, and never sets the
+   others' clock.
+9. A fault that starts at once isn't taken for two, at any angle, DC offset or sample rate.
 
 ## Other rules
 - A change is clear if it differs from the cycle before by a tenth of the steady peak and ten times
@@ -27,8 +36,14 @@
   "MV", which could mean mega or milli.
 - A recording is also unaligned if its first change is current stopping or voltage recovering, if the
   start can't be placed within two cycles, or if it has no line frequency.
-- Failing those, it's unaligned if a current over three times as large comes half a cycle or more
-  after its first disturbance.
+- Those reasons come before two beginnings, and a larger current comes before a sag.
+- A later sag is the first clear change in any voltage, if one of those that changed is 5% lower over
+  the next cycle. A voltage that dips under a tenth at the first disturbance is still steady, but the
+  sag has to be three times that dip.
+- A breaker cut the supply if the voltages that changed fall under a tenth, or keep falling and never
+  recover, and the current falls to a third, or is under a tenth of the first disturbance's. A voltage
+  that collapses while current flows is a sag. One that falls in a recording's last half cycle is
+  taken as cut.
 - Two openings in one recording have a known order if they're in different samples.
 - Every opening is listed, including a reclose's or a bouncing contact's. A breaker whose 52A and 52B
   are both recorded is listed once for each.

@@ -11,6 +11,7 @@ pub table Doubt | reason: Str {
   cut_short     | "it ends within a cycle of the disturbance"
   not_a_fault   | "its first change looks like a breaker opening, not a fault beginning"
   two_faults    | "a much larger disturbance follows the first, and either could be the fault"
+  later_sag     | "a voltage sag follows the first disturbance, and either could be the fault"
 }
 
 pub type Finding = found(Onset) | unclear(Doubt)
@@ -22,14 +23,18 @@ pub fn find(recording: Recording) -> Finding {
     .filter(analog => analog.unit is :volts | :amperes)
     .map(analog => Waveform(analog, recording.times, cycle))
   onsets = waves.map(wave => wave.onset())
-  onset = onsets.filter_map(each => each).min_by(each => (each.latest, each.width()))
-    else return :unclear(:no_change)
+  onset = soonest(onsets) else return :unclear(:no_change)
 
   if F64(onset.width()) > 2.0 * cycle { return :unclear(:blurred) }
   if F64(recording.end() - onset.latest) < cycle { return :unclear(:cut_short) }
   if not is_fault(waves, onsets, onset.latest, cycle) { return :unclear(:not_a_fault) }
   if has_larger_sequel(waves, onsets, onset, cycle) { return :unclear(:two_faults) }
+  if has_later_sag(waves, onset, cycle) { return :unclear(:later_sag) }
   :found(onset)
+}
+
+fn soonest(onsets: [Onset?]) -> Onset? {
+  onsets.filter_map(each => each).min_by(each => (each.latest, each.width()))
 }
 
 // A relay that triggers late records only the end of a fault, and one downstream may notice only
@@ -97,6 +102,43 @@ fn has_larger_sequel(waves: [Waveform], onsets: [Onset?], first: Onset, cycle: F
   }
 
   false
+}
+
+// A fault on another feeder draws no current here, and shows only as a sag.
+fn has_later_sag(waves: [Waveform], first: Onset, cycle: F64) -> Bool {
+  onsets = waves.map(wave => if wave.unit is :volts { wave.onset(earlier: first) } else { none })
+  second = soonest(onsets) else return false
+  at = second.latest
+  if F64(at - first.latest) < 0.5 * cycle and not second.follows(first, cycle) { return false }
+
+  var changed = List<Waveform>()
+  for i, wave in waves {
+    if onsets[i] is some(own) and not own.follows(second, cycle) { changed.push(wave) }
+  }
+
+  is_cut = current_is_cut(waves, first, at) and voltage_dies(changed, at)
+  not is_cut and changed.any(wave => falls(wave.pairs_after(at, 0.0, 1.0)))
+}
+
+// Whether most of the current stops at `at`, or already had. A voltage that collapses while it goes
+// on flowing shows a close fault.
+fn current_is_cut(waves: [Waveform], first: Onset, at: Int) -> Bool {
+  left = peak(waves, :amperes, at, 0.75, 1.5)  // By then, all of a breaker's poles have opened.
+  left <= peak(waves, :amperes, at, -1.0, 0.0) / 3.0
+    or left <= 0.1 * peak(waves, :amperes, first.latest, -1.0, 0.5)
+}
+
+// A voltage that's cut off stops, or else keeps falling for good, while motors run down.
+fn voltage_dies(waves: [Waveform], at: Int) -> Bool {
+  left = peak(waves, :volts, at, 0.5, 1.25)  // Half a cycle may hold just one reading, near zero.
+  left < 0.1 * peak(waves, :volts, at, -1.0, 0.0)
+    or (falls(all_pairs(waves, :volts, at, 1.0, 1.75))
+      and peak(waves, :volts, at, 1.75, F64.infinity()) < left)
+}
+
+fn peak(waves: [Waveform], unit: Unit, at: Int, from: F64, until: F64) -> F64 {
+  peaks = waves.map(wave => if wave.unit == unit { wave.peak_after(at, from, until) } else { 0.0 })
+  peaks.max() else 0.0
 }
 
 fn all_pairs(waves: [Waveform], unit: Unit, at: Int, from: F64, until: F64) -> List<Pair> {

@@ -89,17 +89,32 @@ fn Waveform.cycles_between(self, from: Int, to: Int) -> F64 {
 
 // Finds where the first clear and lasting change began. Each sample is judged against the noise up
 // to a quarter of a cycle before it, once half a cycle of that has been seen.
-pub fn Waveform.onset(self) -> Onset? {
+//
+// An `earlier` disturbance may have nudged this channel, as a starting motor dips the voltage. So
+// the noise is only measured before that, or a dip of 5% would hide a sag of 50%. But a change has
+// to be three times the nudge in its first half cycle, so as not to be just more of the same.
+pub fn Waveform.onset(self, earlier: Onset? = none) -> Onset? {
   first = try @pairs.find_where(pair => pair is not none)
-  var noise = @resolution, measured = first
+  slight = clear_share * @steady_peak
+  var noise = @resolution, nudge = 0.0, measured = first
   for i in first..@pairs.size {
     while @cycles_between(measured, i) >= 0.25 {
-      if @typical_change(measured) is some(change) { noise = max(noise, change) }
+      time = @times[measured] + @skew
+      if earlier is some(known) and time >= known.earliest {
+        if F64(time - known.latest) < 0.5 * @cycle
+            and @change(measured) is some(change)
+            and change <= slight {
+          nudge = max(nudge, change)
+        }
+      } else if @typical_change(measured) is some(change) {
+        noise = max(noise, change)
+      }
+
       measured += 1
     }
 
-    clear = max(clear_share * @steady_peak, clear_over_noise * noise)
-    quiet = max(clear / 8.0, 3.0 * noise)
+    clear = max(slight, max(clear_over_noise * noise, 3.0 * nudge))
+    quiet = max(clear / 8.0, max(3.0 * noise, 2.0 * nudge))
     if @cycles_between(first, measured) >= 0.5
         and @change(i) is some(change)
         and change > clear
