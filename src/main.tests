@@ -4,7 +4,7 @@ import server/scenarios {
 }
 import time
 import ./clock
-import ./three_phase { Relay, Wave, sag, supply, surge }
+import ./three_phase { Relay, Wave, earth_fault, sag, supply, surge }
 
 // A relay that takes 8 samples a cycle. Its current jumps at sample `fault`, if there is one, and
 // its breaker opens at sample `opens`. Samples are counted from 0.
@@ -399,6 +399,125 @@ test "a motor that starts before a fault elsewhere is left unaligned" with scena
       Breaker openings in pumps (unaligned), with no known order against other recordings:
         Order  Breaker    Seen open, by its own clock
         1      pumps:52A  2026-12-04T03:20:03.060600
+
+      """)
+  })
+}
+
+// A relay on a 60 Hz supply, which records for 200 ms from `start`.
+fn sixty_hertz(rate: Size, start: Int, opens: Int) -> Relay {
+  Relay { line_hertz: 60.0, angle: 1.4, rate: F64(rate), samples: rate / 5, lead: -start, opens }
+}
+
+// Its breaker clears an earth fault after 300 ms.
+fn earthed_feeder() -> Relay {
+  earth: List<Wave> = [surge(10.0, 0, 300_000, x_over_r: 0.1)]
+  Relay { ..sixty_hertz(960, -70_400, 300_000), samples: 403, earth }
+}
+
+test "the end of an earth fault is left unaligned" with scenarios {
+  scenarios.run(main, autostart: false, () => {
+    voltages = [supply()] + earth_fault(0.9, 0, 300_000)
+    add_record("feeder", 45, earthed_feeder())
+    add_record("pumps", 33, Relay { ..sixty_hertz(960, 228_558, 330_000), voltages })
+    expect run_command("feeder.cfg pumps.cfg -o all.csv") == reported("""
+      Clocks:
+        Recording  Relay      Fault by its own clock      Correction (s)
+        feeder     St feeder  2026-12-04T03:20:44.999912       reference
+        pumps      St pumps   not clear                        unaligned
+
+      Unaligned, and left on their own clocks:
+        pumps: its first change looks like a breaker opening, not a fault beginning
+
+      Breaker openings, in ms after the fault began:
+        Order  Breaker     Seen open  Earliest   Latest
+        1      feeder:52A    300.521   298.959  302.165
+
+      Breaker openings in pumps (unaligned), with no known order against other recordings:
+        Order  Breaker    Seen open, by its own clock
+        1      pumps:52A  2026-12-04T03:20:33.330641
+
+      """)
+  })
+}
+
+test "the end of an earth fault doesn't set the clock, though it's named first" with scenarios {
+  scenarios.run(main, autostart: false, () => {
+    add_record("feeder", 45, earthed_feeder())
+    add_record("pumps", 33, Relay {
+      ..sixty_hertz(480, 225_433, 330_000),
+      currents: [three_phase.load(100.0, 330_000)],
+      voltages: [supply()] + earth_fault(0.6, 0, 300_000),
+    })
+
+    expect run_command("pumps.cfg feeder.cfg -o all.csv") == reported("""
+      Clocks:
+        Recording  Relay      Fault by its own clock      Correction (s)
+        pumps      St pumps   not clear                        unaligned
+        feeder     St feeder  2026-12-04T03:20:44.999912       reference
+
+      Unaligned, and left on their own clocks:
+        pumps: its first change looks like a breaker opening, not a fault beginning
+
+      Breaker openings, in ms after the fault began:
+        Order  Breaker     Seen open  Earliest   Latest
+        1      feeder:52A    300.521   298.959  302.165
+
+      Breaker openings in pumps (unaligned), with no known order against other recordings:
+        Order  Breaker    Seen open, by its own clock
+        1      pumps:52A  2026-12-04T03:20:33.331683
+
+      """)
+  })
+}
+
+test "the beginning of an earth fault is aligned by its voltages" with scenarios {
+  scenarios.run(main, autostart: false, () => {
+    voltages = [supply()] + earth_fault(0.9, 0, 300_000)
+    add_record("feeder", 45, earthed_feeder())
+    add_record("pumps", 33, Relay { ..sixty_hertz(960, -70_400, 330_000), samples: 403, voltages })
+    expect run_command("feeder.cfg pumps.cfg -o all.csv") == reported("""
+      Clocks:
+        Recording  Relay      Fault by its own clock      Correction (s)
+        feeder     St feeder  2026-12-04T03:20:44.999912       reference
+        pumps      St pumps   2026-12-04T03:20:32.999912      +12.000000
+
+      Breaker openings, in ms after the fault began:
+        Order  Breaker     Seen open  Earliest   Latest
+        1      feeder:52A    300.521   298.959  302.165
+        2      pumps:52A     330.730   329.167  332.469
+
+      """)
+  })
+}
+
+fn fast_incomer() -> Relay {
+  currents: List<Wave> = [three_phase.load(600.0, 100_000), short_circuit()]
+  Relay { ..sixty_hertz(1920, -70_400, 100_000), currents }
+}
+
+fn deep_sag() -> List<Wave> { [supply(), sag(0.7, 0, 80_000)] }
+
+test "the end of a three-phase sag is left unaligned" with scenarios {
+  scenarios.run(main, autostart: false, () => {
+    add_record("incomer", 40, fast_incomer())
+    add_record("pumps", 33, Relay { ..sixty_hertz(960, 10_400, 110_000), voltages: deep_sag() })
+    expect run_command("pumps.cfg incomer.cfg -o all.csv") == reported("""
+      Clocks:
+        Recording  Relay       Fault by its own clock      Correction (s)
+        pumps      St pumps    not clear                        unaligned
+        incomer    St incomer  2026-12-04T03:20:40.000173       reference
+
+      Unaligned, and left on their own clocks:
+        pumps: its first change looks like a breaker opening, not a fault beginning
+
+      Breaker openings, in ms after the fault began:
+        Order  Breaker      Seen open  Earliest   Latest
+        1      incomer:52A    100.260    99.480  101.125
+
+      Breaker openings in pumps (unaligned), with no known order against other recordings:
+        Order  Breaker    Seen open, by its own clock
+        1      pumps:52A  2026-12-04T03:20:33.110400
 
       """)
   })

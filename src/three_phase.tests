@@ -31,6 +31,14 @@ pub fn sag(depth: F64, from: Int, until: Int) -> Wave {
   Wave { peak: -depth * supply().peak, from, until }
 }
 
+// On a resistance-earthed supply, a fault on one phase shifts all three by a share of its voltage.
+// The cables' capacitance makes that shift `lag`.
+pub fn earth_fault(depth: F64, from: Int, until: Int, phase: Int = 0, lag: F64 = 0.0) -> List<Wave> {
+  List.filled_by(3, each => {
+    Wave { ..sag(depth, from, until), phases: [each], lag: lag + tau * F64(phase - each) / 3.0 }
+  })
+}
+
 // Starts on two phases, and reaches the third at `from`.
 pub fn Wave.spreading(self, from: Int) -> List<Wave> {
   [Wave { ..self, phases: [0, 1] }, Wave { ..self, phases: [2], from }]
@@ -58,7 +66,7 @@ fn Relay.level(self, wave: Wave, phase: Int, at: F64) -> F64 {
   speed = tau * @line_hertz / 1e6
   first = @angle + speed * F64(wave.from) - wave.lag - tau * F64(phase) / 3.0
   turned = speed * (at - F64(wave.from))
-  decay = if wave.lag > 0.0 { (-turned / wave.lag.tan()).exp() } else { 0.0 }
+  decay = if wave.offset > 0.0 { (-turned / wave.lag.tan()).exp() } else { 0.0 }
   wave.peak * ((first + turned).sin() - wave.offset * first.sin() * decay)
 }
 
