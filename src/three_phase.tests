@@ -39,10 +39,22 @@ pub fn earth_fault(depth: F64, from: Int, until: Int, phase: Int = 0, lag: F64 =
   })
 }
 
+// A fault between `phase` and the next one draws their voltages together.
+pub fn phase_fault(depth: F64, from: Int, until: Int, phase: Int) -> List<Wave> {
+  drop = sag(depth * 0.75.sqrt(), from, until)
+  [
+    Wave { ..drop, phases: [phase], lag: -tau / 12.0 },
+    Wave { ..drop, phases: [(phase + 1) % 3], lag: tau / 12.0 },
+  ]
+}
+
 // Starts on two phases, and reaches the third at `from`.
 pub fn Wave.spreading(self, from: Int) -> List<Wave> {
   [Wave { ..self, phases: [0, 1] }, Wave { ..self, phases: [2], from }]
 }
+
+// The rate changes `after` this many samples.
+pub data NewRate { after: Int, rate: F64 }
 
 // A relay has no channels for a list of waves that's empty.
 pub data Relay {
@@ -50,6 +62,7 @@ pub data Relay {
   lead: Int = 70_400,  // how long before the fault it began to record
   samples: Size = 220,
   rate: F64 = 1000.0,
+  new_rate: NewRate? = none,
   line_hertz: F64 = 50.0,
   angle: F64 = 1.0,
   noise: F64 = 0.0,  // in counts
@@ -70,7 +83,15 @@ fn Relay.level(self, wave: Wave, phase: Int, at: F64) -> F64 {
   wave.peak * ((first + turned).sin() - wave.offset * first.sin() * decay)
 }
 
-fn Relay.time(self, sample: Int) -> F64 { (F64(sample) * 1e6 / @rate).round() - F64(@lead) }
+fn Relay.time(self, sample: Int) -> F64 {
+  micros = if @new_rate is some(next) and sample >= next.after {
+    F64(next.after - 1) * 1e6 / @rate + F64(sample + 1 - next.after) * 1e6 / next.rate
+  } else {
+    F64(sample) * 1e6 / @rate
+  }
+
+  micros.round() - F64(@lead)
+}
 
 pub fn Relay.recording(self) -> Recording {
   var channels = List<(Text, Unit, F64, Int, List<Wave>)>()

@@ -1,0 +1,105 @@
+// Draws faults that begin or end at a known time, and checks that neither is taken for the other.
+import math { tau }
+import random
+import ./disturbance
+import ./recording { Recording }
+import ./three_phase { NewRate, Relay, Wave, earth_fault, load, phase_fault, sag, supply, surge }
+
+const draws = 5  // for each seed, since a wrong answer may need a narrow range of angles
+
+fn between(edit rng: random.Rng, low: F64, high: F64) -> F64 { low + (high - low) * rng.float() }
+
+fn any_per_cycle(edit rng: random.Rng) -> F64 {
+  match rng.below(3) {
+    0 => [4.0, 8.0, 12.0, 16.0][rng.below(4)]
+    1 => F64(rng.between(4, 32))
+    else => 4.0 + 60.0 * rng.float().powi(3)
+  }
+}
+
+// A relay with no channels yet. Half of them change their rate within two cycles of time 0.
+fn any_relay(edit rng: random.Rng) -> Relay {
+  line_hertz = [50.0, 60.0][rng.below(2)]
+  rate = line_hertz * any_per_cycle(edit rng)
+  second_rate = if rng.chance(0.5) { rate } else { line_hertz * any_per_cycle(edit rng) }
+  lead = rng.between(60_000, 80_000)
+  after = sample_count(rate, lead + rng.between(-30_000, 30_000))
+  Relay {
+    lead,
+    samples: after + sample_count(second_rate, 140_000),
+    rate,
+    new_rate: NewRate { after, rate: second_rate },
+    line_hertz,
+    angle: tau * rng.float(),
+    noise: rng.float(),
+    seed: rng.next(),
+  }
+}
+
+fn sample_count(rate: F64, micros: Int) -> Size {
+  (rate * F64(micros) / 1e6).ceil().to_int(0, 2000) else panic("a recording is short")
+}
+
+// What a fault adds to the supply's voltages, and the current that it draws.
+data Fault { voltages: List<Wave>, current: Wave }
+
+// A fault to earth, between two phases, or on one, two or three.
+fn any_fault(edit rng: random.Rng, depth: F64, from: Int, until: Int) -> Fault {
+  phase = rng.below(3)
+  (count, voltages) = match rng.below(5) {
+    0 | 1 => (0, earth_fault(depth, from, until, phase, lag: 0.5 * (1.0 - depth) * rng.float()))
+    2 => (2, phase_fault(depth, from, until, phase))
+    else => {
+      sagging = List.filled_by(rng.between(1, 3), i => (phase + i) % 3)
+      lag = (1.0 - depth) * between(edit rng, -0.5, 0.5)
+      (sagging.size, sagging.map(each => Wave { ..sag(depth, from, until), phases: [each], lag }))
+    }
+  }
+
+  amperes = if count == 0 { 10.0 } else { 400.0 * 20.0.pow(rng.float()) }
+  phases = List.filled_by(max(count, 1), i => (phase + i) % 3)
+  Fault { voltages, current: Wave { ..surge(amperes, from, until), phases } }
+}
+
+// It sees all three voltages. Its currents, if it has any, may be steady, follow the voltages or
+// feed the fault, until its own breaker opens.
+fn any_witness(edit rng: random.Rng, fault: Fault) -> Relay {
+  steady = load(200.0, max(fault.current.until, 0) + rng.between(0, 60_000))
+  currents: List<Wave> = match rng.below(4) {
+    0 => []
+    1 => [steady]
+    2 => [steady] + fault.voltages.map(wave => {
+      Wave { ..wave, peak: wave.peak * steady.peak / supply().peak, lag: wave.lag + steady.lag }
+    })
+    else => [steady, fault.current]
+  }
+
+  Relay { ..any_relay(edit rng), currents, voltages: [supply()] + fault.voltages }
+}
+
+fn is_called_an_opening(recording: Recording) -> Bool {
+  disturbance.find(recording) == :unclear(:not_a_fault)
+}
+
+fn may_set_a_clock(recording: Recording) -> Bool { disturbance.find(recording) is :found(_) }
+
+test "a fault's end never sets a clock" (seed: u64) {
+  var rng = random.new(seed)
+  for _ in 0..draws {
+    depth = between(edit rng, 0.12, 0.88)
+    fault = any_fault(edit rng, depth, -300_000, 0)
+    expect not may_set_a_clock(any_witness(edit rng, fault).recording())
+  }
+}
+
+test "the end of a fault's current is called an opening" (seed: u64) {
+  var rng = random.new(seed)
+  for _ in 0..draws {
+    currents: List<Wave> = [
+      load(200.0, 200_000),
+      surge(between(edit rng, 300.0, 1200.0), -300_000, 0),
+    ]
+    relay = Relay { ..any_relay(edit rng), currents, phases: rng.between(1, 3) }
+    expect is_called_an_opening(relay.recording())
+  }
+}
