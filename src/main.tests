@@ -4,7 +4,7 @@ import server/scenarios {
 }
 import time
 import ./clock
-import ./three_phase { Relay, Wave, earth_fault, sag, supply, surge }
+import ./three_phase { NewRate, Relay, Wave, earth_fault, sag, supply, surge }
 
 // A relay that takes 8 samples a cycle. Its current jumps at sample `fault`, if there is one, and
 // its breaker opens at sample `opens`. Samples are counted from 0.
@@ -197,7 +197,13 @@ fn add_record(name: Str, second: Int, relay: Relay) {
   }
 
   start = clock.format(record.start()).replace("2026-12-04T", "04/12/2026,")
-  cfg += "1,52A,,,0\n{relay.line_hertz}\n1\n{relay.rate},{relay.samples}\n"
+  cfg += "1,52A,,,0\n{relay.line_hertz}\n"
+  cfg += if relay.new_rate is some(next) {
+    "2\n{relay.rate},{next.after}\n{next.rate},{relay.samples}\n"
+  } else {
+    "1\n{relay.rate},{relay.samples}\n"
+  }
+
   write_file("{name}.cfg", cfg + "{start}\n{start}\nASCII\n1\n")
 
   var rows = ""
@@ -518,6 +524,75 @@ test "the end of a three-phase sag is left unaligned" with scenarios {
       Breaker openings in pumps (unaligned), with no known order against other recordings:
         Order  Breaker    Seen open, by its own clock
         1      pumps:52A  2026-12-04T03:20:33.110400
+
+      """)
+  })
+}
+
+test "a three-phase fault isn't called a breaker opening" with scenarios {
+  scenarios.run(main, autostart: false, () => {
+    add_record("incomer", 40, fast_incomer())
+    add_record("feeder", 45, Relay {
+      ..sixty_hertz(960, -72_483, 80_000),
+      currents: feeder([short_circuit()]).currents,
+      voltages: deep_sag(),
+    })
+
+    expect run_command("feeder.cfg incomer.cfg -o all.csv") == reported("""
+      Clocks:
+        Recording  Relay       Fault by its own clock      Correction (s)
+        feeder     St feeder   2026-12-04T03:20:44.999913       reference
+        incomer    St incomer  2026-12-04T03:20:40.000173       +4.999740
+
+      Breaker openings, in ms after the fault began:
+        Order  Breaker      Seen open  Earliest   Latest
+        1      feeder:52A      80.729    79.166   82.390
+        2      incomer:52A    100.260    99.480  101.125
+
+      """)
+  })
+}
+
+test "slow relays that see only the sag are aligned" with scenarios {
+  scenarios.run(main, autostart: false, () => {
+    add_record("incomer", 40, fast_incomer())
+    add_record("pumps", 33, Relay { ..sixty_hertz(240, -78_733, 60_000), voltages: deep_sag() })
+    add_record("fan", 49, Relay { ..sixty_hertz(720, -77_344, 115_000), voltages: deep_sag() })
+    expect run_command("incomer.cfg pumps.cfg fan.cfg -o all.csv") == reported("""
+      Clocks:
+        Recording  Relay       Fault by its own clock      Correction (s)
+        incomer    St incomer  2026-12-04T03:20:40.000173       reference
+        pumps      St pumps    2026-12-04T03:20:32.998350       +7.001823
+        fan        St fan      2026-12-04T03:20:48.999739       -8.999566
+
+      Breaker openings, in ms after the fault began:
+        Order  Breaker      Seen open  Earliest   Latest
+        1      pumps:52A       64.584    58.333   71.659
+        2      incomer:52A    100.260    99.480  101.125
+        3      fan:52A        115.973   113.889  118.331
+
+      """)
+  })
+}
+
+test "a fault is aligned though the rate changes just after it begins" with scenarios {
+  scenarios.run(main, autostart: false, () => {
+    add_record("feeder", 40, Relay {
+      ..feeder([short_circuit()]),
+      voltages: [supply(), sag(0.4, 0, 80_000)],
+      rate: 200.0,
+      new_rate: NewRate { after: 17, rate: 600.0 },
+      samples: 87,
+    })
+
+    expect run_command("feeder.cfg -o all.csv") == reported("""
+      Clocks:
+        Recording  Relay      Fault by its own clock      Correction (s)
+        feeder     St feeder  2026-12-04T03:20:40.002100       reference
+
+      Breaker openings, in ms after the fault began:
+        Order  Breaker     Seen open  Earliest  Latest
+        1      feeder:52A     79.167    75.000  86.825
 
       """)
   })
