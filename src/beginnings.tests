@@ -53,13 +53,8 @@ fn any_gap(edit rng: random.Rng, relay: Relay) -> Int {
 
 fn finding(relay: Relay) -> Finding { disturbance.find(relay.recording()) }
 
-// A slow relay has so few samples in half a cycle that three healthy phases can seem unequal, and a
-// sag is then taken for their recovery. That's decided before a second beginning is looked for.
 fn has_one_beginning(relay: Relay) -> Bool {
-  match finding(relay) {
-    :found(onset) => onset.earliest <= relay.fault <= onset.latest
-    :unclear(doubt) => doubt is :not_a_fault and per_cycle(relay) < 24.0
-  }
+  finding(relay) is :found(onset) and onset.earliest <= relay.fault <= onset.latest
 }
 
 // Joins `relay` with one that saw only the fault, and whose breaker opened `delay` after its own.
@@ -86,7 +81,7 @@ test "whatever comes before a much larger current, no false order is told" (seed
   }
 
   expect not is_told_false_order(relay, gap / 4)
-  if per_cycle(relay) >= 24.0 { expect finding(relay) == :unclear(:two_faults) }
+  expect finding(relay) == :unclear(:two_faults)
 }
 
 test "a fault that starts at once has one beginning, at any angle, offset and rate" (seed: u64) {
@@ -170,7 +165,7 @@ test "whatever current comes before a sag, no false order is told" (seed: u64) {
   }
 
   expect not is_told_false_order(relay, gap / 4)
-  if per_cycle(relay) >= 24.0 { expect is_unaligned_by_sag(relay) }
+  expect is_unaligned_by_sag(relay)
 }
 
 test "a fault whose supply is cut has one beginning, however the poles open" (seed: u64) {

@@ -103,3 +103,18 @@ test "the end of a fault's current is called an opening" (seed: u64) {
     expect is_called_an_opening(relay.recording())
   }
 }
+
+fn is_aligned_truly(recording: Recording) -> Bool {
+  disturbance.find(recording) is :found(onset) and onset.earliest <= 0 <= onset.latest
+}
+
+test "a fault's beginning is never called an opening" (seed: u64) {
+  var rng = random.new(seed)
+  for _ in 0..draws {
+    (depth, until) = (between(edit rng, 0.2, 0.88), rng.between(25_000, 150_000))
+    fault = any_fault(edit rng, depth, 0, until)
+    bystander = Relay { ..any_relay(edit rng), voltages: [supply()] + fault.voltages }
+    expect not is_called_an_opening(bystander.recording())
+    expect is_aligned_truly(Relay { ..bystander, currents: [surge(4000.0, 0, until)] }.recording())
+  }
+}

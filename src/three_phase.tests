@@ -33,7 +33,13 @@ pub fn sag(depth: F64, from: Int, until: Int) -> Wave {
 
 // On a resistance-earthed supply, a fault on one phase shifts all three by a share of its voltage.
 // The cables' capacitance makes that shift `lag`.
-pub fn earth_fault(depth: F64, from: Int, until: Int, phase: Int = 0, lag: F64 = 0.0) -> List<Wave> {
+pub fn earth_fault(
+  depth: F64,
+  from: Int,
+  until: Int,
+  phase: Int = 0,
+  lag: F64 = 0.0,
+) -> List<Wave> {
   List.filled_by(3, each => {
     Wave { ..sag(depth, from, until), phases: [each], lag: lag + tau * F64(phase - each) / 3.0 }
   })
