@@ -1,6 +1,7 @@
 // Decides whether a recording shows a fault begin, clearly enough to set a clock by. A wrong answer
 // would shift every event in the recording, so any doubt leaves it unaligned.
 import ./description { Unit }
+import ./phasor { Phasor }
 import ./recording { Recording }
 import ./waveform { Onset, Pair, Waveform }
 
@@ -37,42 +38,52 @@ fn soonest(onsets: [Onset?]) -> Onset? {
   onsets.filter_map(each => each).min_by(each => (each.latest, each.width()))
 }
 
+// A channel's wave after a disturbance, and before it. These are fitted to the readings, because
+// the mean square of a few readings depends on where in the cycle they fall.
+data Change { now: Phasor, before: Phasor }
+
+// A half cycle, and the one that it's compared with, in cycles after a disturbance became clear.
+// The half cycle just before that isn't used, since the disturbance may have begun in it.
+table Half | now: F64 | before: F64 {
+  first    | 0.0      | -1.0
+  second   | 0.5      | -1.5
+}
+
 // A relay that triggers late records only the end of a fault, and one downstream may notice only
 // that its supply was cut. Neither is the moment that the other relays saw.
 fn is_fault(waves: [Waveform], onsets: [Onset?], at: Int, cycle: F64) -> Bool {
-  // Most of these look at the second half cycle, by when all of a breaker's poles have opened.
-  if voltage_recovers(waves, at) { return false }
-  if rises(all_pairs(waves, :amperes, at, 0.0, 0.5)) { return true }
-  if stops(all_pairs(waves, :amperes, at, 0.5, 1.0)) { return false }
-  if stops(all_pairs(waves, :volts, at, 0.5, 1.0)) { return false }
+  if Half.all.any(half => voltage_recovers(all_changes(waves, :volts, at, half))) { return false }
+  if rises(sizes(all_changes(waves, :amperes, at, :first))) { return true }
 
+  // By the second half cycle, all of a breaker's poles have opened.
+  currents = all_changes(waves, :amperes, at, :second)
+  voltages = all_changes(waves, :volts, at, :second)
+  if stops(sizes(currents)) or stops(sizes(voltages)) { return false }
+
+  // At a slow rate, only the load's current may show clearly when a sag began.
+  if size_now(sizes(voltages)) < 0.9 * size_before(sizes(voltages)) { return true }
+
+  var changed = List<Waveform>()
   for i, wave in waves {
-    if onsets[i] is some(own) and F64(own.latest - at) <= cycle {
-      settled = wave.pairs_after(at, 0.5, 1.0)
-      if wave.unit is :amperes and rises(settled) { return true }
-      if wave.unit is :volts and falls(settled) { return true }
-    }
+    if onsets[i] is some(own) and F64(own.latest - at) <= cycle { changed.push(wave) }
   }
 
-  false
+  all_changes(changed, :amperes, at, :second).any(each => each.rises())
+    or Half.all.any(half => all_changes(changed, :volts, at, half).any(each => each.falls()))
 }
 
 // When a fault is cleared, the load's current rises with the voltage. And when an earth fault is
 // cleared from a mine's resistance-earthed supply, two phases fall back to the level of the third.
-fn voltage_recovers(waves: [Waveform], at: Int) -> Bool {
-  channels = waves.filter_map(wave => {
-    if wave.unit is :volts { some(wave.pairs_after(at, 0.5, 1.0)) } else { none }
-  })
-
-  all = channels.flat_map(pairs => pairs)
+fn voltage_recovers(voltages: [Change]) -> Bool {
+  all = sizes(voltages)
   was_live = size_before(all) > 0.1 * size_now(all)  // A neutral's voltage rises from nothing.
-  (was_live and rises(all) and not channels.any(pairs => falls(pairs)))
-    or balanced_count(channels.map(size_now)) > balanced_count(channels.map(size_before))
+  (was_live and rises(all) and not voltages.any(each => each.falls()))
+    or balanced_count(all.map(size => size.now)) > balanced_count(all.map(size => size.before))
 }
 
 // Counts the sizes that match two others, as those of three healthy phases do.
-fn balanced_count(sizes: [F64]) -> Int {
-  sizes.count(size => sizes.count(other => (other - size).abs() < 0.1 * size) >= 3)
+fn balanced_count(all: [F64]) -> Int {
+  all.count(size => all.count(other => (other - size).abs() < 0.1 * size) >= 3)
 }
 
 // The first disturbance may be a motor starting or a leak to earth, which other relays didn't see.
@@ -145,7 +156,25 @@ fn all_pairs(waves: [Waveform], unit: Unit, at: Int, from: F64, until: F64) -> L
   waves.flat_map(wave => if wave.unit == unit { wave.pairs_after(at, from, until) } else { [] })
 }
 
-// These compare root-mean-square values with those of the cycle before.
+fn all_changes(waves: [Waveform], unit: Unit, at: Int, half: Half) -> List<Change> {
+  waves.filter_map(wave => if wave.unit == unit { change_in(wave, at, half) } else { none })
+}
+
+fn change_in(wave: Waveform, at: Int, half: Half) -> Change? {
+  now = try wave.phasor_after(at, half.now)
+  before = try wave.phasor_after(at, half.before)
+  Change { now, before }
+}
+
+fn sizes(changes: [Change]) -> List<Pair> {
+  changes.map(change => Pair { now: change.now.peak(), before: change.before.peak() })
+}
+
+fn Change.rises(self) -> Bool { rises(sizes([self])) }
+
+fn Change.falls(self) -> Bool { falls(sizes([self])) }
+
+// These compare root-mean-square values with the earlier ones.
 fn rises(pairs: [Pair]) -> Bool { size_now(pairs) > 1.05 * size_before(pairs) }
 
 fn falls(pairs: [Pair]) -> Bool { size_now(pairs) < 0.95 * size_before(pairs) }

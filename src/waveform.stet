@@ -3,6 +3,7 @@
 import math { tau }
 import ./clock { Instant }
 import ./description { Unit }
+import ./phasor { Fit, Phasor }
 import ./recording { Analog }
 
 // A change is clear if it's this share of the steady peak, and also this many times the noise.
@@ -20,7 +21,7 @@ pub fn Onset.follows(self, first: Onset, cycle: F64) -> Bool {
   F64(@likeliest - first.earliest) >= 0.5 * cycle and F64(@likeliest - first.latest) > 0.25 * cycle
 }
 
-// A reading, and what the channel read a cycle before it.
+// A reading or a wave's size, and what it was in an earlier cycle.
 pub data Pair { now: F64, before: F64 }
 
 pub type Waveform {
@@ -181,6 +182,20 @@ pub fn Waveform.pairs_after(self, at: Int, from: F64, until: F64) -> List<Pair> 
   first = @times.partition_point(time => F64(time - at) < from * @cycle)
   end = @times.partition_point(time => F64(time - at) < until * @cycle)
   @pairs[first..end].filter_map(pair => pair)
+}
+
+// Returns the sine wave that fits the half cycle from a number of cycles after `at`. If that has
+// too few readings, it takes in as many as it needs from the next half cycle.
+pub fn Waveform.phasor_after(self, at: Int, from: F64) -> Phasor? {
+  start = at - 2  // Times are rounded, which mustn't decide where a reading on the edge belongs.
+  end = @reading_after(start, from + 0.5)
+  var fit = Fit()
+  for i in @reading_after(start, from)..@reading_after(start, from + 1.0) {
+    if i >= end and fit.phasor() is not none { break }
+    if @values[i] is some(value) { fit.add(tau * F64(@times[i] + @skew - at) / @cycle, value) }
+  }
+
+  fit.phasor()
 }
 
 // Returns the size of the largest reading from one number of cycles after `at` until another.

@@ -94,3 +94,17 @@ test "a fault just before a voltage zero began within its onset" {
     expect onset_of(plan, analog) is some(onset) and onset.earliest <= at <= onset.latest
   }
 }
+
+test "a wave's size doesn't depend on where the samples fall, or on a missed one" (seed: u64) {
+  var rng = random.new(seed)
+  at = rng.between(45_000, 120_000)
+  plan = Plan { ..any_plan(edit rng), noise: 0.0, voltage: [Step { at, size: 0.5 }] }
+  var volts = plan.volts()
+  volts.values[plan.times().partition_point(time => time < at) + rng.below(4)] = none
+  wave = Waveform(volts, plan.times(), 1e6 / plan.line_hertz)
+
+  // A plan's fifth harmonic is 2%, and at a slow rate it can't be told from the wave itself.
+  for (from, peak) in [(-1.5, 9000.0), (0.0, 4500.0), (0.5, 4500.0)] {
+    expect wave.phasor_after(at + 2, from) is some(fit) and (fit.peak() / peak - 1.0).abs() < 0.04
+  }
+}
