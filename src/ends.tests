@@ -118,3 +118,13 @@ test "a fault's beginning is never called an opening" (seed: u64) {
     expect is_aligned_truly(Relay { ..bystander, currents: [surge(4000.0, 0, until)] }.recording())
   }
 }
+
+test "an earth fault isn't missed because its first sample is near zero" {
+  (line_hertz, angle) = (each(50.0, 60.0), tau * F64(each(0..48)) / 48.0)
+  currents: List<Wave> = [load(100.0, 110_000)]
+  relay = Relay { line_hertz, angle, rate: 4.0 * line_hertz, samples: 56, currents }
+  beginning = Relay { ..relay, voltages: [supply()] + earth_fault(0.4, 0, 80_000) }
+  end = Relay { ..relay, voltages: [supply()] + earth_fault(0.4, -300_000, 0) }
+  expect is_aligned_truly(beginning.recording())
+  expect is_called_an_opening(Relay { ..end, currents: [] }.recording())
+}
