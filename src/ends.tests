@@ -5,7 +5,8 @@ import ./disturbance
 import ./recording { Recording }
 import ./three_phase { NewRate, Relay, Wave, earth_fault, load, phase_fault, sag, supply, surge }
 
-const draws = 5  // for each seed, since a wrong answer may need a narrow range of angles
+const draws = 5          // for each seed, since a wrong answer may need a narrow range of angles
+const clear_depth = 0.2  // A shallower fault may not show as a clear change.
 
 fn between(edit rng: random.Rng, low: F64, high: F64) -> F64 { low + (high - low) * rng.float() }
 
@@ -88,7 +89,9 @@ test "a fault's end never sets a clock" (seed: u64) {
   for _ in 0..draws {
     depth = between(edit rng, 0.12, 0.88)
     fault = any_fault(edit rng, depth, -300_000, 0)
-    expect not may_set_a_clock(any_witness(edit rng, fault).recording())
+    recording = any_witness(edit rng, fault).recording()
+    expect not may_set_a_clock(recording)
+    if depth >= clear_depth { expect is_called_an_opening(recording) }
   }
 }
 
@@ -108,13 +111,14 @@ fn is_aligned_truly(recording: Recording) -> Bool {
   disturbance.find(recording) is :found(onset) and onset.earliest <= 0 <= onset.latest
 }
 
-test "a fault's beginning is never called an opening" (seed: u64) {
+test "a fault's beginning is aligned, and never called an opening" (seed: u64) {
   var rng = random.new(seed)
   for _ in 0..draws {
-    (depth, until) = (between(edit rng, 0.2, 0.88), rng.between(25_000, 150_000))
+    (depth, until) = (between(edit rng, clear_depth, 0.88), rng.between(25_000, 150_000))
     fault = any_fault(edit rng, depth, 0, until)
     bystander = Relay { ..any_relay(edit rng), voltages: [supply()] + fault.voltages }
-    expect not is_called_an_opening(bystander.recording())
+    expect is_aligned_truly(bystander.recording())
+    expect not is_called_an_opening(any_witness(edit rng, fault).recording())
     expect is_aligned_truly(Relay { ..bystander, currents: [surge(4000.0, 0, until)] }.recording())
   }
 }
