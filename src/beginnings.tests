@@ -81,7 +81,10 @@ test "whatever comes before a much larger current, no false order is told" (seed
   }
 
   expect not is_told_false_order(relay, gap / 4)
-  expect finding(relay) == :unclear(:two_faults)
+
+  // The slowest relays can miss a sag on a lone voltage channel, and see only the fault itself.
+  may_miss_sag = per_cycle(relay) < 5.0 and relay.phases == 1 and not relay.voltages.is_empty()
+  expect finding(relay) == :unclear(:two_faults) or (may_miss_sag and has_one_beginning(relay))
 }
 
 test "a fault that starts at once has one beginning, at any angle, offset and rate" (seed: u64) {

@@ -24,6 +24,17 @@ pub fn find(recording: Recording) -> Finding {
     .filter(analog => analog.unit is :volts | :amperes)
     .map(analog => Waveform(analog, recording.times, cycle))
   onsets = waves.map(wave => wave.onset())
+  finding = judge(recording, waves, onsets, cycle)
+  if finding is not :unclear(:no_change | :not_a_fault) { return finding }
+
+  // A keener search may find a beginning that was missed. It never moves one that wasn't.
+  retried = waves.map(wave => wave.onset(keen: true))
+  missed = soonest(retried) else return finding
+  if soonest(onsets) is some(first) and first.latest < missed.latest { return finding }
+  judge(recording, waves, retried, cycle)
+}
+
+fn judge(recording: Recording, waves: [Waveform], onsets: [Onset?], cycle: F64) -> Finding {
   onset = soonest(onsets) else return :unclear(:no_change)
 
   if F64(onset.width()) > 2.0 * cycle { return :unclear(:blurred) }

@@ -111,13 +111,19 @@ fn is_aligned_truly(recording: Recording) -> Bool {
   disturbance.find(recording) is :found(onset) and onset.earliest <= 0 <= onset.latest
 }
 
+// With so few samples, the margin can be over two cycles, which is a reason of its own.
+fn is_too_slow_to_place(relay: Relay) -> Bool {
+  slowest = min(relay.rate, relay.new_rate?.rate else relay.rate)
+  slowest < 6.0 * relay.line_hertz and disturbance.find(relay.recording()) == :unclear(:blurred)
+}
+
 test "a fault's beginning is aligned, and never called an opening" (seed: u64) {
   var rng = random.new(seed)
   for _ in 0..draws {
     (depth, until) = (between(edit rng, clear_depth, 0.88), rng.between(25_000, 150_000))
     fault = any_fault(edit rng, depth, 0, until)
     bystander = Relay { ..any_relay(edit rng), voltages: [supply()] + fault.voltages }
-    expect is_aligned_truly(bystander.recording())
+    expect is_aligned_truly(bystander.recording()) or is_too_slow_to_place(bystander)
     expect not is_called_an_opening(any_witness(edit rng, fault).recording())
     expect is_aligned_truly(Relay { ..bystander, currents: [surge(4000.0, 0, until)] }.recording())
   }
@@ -131,4 +137,15 @@ test "an earth fault isn't missed because its first sample is near zero" {
   end = Relay { ..relay, voltages: [supply()] + earth_fault(0.4, -300_000, 0) }
   expect is_aligned_truly(beginning.recording())
   expect is_called_an_opening(Relay { ..end, currents: [] }.recording())
+}
+
+test "an earth fault isn't missed because the rate rises a cycle into it" {
+  relay = Relay {
+    angle: tau * F64(each(0..48)) / 48.0,
+    rate: 200.0,
+    new_rate: NewRate { after: 20, rate: 1600.0 },
+    voltages: [supply()] + earth_fault(0.4, 0, 80_000),
+  }
+
+  expect is_aligned_truly(relay.recording())
 }

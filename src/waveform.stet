@@ -94,12 +94,15 @@ fn Waveform.cycles_between(self, from: Int, to: Int) -> F64 {
 // An `earlier` disturbance may have nudged this channel, as a starting motor dips the voltage. So
 // the noise is only measured before that, or a dip of 5% would hide a sag of 50%. But a change has
 // to be three times the nudge in its first half cycle, so as not to be just more of the same.
-pub fn Waveform.onset(self, earlier: Onset? = none) -> Onset? {
+//
+// At a slow rate, a fault's small first sample can be taken for noise, and hide the rest. A `keen`
+// search stops measuring the noise a sample sooner, so it needs a longer steady lead.
+pub fn Waveform.onset(self, earlier: Onset? = none, keen: Bool = false) -> Onset? {
   first = try @pairs.find_where(pair => pair is not none)
   slight = clear_share * @steady_peak
   var noise = @resolution, nudge = 0.0, measured = first
   for i in first..@pairs.size {
-    while @cycles_between(measured, i) >= 0.25 {
+    while measured < i and @cycles_between(measured, if keen { i - 1 } else { i }) >= 0.25 {
       time = @times[measured] + @skew
       if earlier is some(known) and time >= known.earliest {
         if F64(time - known.latest) < 0.5 * @cycle
@@ -120,7 +123,7 @@ pub fn Waveform.onset(self, earlier: Onset? = none) -> Onset? {
         and @change(i) is some(change)
         and change > clear
         and not @is_stray(i, quiet)
-        and @lasts(i, clear / 2.0) {
+        and @lasts(i, clear / 2.0, by_time: keen or earlier is not none) {
       return @trace_back(i, quiet, change / (quiet + noise))
     }
   }
@@ -138,15 +141,20 @@ fn Waveform.is_stray(self, i: Int, quiet: F64) -> Bool {
   @is_quiet(i + 1, quiet) and (@cycles_between(i, i + 1) < 0.2 or @is_quiet(i + 2, quiet))
 }
 
-// Whether the change is above `level` for a third of the cycle that begins at sample `from`.
-fn Waveform.lasts(self, from: Int, level: F64) -> Bool {
-  var above = 0, i = from
+// Whether the change is above `level` for a third of the cycle that begins at sample `from`. That
+// is a third of its samples. With `by_time`, a third of its time will do, as the rate may change.
+fn Waveform.lasts(self, from: Int, level: F64, by_time: Bool) -> Bool {
+  var above = 0, cycles_above = 0.0, i = from
   while i < @times.size and @cycles_between(from, i) < 1.0 {
-    if @change(i) is some(change) and change > level { above += 1 }
+    if @change(i) is some(change) and change > level {
+      above += 1
+      cycles_above += @cycles_between(i - 1, i)
+    }
+
     i += 1
   }
 
-  above >= 2 and 3 * above >= i - from
+  above >= 2 and (3 * above >= i - from or (by_time and 3.0 * cycles_above >= 1.0))
 }
 
 // Works out how much earlier than sample `clear` the disturbance may have begun. `growth` is the
