@@ -2,7 +2,7 @@
 import math { tau }
 import random
 import ./disturbance
-import ./recording { Recording }
+import ./recording { Analog, Recording }
 import ./three_phase { NewRate, Relay, Wave, earth_fault, load, phase_fault, sag, supply, surge }
 
 const draws = 5          // for each seed, since a wrong answer may need a narrow range of angles
@@ -148,4 +148,51 @@ test "an earth fault isn't missed because the rate rises a cycle into it" {
   }
 
   expect is_aligned_truly(relay.recording())
+}
+
+// A voltage channel, as the share that it takes of each phase.
+type Wiring = [F64; 3]
+
+const three_phases: List<Wiring> = [[1.0, 0.0, 0.0], [0.0, 1.0, 0.0], [0.0, 0.0, 1.0]]
+const neutral: Wiring = [1.0, 1.0, 1.0]
+
+// What the relay records if it has these voltage channels in place of its three phases.
+fn rewired(relay: Relay, channels: [Wiring]) -> Recording {
+  recording = relay.recording()
+  phases = recording.analogs.filter(analog => analog.unit is :volts)
+  var analogs = recording.analogs.filter(analog => analog.unit is not :volts)
+  for shares in channels {
+    values = List.filled_by(relay.samples, i => {
+      some([0, 1, 2].sum(p => shares[p] * (phases[p].values[i] else panic("none is missed"))))
+    })
+
+    analogs.push(Analog { ..phases[0], values })
+  }
+
+  Recording { ..recording, analogs }
+}
+
+// An ordinary relay, whose voltages have had these added to them.
+fn watching(changes: List<Wave>) -> Relay { Relay { voltages: [supply()] + changes } }
+
+test "an earth fault's end is known, though the neutral's voltage matched two phases" {
+  relay = watching(earth_fault(0.42, -300_000, 0))
+  expect is_called_an_opening(rewired(relay, three_phases + [neutral]))
+}
+
+test "a slight earth fault's end is known, though the neutral's voltage falls" {
+  relay = watching(earth_fault(0.05, -300_000, 0))
+  expect is_called_an_opening(rewired(relay, three_phases + [neutral]))
+}
+
+test "two phases are enough to tell an earth fault's beginning from its end" {
+  (phase, channels) = (each(0..3), three_phases.first_items(2))
+  expect is_called_an_opening(rewired(watching(earth_fault(0.9, -300_000, 0, phase)), channels))
+  expect is_aligned_truly(rewired(watching(earth_fault(0.9, 0, 80_000, phase)), channels))
+}
+
+test "a close fault's end is known, though the voltages and currents rise from almost nothing" {
+  steady = load(200.0, 80_000)
+  currents: List<Wave> = [steady, Wave { ..steady, peak: -0.95 * steady.peak, until: 0 }]
+  expect is_called_an_opening(Relay { ..watching([sag(0.95, -300_000, 0)]), currents }.recording())
 }
