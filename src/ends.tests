@@ -78,6 +78,50 @@ fn any_witness(edit rng: random.Rng, fault: Fault) -> Relay {
   Relay { ..any_relay(edit rng), currents, voltages: [supply()] + fault.voltages }
 }
 
+// A voltage channel, as the share that it takes of each phase.
+type Wiring = [F64; 3]
+
+const three_phases: List<Wiring> = [[1.0, 0.0, 0.0], [0.0, 1.0, 0.0], [0.0, 0.0, 1.0]]
+const neutral: Wiring = [1.0, 1.0, 1.0]
+
+// What the relay records if it has these voltage channels in place of its three phases.
+fn rewired(relay: Relay, channels: [Wiring]) -> Recording {
+  recording = relay.recording()
+  phases = recording.analogs.filter(analog => analog.unit is :volts)
+  var analogs = recording.analogs.filter(analog => analog.unit is not :volts)
+  for shares in channels {
+    values = List.filled_by(relay.samples, i => {
+      some([0, 1, 2].sum(p => shares[p] * (phases[p].values[i] else panic("none is missed"))))
+    })
+
+    analogs.push(Analog { ..phases[0], values })
+  }
+
+  Recording { ..recording, analogs }
+}
+
+// Three phases that are a little unequal, with any one extra or oddity that a relay may have.
+fn any_channels(edit rng: random.Rng) -> List<Wiring> {
+  lines: List<Wiring> = [[1.0, -1.0, 0.0], [0.0, 1.0, -1.0], [-1.0, 0.0, 1.0]]
+  var channels = three_phases
+  match rng.below(8) {
+    0 => channels.push(neutral)
+    1 => channels.push([1.0 / 3.0; 3])
+    2 => channels.push(three_phases[0])
+    3 => channels.push(lines[0])
+    4 => channels.extend(lines)
+    5 => channels[2] = [0.0, 0.0, -1.0]
+    else => {}
+  }
+
+  for phase in 0..3 {
+    gain = between(edit rng, 0.98, 1.02)
+    for edit shares in channels { shares[phase] *= gain }
+  }
+
+  channels
+}
+
 fn is_called_an_opening(recording: Recording) -> Bool {
   disturbance.find(recording) == :unclear(:not_a_fault)
 }
@@ -87,9 +131,10 @@ fn may_set_a_clock(recording: Recording) -> Bool { disturbance.find(recording) i
 test "a fault's end never sets a clock" (seed: u64) {
   var rng = random.new(seed)
   for _ in 0..draws {
-    depth = between(edit rng, 0.12, 0.88)
+    depth = between(edit rng, 0.12, 1.0)
     fault = any_fault(edit rng, depth, -300_000, 0)
-    recording = any_witness(edit rng, fault).recording()
+    channels = any_channels(edit rng)
+    recording = rewired(any_witness(edit rng, fault), channels)
     expect not may_set_a_clock(recording)
     if depth >= clear_depth { expect is_called_an_opening(recording) }
   }
@@ -112,9 +157,10 @@ fn is_aligned_truly(recording: Recording) -> Bool {
 }
 
 // With so few samples, the margin can be over two cycles, which is a reason of its own.
-fn is_too_slow_to_place(relay: Relay) -> Bool {
+fn is_too_slow_to_place(relay: Relay, channels: [Wiring]) -> Bool {
   slowest = min(relay.rate, relay.new_rate?.rate else relay.rate)
-  slowest < 6.0 * relay.line_hertz and disturbance.find(relay.recording()) == :unclear(:blurred)
+  slowest < 6.0 * relay.line_hertz
+    and disturbance.find(rewired(relay, channels)) == :unclear(:blurred)
 }
 
 test "a fault's beginning is aligned, and never called an opening" (seed: u64) {
@@ -123,9 +169,14 @@ test "a fault's beginning is aligned, and never called an opening" (seed: u64) {
     (depth, until) = (between(edit rng, clear_depth, 0.88), rng.between(25_000, 150_000))
     fault = any_fault(edit rng, depth, 0, until)
     bystander = Relay { ..any_relay(edit rng), voltages: [supply()] + fault.voltages }
-    expect is_aligned_truly(bystander.recording()) or is_too_slow_to_place(bystander)
-    expect not is_called_an_opening(any_witness(edit rng, fault).recording())
-    expect is_aligned_truly(Relay { ..bystander, currents: [surge(4000.0, 0, until)] }.recording())
+    feeder = Relay { ..bystander, currents: [surge(4000.0, 0, until)] }
+    channels = any_channels(edit rng)
+    expect is_aligned_truly(rewired(feeder, channels))
+    if not is_too_slow_to_place(bystander, channels) {
+      expect is_aligned_truly(rewired(bystander, channels))
+    }
+
+    expect not is_called_an_opening(rewired(any_witness(edit rng, fault), channels))
   }
 }
 
@@ -148,28 +199,6 @@ test "an earth fault isn't missed because the rate rises a cycle into it" {
   }
 
   expect is_aligned_truly(relay.recording())
-}
-
-// A voltage channel, as the share that it takes of each phase.
-type Wiring = [F64; 3]
-
-const three_phases: List<Wiring> = [[1.0, 0.0, 0.0], [0.0, 1.0, 0.0], [0.0, 0.0, 1.0]]
-const neutral: Wiring = [1.0, 1.0, 1.0]
-
-// What the relay records if it has these voltage channels in place of its three phases.
-fn rewired(relay: Relay, channels: [Wiring]) -> Recording {
-  recording = relay.recording()
-  phases = recording.analogs.filter(analog => analog.unit is :volts)
-  var analogs = recording.analogs.filter(analog => analog.unit is not :volts)
-  for shares in channels {
-    values = List.filled_by(relay.samples, i => {
-      some([0, 1, 2].sum(p => shares[p] * (phases[p].values[i] else panic("none is missed"))))
-    })
-
-    analogs.push(Analog { ..phases[0], values })
-  }
-
-  Recording { ..recording, analogs }
 }
 
 // An ordinary relay, whose voltages have had these added to them.
