@@ -73,23 +73,61 @@ fn is_fault(waves: [Waveform], onsets: [Onset?], at: Int, cycle: F64) -> Bool {
 
   // At a slow rate, only the load's current may show clearly when a sag began.
   if size_now(sizes(voltages)) < 0.9 * size_before(sizes(voltages)) { return true }
+  if loses_balance(voltages) { return true }
 
   var changed = List<Waveform>()
   for i, wave in waves {
     if onsets[i] is some(own) and F64(own.latest - at) <= cycle { changed.push(wave) }
   }
 
-  all_changes(changed, :amperes, at, :second).any(each => each.rises())
-    or Half.all.any(half => all_changes(changed, :volts, at, half).any(each => each.falls()))
+  if all_changes(changed, :amperes, at, :second).any(each => each.rises()) { return true }
+  Half.all.any(half => {
+    all = all_changes(waves, :volts, at, half)
+    all_changes(changed, :volts, at, half).any(each => each.falls() and not each.is_neutral(all))
+  })
 }
 
 // When a fault is cleared, the load's current rises with the voltage. And when an earth fault is
 // cleared from a mine's resistance-earthed supply, two phases fall back to the level of the third.
 fn voltage_recovers(voltages: [Change]) -> Bool {
-  all = sizes(voltages)
-  was_live = size_before(all) > 0.1 * size_now(all)  // A neutral's voltage rises from nothing.
-  (was_live and rises(all) and not voltages.any(each => each.falls()))
-    or balanced_count(all.map(size => size.now)) > balanced_count(all.map(size => size.before))
+  if regains_balance(voltages) { return true }
+  if loses_balance(voltages) { return false }
+
+  // A voltage that rises from nothing may be a neutral's, unless it then balances another.
+  phases = voltages.filter(each => not each.is_neutral(voltages))
+  was_live = size_before(sizes(phases)) > 0.1 * size_now(sizes(phases))
+  (was_live or phases.any(a => phases.any(b => a.now.balances(b.now))))
+    and rises(sizes(phases))
+    and not phases.any(each => each.falls())
+}
+
+// A neutral's voltage rises as a fault begins, and falls as it ends.
+fn Change.is_neutral(self, voltages: [Change]) -> Bool {
+  @now.is_neutral(voltages.map(each => each.now))
+    or @before.is_neutral(voltages.map(each => each.before))
+}
+
+// A fault can also balance a pair by chance, such as a phase and a line voltage, so the pairs vote.
+// If one phase is wired backwards they may tie, and then the sizes alone decide.
+fn regains_balance(voltages: [Change]) -> Bool {
+  (gained, lost) = (rebalanced_pairs(voltages), rebalanced_pairs(undone(voltages)))
+  now = balanced_count(voltages.map(each => each.now.peak()))
+  before = balanced_count(voltages.map(each => each.before.peak()))
+  (gained > 0 or voltages.any(each => each.rises())) and (gained, now) > (lost, before)
+}
+
+fn loses_balance(voltages: [Change]) -> Bool { regains_balance(undone(voltages)) }
+
+fn undone(changes: [Change]) -> List<Change> {
+  changes.map(change => Change { now: change.before, before: change.now })
+}
+
+// A sag may even out a supply that was a little unequal, so it takes more if neither voltage rises.
+fn rebalanced_pairs(voltages: [Change]) -> Int {
+  voltages.sum(a => voltages.count(b => {
+    gain = a.before.imbalance(b.before) - a.now.imbalance(b.now)
+    a.now.balances(b.now) and gain > (if a.rises() or b.rises() { 0.03 } else { 0.15 })
+  }))
 }
 
 // Counts the sizes that match two others, as those of three healthy phases do.

@@ -225,3 +225,13 @@ test "a close fault's end is known, though the voltages and currents rise from a
   currents: List<Wave> = [steady, Wave { ..steady, peak: -0.95 * steady.peak, until: 0 }]
   expect is_called_an_opening(Relay { ..watching([sag(0.95, -300_000, 0)]), currents }.recording())
 }
+
+test "a slight sag's end is known on a phase that's wired backwards" {
+  steady = load(200.0, 80_000)
+  relay = Relay {
+    ..watching([Wave { ..sag(0.13, -300_000, 0), phases: [2] }]),
+    currents: [steady, Wave { ..steady, peak: -0.13 * steady.peak, until: 0, phases: [2] }],
+  }
+
+  expect is_called_an_opening(rewired(relay, [three_phases[0], three_phases[1], [0.0, 0.0, -1.0]]))
+}

@@ -1,9 +1,36 @@
 // The size and angle of a sine wave at the line frequency.
+import math { tau }
 
 // At an angle x into the cycle, the wave reads `sine * x.sin() + cosine * x.cos()`.
 pub data Phasor { sine: F64, cosine: F64 }
 
 pub fn Phasor.peak(self) -> F64 { @sine.hypot(@cosine) }
+
+// How far `next` is from being the next phase of a healthy supply, which is as large and a third of
+// a cycle later. That's given as a share of the larger wave.
+pub fn Phasor.imbalance(self, next: Phasor) -> F64 {
+  (sin, cos) = ((tau / 3.0).sin(), (tau / 3.0).cos())
+  error = Phasor {
+    sine: next.sine * cos - next.cosine * sin - @sine,
+    cosine: next.sine * sin + next.cosine * cos - @cosine,
+  }
+
+  larger = max(@peak(), next.peak())
+  if larger > 0.0 { error.peak() / larger } else { 1.0 }  // Two dead channels aren't healthy.
+}
+
+// This allows for harmonics, which a slow relay can't tell from the wave itself.
+pub fn Phasor.balances(self, next: Phasor) -> Bool { @imbalance(next) < 0.2 }
+
+// Whether this and another of `all` a relay's voltages are two phases of a balanced supply.
+pub fn Phasor.is_phase(self, all: [Phasor]) -> Bool {
+  all.any(other => @balances(other) or other.balances(self))
+}
+
+// Whether this is next to nothing, beside three balanced phases.
+pub fn Phasor.is_neutral(self, all: [Phasor]) -> Bool {
+  not @is_phase(all) and all.count(each => each.is_phase(all) and @peak() < 0.15 * each.peak()) >= 3
+}
 
 // The sums that give the sine wave nearest to some readings, by least squares.
 pub type Fit {
