@@ -235,3 +235,17 @@ test "a slight sag's end is known on a phase that's wired backwards" {
 
   expect is_called_an_opening(rewired(relay, [three_phases[0], three_phases[1], [0.0, 0.0, -1.0]]))
 }
+
+// The relay's currents read zero, but for a single count at `sample`.
+fn with_flicker(relay: Relay, sample: Int) -> Recording {
+  var recording = Relay { ..relay, currents: [load(0.0, 0)] }.recording()
+  recording.analogs[0].values[sample] = 1.0
+  recording
+}
+
+test "a flicker on an idle feeder is neither a fault nor an opening" {
+  sample = each(40..90)
+  cut = Relay { voltages: [Wave { ..supply(), until: 0 }] + earth_fault(0.9, -300_000, 0) }
+  expect is_called_an_opening(with_flicker(cut, sample))
+  expect is_aligned_truly(with_flicker(watching([sag(0.7, 0, 80_000)]), sample))
+}
