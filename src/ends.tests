@@ -63,16 +63,17 @@ fn any_fault(edit rng: random.Rng, depth: F64, from: Int, until: Int) -> Fault {
 }
 
 // It sees all three voltages. Its currents, if it has any, may be steady, follow the voltages or
-// feed the fault, until its own breaker opens.
+// feed the fault, until its own breaker opens. On an idle feeder they're only noise.
 fn any_witness(edit rng: random.Rng, fault: Fault) -> Relay {
   steady = load(200.0, max(fault.current.until, 0) + rng.between(0, 60_000))
-  currents: List<Wave> = match rng.below(4) {
+  currents: List<Wave> = match rng.below(5) {
     0 => []
     1 => [steady]
     2 => [steady] + fault.voltages.map(wave => {
       Wave { ..wave, peak: wave.peak * steady.peak / supply().peak, lag: wave.lag + steady.lag }
     })
-    else => [steady, fault.current]
+    3 => [steady, fault.current]
+    else => [Wave { ..steady, peak: 0.0 }]
   }
 
   Relay { ..any_relay(edit rng), currents, voltages: [supply()] + fault.voltages }
