@@ -209,9 +209,11 @@ fn all_changes(waves: [Waveform], unit: Unit, at: Int, half: Half) -> List<Chang
   waves.filter_map(wave => if wave.unit == unit { change_in(wave, at, half) } else { none })
 }
 
+// The few counts of noise on an idle channel can seem to rise or stop, so it has no change.
 fn change_in(wave: Waveform, at: Int, half: Half) -> Change? {
   now = try wave.phasor_after(at, half.now)
   before = try wave.phasor_after(at, half.before)
+  if max(now.peak(), before.peak()) <= 7.0 * wave.resolution { return none }
   Change { now, before }
 }
 
