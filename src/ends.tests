@@ -250,3 +250,13 @@ test "a flicker on an idle feeder is neither a fault nor an opening" {
   expect is_called_an_opening(with_flicker(cut, sample))
   expect is_aligned_truly(with_flicker(watching([sag(0.7, 0, 80_000)]), sample))
 }
+
+test "a change of rate isn't a disturbance, though it changes how a harmonic is sampled" {
+  distorted: List<Wave> = [Wave { ..supply(), third_harmonic: 0.01 }]
+  new_rate = NewRate { after: each(17..29), rate: 1600.0 }
+  relay = Relay { angle: tau * F64(each(0..6)) / 18.0, rate: 400.0, new_rate }
+  beginning = Relay { ..relay, voltages: distorted + earth_fault(0.9, 0, 80_000) }
+  end = Relay { ..relay, voltages: distorted + earth_fault(0.9, -300_000, 0) }
+  expect may_set_a_clock(rewired(beginning, three_phases + [neutral]))
+  expect is_called_an_opening(rewired(end, three_phases + [neutral]))
+}

@@ -14,6 +14,7 @@ pub data Wave {
   phases: List<Int> = [0, 1, 2],
   lag: F64 = 0.0,
   offset: F64 = 0.0,  // 1 is the whole DC offset that lets the wave start from zero
+  third_harmonic: F64 = 0.0,  // as a share of the peak
 }
 
 pub fn load(amperes: F64, until: Int) -> Wave {
@@ -86,7 +87,8 @@ fn Relay.level(self, wave: Wave, phase: Int, at: F64) -> F64 {
   first = @angle + speed * F64(wave.from) - wave.lag - tau * F64(phase) / 3.0
   turned = speed * (at - F64(wave.from))
   decay = if wave.offset > 0.0 { (-turned / wave.lag.tan()).exp() } else { 0.0 }
-  wave.peak * ((first + turned).sin() - wave.offset * first.sin() * decay)
+  harmonic = wave.third_harmonic * (3.0 * (first + turned)).sin()
+  wave.peak * ((first + turned).sin() + harmonic - wave.offset * first.sin() * decay)
 }
 
 fn Relay.time(self, sample: Int) -> F64 {
