@@ -23,15 +23,50 @@ pub fn find(recording: Recording) -> Finding {
   waves = recording.analogs
     .filter(analog => analog.unit is :volts | :amperes)
     .map(analog => Waveform(analog, recording.times, cycle))
-  onsets = waves.map(wave => wave.onset())
+  onsets = search(recording, waves, cycle, keen: false)
   finding = judge(recording, waves, onsets, cycle)
   if finding is not :unclear(:no_change | :not_a_fault) { return finding }
 
   // A keener search may find a beginning that was missed. It never moves one that wasn't.
-  retried = waves.map(wave => wave.onset(keen: true))
+  retried = search(recording, waves, cycle, keen: true)
   missed = soonest(retried) else return finding
   if soonest(onsets) is some(first) and first.latest < missed.latest { return finding }
   judge(recording, waves, retried, cycle)
+}
+
+// Finds each channel's first change. For a cycle after the rate changes, a harmonic is sampled at
+// new angles and can pass for one, so that counts only if some wave really changed.
+fn search(recording: Recording, waves: [Waveform], cycle: F64, keen: Bool) -> List<Onset?> {
+  var passed: Onset? = none
+  loop {
+    onsets = waves.map(wave => wave.onset(keen: keen, passed: passed))
+    first = soonest(onsets) else return onsets
+    if not (follows_new_rate(recording, first.latest, cycle) and is_steady(waves, first.latest)) {
+      return onsets
+    }
+
+    passed = first
+  }
+}
+
+fn follows_new_rate(recording: Recording, at: Int, cycle: F64) -> Bool {
+  times = recording.times
+  start = times.partition_point(time => F64(at - time) >= cycle)
+  var gaps = List<Int>()
+  for i in max(start, 1)..times.partition_point(time => time <= at) {
+    gaps.push(times[i] - times[i - 1])
+  }
+
+  gaps.any(gap => (gap - gaps[0]).abs() > 1)  // Times are rounded to the microsecond.
+}
+
+// Whether every wave stays within a tenth of what it was, apart from a neutral's that stays small.
+fn is_steady(waves: [Waveform], at: Int) -> Bool {
+  voltages = all_changes(waves, :volts, at, :first)
+  (now, before) = (voltages.map(each => each.now), voltages.map(each => each.before))
+  all_changes(waves, :amperes, at, :first).all(each => each.is_slight()) and voltages.all(each => {
+    each.is_slight() or (each.now.is_neutral(now) and each.before.is_neutral(before))
+  })
 }
 
 fn judge(recording: Recording, waves: [Waveform], onsets: [Onset?], cycle: F64) -> Finding {
@@ -220,6 +255,8 @@ fn change_in(wave: Waveform, at: Int, half: Half) -> Change? {
 fn sizes(changes: [Change]) -> List<Pair> {
   changes.map(change => Pair { now: change.now.peak(), before: change.before.peak() })
 }
+
+fn Change.is_slight(self) -> Bool { @now.distance(@before) < 0.1 * @before.peak() }
 
 fn Change.rises(self) -> Bool { rises(sizes([self])) }
 

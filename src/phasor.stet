@@ -6,17 +6,24 @@ pub data Phasor { sine: F64, cosine: F64 }
 
 pub fn Phasor.peak(self) -> F64 { @sine.hypot(@cosine) }
 
+// The peak of the difference between two waves.
+pub fn Phasor.distance(self, other: Phasor) -> F64 {
+  (@sine - other.sine).hypot(@cosine - other.cosine)
+}
+
 // How far `next` is from being the next phase of a healthy supply, which is as large and a third of
 // a cycle later. That's given as a share of the larger wave.
 pub fn Phasor.imbalance(self, next: Phasor) -> F64 {
   (sin, cos) = ((tau / 3.0).sin(), (tau / 3.0).cos())
-  error = Phasor {
-    sine: next.sine * cos - next.cosine * sin - @sine,
-    cosine: next.sine * sin + next.cosine * cos - @cosine,
+  advanced = Phasor {
+    sine: next.sine * cos - next.cosine * sin,
+    cosine: next.sine * sin + next.cosine * cos,
   }
 
   larger = max(@peak(), next.peak())
-  if larger > 0.0 { error.peak() / larger } else { 1.0 }  // Two dead channels aren't healthy.
+
+  // Two dead channels aren't healthy.
+  if larger > 0.0 { @distance(advanced) / larger } else { 1.0 }
 }
 
 // This allows for harmonics, which a slow relay can't tell from the wave itself.

@@ -13,7 +13,7 @@ pub data Wave {
   until: Int = 1_000_000,
   phases: List<Int> = [0, 1, 2],
   lag: F64 = 0.0,
-  offset: F64 = 0.0,  // 1 is the whole DC offset that lets the wave start from zero
+  offset: F64 = 0.0,          // 1 is the whole DC offset that lets the wave start from zero
   third_harmonic: F64 = 0.0,  // as a share of the peak
 }
 

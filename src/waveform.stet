@@ -97,7 +97,14 @@ fn Waveform.cycles_between(self, from: Int, to: Int) -> F64 {
 //
 // At a slow rate, a fault's small first sample can be taken for noise, and hide the rest. A `keen`
 // search stops measuring the noise a sample sooner, so it needs a longer steady lead.
-pub fn Waveform.onset(self, earlier: Onset? = none, keen: Bool = false) -> Onset? {
+//
+// If a false start has been `passed` over, the search resumes a quarter of a cycle after it.
+pub fn Waveform.onset(
+  self,
+  earlier: Onset? = none,
+  keen: Bool = false,
+  passed: Onset? = none,
+) -> Onset? {
   first = try @pairs.find_where(pair => pair is not none)
   slight = clear_share * @steady_peak
   var noise = @resolution, nudge = 0.0, measured = first
@@ -122,6 +129,7 @@ pub fn Waveform.onset(self, earlier: Onset? = none, keen: Bool = false) -> Onset
     if @cycles_between(first, measured) >= 0.5
         and @change(i) is some(change)
         and change > clear
+        and not (passed is some(start) and F64(@times[i] + @skew - start.latest) < 0.25 * @cycle)
         and not @is_stray(i, quiet)
         and @lasts(i, clear / 2.0, by_time: keen or earlier is not none) {
       return @trace_back(i, quiet, change / (quiet + noise))
