@@ -260,3 +260,15 @@ test "a change of rate isn't a disturbance, though it changes how a harmonic is 
   expect may_set_a_clock(rewired(beginning, three_phases + [neutral]))
   expect is_called_an_opening(rewired(end, three_phases + [neutral]))
 }
+
+test "a sag isn't taken for a stray reading because the rate rises as it crosses zero" {
+  relay = Relay {
+    angle: tau * F64(each(0..180)) / 360.0,
+    rate: 200.0,
+    new_rate: NewRate { after: 18, rate: 1000.0 },
+    currents: [surge(4000.0, 0, 80_000)],
+    voltages: [supply()] + phase_fault(0.6, 0, 80_000, 1),
+  }
+
+  expect is_aligned_truly(relay.recording())
+}

@@ -106,6 +106,7 @@ pub fn Waveform.onset(
   passed: Onset? = none,
 ) -> Onset? {
   first = try @pairs.find_where(pair => pair is not none)
+  by_time = keen or earlier is not none
   slight = clear_share * @steady_peak
   var noise = @resolution, nudge = 0.0, measured = first
   for i in first..@pairs.size {
@@ -130,8 +131,8 @@ pub fn Waveform.onset(
         and @change(i) is some(change)
         and change > clear
         and not (passed is some(start) and F64(@times[i] + @skew - start.latest) < 0.25 * @cycle)
-        and not @is_stray(i, quiet)
-        and @lasts(i, clear / 2.0, by_time: keen or earlier is not none) {
+        and not @is_stray(i, quiet, by_time)
+        and @lasts(i, clear / 2.0, by_time) {
       return @trace_back(i, quiet, change / (quiet + noise))
     }
   }
@@ -144,9 +145,14 @@ fn Waveform.is_quiet(self, i: Int, level: F64) -> Bool {
 }
 
 // Whether the channel is quiet again straight after sample `i`. At a slow rate the next sample may
-// fall just where the change passes through zero, so it takes two to tell.
-fn Waveform.is_stray(self, i: Int, quiet: F64) -> Bool {
-  @is_quiet(i + 1, quiet) and (@cycles_between(i, i + 1) < 0.2 or @is_quiet(i + 2, quiet))
+// fall just where the change passes through zero, so it takes two to tell. With `by_time`, those
+// two are kept apart even if the rate rises.
+fn Waveform.is_stray(self, i: Int, quiet: F64, by_time: Bool) -> Bool {
+  if not @is_quiet(i + 1, quiet) { return false }
+  if @cycles_between(i, i + 1) < 0.2 { return true }
+  var next = i + 2
+  while by_time and next < @times.size and @cycles_between(i + 1, next) < 0.15 { next += 1 }
+  @is_quiet(next, quiet)
 }
 
 // Whether the change is above `level` for a third of the cycle that begins at sample `from`. That
