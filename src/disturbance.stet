@@ -60,12 +60,16 @@ fn follows_new_rate(recording: Recording, at: Int, cycle: F64) -> Bool {
   gaps.any(gap => (gap - gaps[0]).abs() > 1)  // Times are rounded to the microsecond.
 }
 
-// Whether every wave stays within a tenth of what it was, apart from a neutral's that stays small.
+// Whether every wave stays as it was, apart from a neutral's that stays small. A faulted phase may
+// be mostly harmonics, so each voltage is also measured against the largest.
 fn is_steady(waves: [Waveform], at: Int) -> Bool {
   voltages = all_changes(waves, :volts, at, :first)
   (now, before) = (voltages.map(each => each.now), voltages.map(each => each.before))
+  largest = before.map(each => each.peak()).max() else 0.0
   all_changes(waves, :amperes, at, :first).all(each => each.is_slight()) and voltages.all(each => {
-    each.is_slight() or (each.now.is_neutral(now) and each.before.is_neutral(before))
+    each.is_slight()
+      or each.now.distance(each.before) < 0.05 * largest
+      or (each.now.is_neutral(now) and each.before.is_neutral(before))
   })
 }
 
@@ -256,7 +260,8 @@ fn sizes(changes: [Change]) -> List<Pair> {
   changes.map(change => Pair { now: change.now.peak(), before: change.before.peak() })
 }
 
-fn Change.is_slight(self) -> Bool { @now.distance(@before) < 0.1 * @before.peak() }
+// This is safely under the tenth that makes a change clear.
+fn Change.is_slight(self) -> Bool { @now.distance(@before) < 0.08 * @before.peak() }
 
 fn Change.rises(self) -> Bool { rises(sizes([self])) }
 

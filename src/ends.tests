@@ -272,3 +272,14 @@ test "a sag isn't taken for a stray reading because the rate rises as it crosses
 
   expect is_aligned_truly(relay.recording())
 }
+
+test "a change of rate isn't a disturbance on a faulted phase that's mostly harmonic" {
+  relay = Relay {
+    angle: tau * F64(each(0..6)) / 18.0,
+    rate: 200.0,
+    new_rate: NewRate { after: each(9..15), rate: 1600.0 },
+    voltages: [Wave { ..supply(), third_harmonic: 0.03 }] + earth_fault(0.95, -300_000, 0),
+  }
+
+  expect is_called_an_opening(relay.recording())
+}
