@@ -283,3 +283,19 @@ test "a change of rate isn't a disturbance on a faulted phase that's mostly harm
 
   expect is_called_an_opening(relay.recording())
 }
+
+test "a close fault is found by a voltage that holds on under a tenth, and then comes back" {
+  expect is_aligned_truly(watching([sag(each(0.9, 0.95, 0.98), 0, 80_000)]).recording())
+}
+
+test "a supply that's cut is an opening, even if it leaves a trace or is restored" {
+  running_down: List<Wave> = [
+    sag(0.92, 0, 80_000),
+    sag(0.04, 20_000, 80_000),
+    sag(0.04, 40_000, 80_000),
+  ]
+  cuts: List<List<Wave>> = [[sag(1.0, 0, 80_000)], [sag(0.95, 0, 1_000_000)], running_down]
+  for cut in cuts {
+    expect is_called_an_opening(Relay { ..watching(cut), noise: 1.0 }.recording())
+  }
+}
