@@ -299,3 +299,13 @@ test "a supply that's cut is an opening, even if it leaves a trace or is restore
     expect is_called_an_opening(Relay { ..watching(cut), noise: 1.0 }.recording())
   }
 }
+
+test "a close fault of any kind is never called an opening, if it's seen to clear" (seed: u64) {
+  var rng = random.new(seed)
+  for _ in 0..draws {
+    (depth, until) = (between(edit rng, 0.88, 0.98), rng.between(40_000, 90_000))
+    fault = any_fault(edit rng, depth, 0, until)
+    channels = any_channels(edit rng)
+    expect not is_called_an_opening(rewired(any_witness(edit rng, fault), channels))
+  }
+}
