@@ -108,7 +108,7 @@ fn is_fault(waves: [Waveform], onsets: [Onset?], at: Int, cycle: F64) -> Bool {
   // By the second half cycle, all of a breaker's poles have opened.
   currents = all_changes(waves, :amperes, at, :second)
   voltages = all_changes(waves, :volts, at, :second)
-  if stops(sizes(currents)) or stops(sizes(voltages)) { return false }
+  if stops(sizes(currents)) or stops(sizes(voltages)) { return is_close_fault(waves, at) }
 
   // At a slow rate, only the load's current may show clearly when a sag began.
   if size_now(sizes(voltages)) < 0.9 * size_before(sizes(voltages)) { return true }
@@ -124,6 +124,18 @@ fn is_fault(waves: [Waveform], onsets: [Onset?], at: Int, cycle: F64) -> Bool {
     all = all_changes(waves, :volts, at, half)
     all_changes(changed, :volts, at, half).any(each => each.falls() and not each.is_neutral(all))
   })
+}
+
+// A close fault leaves a small, steady voltage, which comes back when it's cleared. A supply that's
+// cut leaves none, or one that runs down.
+fn is_close_fault(waves: [Waveform], at: Int) -> Bool {
+  voltages = sizes(all_changes(waves, :volts, at, :second))
+  (left, before) = (size_now(voltages), size_before(voltages))
+  next =
+    waves.filter_map(wave => if wave.unit is :volts { wave.phasor_after(at, 1.0) } else { none })
+  0.01 * before < left < 0.15 * before
+    and next.sum(each => each.peak().powi(2)).sqrt() > 0.9 * left
+    and peak(waves, :volts, at, 1.0, F64.infinity()) > 0.5 * peak(waves, :volts, at, -1.0, 0.0)
 }
 
 // When a fault is cleared, the load's current rises with the voltage. And when an earth fault is
