@@ -57,6 +57,11 @@ fn has_one_beginning(relay: Relay) -> Bool {
   finding(relay) is :found(onset) and onset.earliest <= relay.fault <= onset.latest
 }
 
+// A slow relay may not place the first beginning within two cycles, and that reason comes first.
+fn is_too_slow_to_place(relay: Relay) -> Bool {
+  per_cycle(relay) < 24.0 and finding(relay) == :unclear(:blurred)
+}
+
 // Joins `relay` with one that saw only the fault, and whose breaker opened `delay` after its own.
 fn is_told_false_order(relay: Relay, delay: Int) -> Bool {
   opens = relay.opens + delay
@@ -84,7 +89,9 @@ test "whatever comes before a much larger current, no false order is told" (seed
 
   // The slowest relays can miss a sag on a lone voltage channel, and see only the fault itself.
   may_miss_sag = per_cycle(relay) < 5.0 and relay.phases == 1 and not relay.voltages.is_empty()
-  expect finding(relay) == :unclear(:two_faults) or (may_miss_sag and has_one_beginning(relay))
+  expect finding(relay) == :unclear(:two_faults)
+    or is_too_slow_to_place(relay)
+    or (may_miss_sag and has_one_beginning(relay))
 }
 
 test "a fault that starts at once has one beginning, at any angle, offset and rate" (seed: u64) {
@@ -168,7 +175,7 @@ test "whatever current comes before a sag, no false order is told" (seed: u64) {
   }
 
   expect not is_told_false_order(relay, gap / 4)
-  expect is_unaligned_by_sag(relay)
+  expect is_unaligned_by_sag(relay) or is_too_slow_to_place(relay)
 }
 
 test "a fault whose supply is cut has one beginning, however the poles open" (seed: u64) {
