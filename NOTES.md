@@ -1,23 +1,18 @@
 # Notes
 
 ## Open questions
-- **Which file format?** SPEC.md names none. Its "description" and "comma-separated file" are
-  read as ASCII COMTRADE (IEEE C37.111 of 1991, 1999 or 2013), which is what relays save.
-- **Which format for the combined record?** It's CSV, because COMTRADE can't say that an on/off
-  channel wasn't being recorded, and the recordings rarely cover the same stretch of time.
-- **Whose clock is right?** Nothing in the files says. The first recording on the command line
-  that has a clear disturbance sets the clock.
-- **Are the recordings all of one fault?** That's taken on trust, since a relay's clock can be
-  years out. The report shows each correction, so that an absurd one can be seen.
-- **Two beginnings, or one, where the samples can't tell?** Both "a plain fault stays aligned" and
-  "half a cycle apart is two" can't hold exactly, since a beginning falls between samples. So the half
-  cycle is good to about a sample either way, or three at under 16 samples a cycle. And at four
-  samples a cycle, a plain fault whose voltage sags but whose current happens to be unchanged at
-  both of its first two samples is taken for two.
+- **A beginning or an end, where the channels can't tell?** Rules 10 and 11 can't both hold for a
+  relay with fewer than two phase voltages. On one healthy phase, an earth fault's end looks just like
+  a sag's beginning, and its beginning like a sag's end. With no voltages, a load that recovers looks
+  like a fault. Such a relay takes a falling voltage for a beginning, and a rising one for an end.
+  Failing those, a rising current is a beginning.
+- **A close fault, or a cut supply?** Voltages that fall under a tenth, while no current rises, could
+  be either. It's a fault only if at least a hundredth is left, holds steady, and comes back within
+  the recording. Otherwise rule 10 outranks rule 11.
 
 ## Rules that must always hold
 1. I'm never told that one breaker opened before another unless the samples show it, within
-   README.md's limit on two beginnings.
+   README.md's limits.
 2. An on/off channel only ever shows the state that its relay last sampled.
 3. A recording with no clear disturbance keeps its own clock, and is marked unaligned.
 4. The fault is at the same moment in every aligned recording, and none is stretched.
@@ -28,22 +23,35 @@
 8. A recording with two beginnings keeps its own clock, is marked unaligned, and never sets the
    others' clock.
 9. A fault that starts at once isn't taken for two, at any angle, DC offset or sample rate.
+10. A recording that shows only a fault's end keeps its own clock, is marked unaligned, and never sets
+    the others' clock.
+11. A plain fault's beginning is never called a breaker opening, at four or more samples a cycle.
+12. A recording that's rightly aligned keeps its time and margins from one version to the next.
 
 ## Other rules
+- The recordings are trusted to be of one fault, since a relay's clock can be years out.
 - A change is clear if it differs from the cycle before by a tenth of the steady peak and ten times
   the noise, for a third of a cycle. It needs about two steady cycles before it, and one after.
 - Only channels in volts or amperes are searched. Other units are scaled and copied. That includes
   "MV", which could mean mega or milli.
 - A recording is also unaligned if its first change is current stopping or voltage recovering, if the
   start can't be placed within two cycles, or if it has no line frequency.
-- Those reasons come before two beginnings, and a larger current comes before a sag.
+- Voltages recover if they rise by 5% together while none falls, or if the phases come back into
+  balance. Phases that lose their balance show a fault. A neutral's voltage, which is one under 15% of
+  three balanced phases, shows neither by itself. Nor does a channel of seven counts or fewer.
+- In the cycle after the rate changes, a change doesn't count if it's only in the harmonics, in a
+  neutral's voltage that stays small, or under a twentieth of the relay's largest voltage.
+- Two beginnings is the last reason to be given, and a larger current comes before a sag.
+- At four samples a cycle, a plain fault whose voltage sags but whose current happens to be unchanged
+  at both of its first two samples is taken for two.
 - A later sag is the first clear change in any voltage, if one of those that changed is 5% lower over
   the next cycle. A voltage that dips under a tenth at the first disturbance is still steady, but the
   sag has to be three times that dip.
-- A breaker cut the supply if the voltages that changed fall under a tenth, or keep falling and never
-  recover, and the current falls to a third, or is under a tenth of the first disturbance's. A voltage
-  that collapses while current flows is a sag. One that falls in a recording's last half cycle is
-  taken as cut.
+- After the first disturbance, a breaker cut the supply if the voltages that changed fall under a
+  tenth, or keep falling by 5% a cycle or more and never recover, and the current falls to a third, or
+  is under a tenth of the first disturbance's. A voltage that drops and then runs down more slowly is
+  a sag, as is one that collapses while current flows. One that falls in a recording's last half cycle
+  is taken as cut.
 - Two openings in one recording have a known order if they're in different samples.
 - Every opening is listed, including a reclose's or a bouncing contact's. A breaker whose 52A and 52B
   are both recorded is listed once for each.

@@ -238,6 +238,13 @@ test "after the current stops, a voltage that dies away was cut, but one that re
   expect is_unaligned_by_sag(Relay { ..pumps(100_000, recovering), currents })
 }
 
+test "a voltage that drops as the breaker opens, and then runs down slowly, is taken for a sag" {
+  run_down = List.filled_by(20, i => sag(0.005, 5000 * (i + 1), 1_000_000))
+  currents: List<Wave> = [load(100.0, 0), surge(400.0, -100_000, 0)]
+  relay = pumps(100_000, [sag(0.15, 0, 1_000_000)] + run_down)
+  expect is_unaligned_by_sag(Relay { ..relay, currents })
+}
+
 test "a larger current is the reason given, if a sag comes with it" {
   var relay = pumps(each(20_000, 100_000), [sag(0.4, 0, 80_000)])
   relay.currents.push(surge(4000.0, 0, 80_000))
