@@ -62,11 +62,13 @@
   two-digit year is from 1970 to 2069.
 - Sample rates time the samples, and timestamps do only if there's no rate. After a change of rate,
   the first gap is the new rate's, unless the timestamps show the old one's.
-- A channel's skew is applied. A missed reading (blank, 99999 or 999999, by the revision) leaves its
-  channel empty between the readings on either side.
+- Each different skew in a recording adds a row for every sample, in which the other channels are
+  interpolated or held. A row after the relay's last sample has none of its on/off states.
+- A missed reading (blank, 99999 or 999999, by the revision) leaves its channel empty between the
+  readings on either side.
 - A 1991 description has no transformer ratios, so its values are taken as primary.
 - A sample file is refused if it has too few or too many samples, or they're out of sequence. Binary
   COMTRADE is refused. One refused input stops the run, and nothing is written.
 - The output replaces an existing file, but never an input or any file named .cfg or .dat.
-- If nothing is aligned, the record's seconds count from the earliest sample.
+- If nothing is aligned, the record's seconds count from its first row.
 - Values are rounded to seven digits of the channel's peak, or a tenth of a count if that's finer.

@@ -1,5 +1,5 @@
-// Writes the combined record as CSV. It has a row for each time at which any relay took a sample,
-// so no sample is lost, and a recording whose clock is years away adds no rows in between.
+// Writes the combined record as CSV. It has a row for each time at which any relay read a channel,
+// so no reading is lost, and a recording whose clock is years away adds no rows in between.
 import ./clock
 import ./description { Unit }
 import ./recording { Analog }

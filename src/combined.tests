@@ -62,7 +62,23 @@ test "nothing is interpolated across a missed reading" {
 test "a skewed channel is read where it was really sampled" {
   var a = source("a", [0, 100, 200], [0.0, 10.0, 20.0], [true, true, true], none)
   a.recording.analogs[0].skew = 30
-  expect column(csv([a]), 2) == ["", "7", "17"]
+  expect csv([a]) == """
+    seconds,clock,a (unaligned):IA [A],a (unaligned):52A
+    0.000000,1970-01-01T00:00:00.000000,,1
+    0.000030,1970-01-01T00:00:00.000030,0,1
+    0.000100,1970-01-01T00:00:00.000100,7,1
+    0.000130,1970-01-01T00:00:00.000130,10,1
+    0.000200,1970-01-01T00:00:00.000200,17,1
+    0.000230,1970-01-01T00:00:00.000230,20,
+
+    """
+}
+
+test "a skewed channel keeps its peak, and its first and last readings" {
+  var a = source("a", [0, 1000, 2000], [7527.0, 7734.0, 7184.0], [true, true, true], 1000)
+  a.recording.analogs[0].skew = each(300, -300, 1000, 2500)
+  cells = column(csv([a]), 2)
+  expect ["7527", "7734", "7184"].all(reading => cells.has(reading))
 }
 
 test "rounding keeps a small reading beside a large one" {

@@ -29,6 +29,18 @@ pub fn Recording.start(self) -> Instant { @times[0] }
 
 pub fn Recording.end(self) -> Instant { @times[@times.size - 1] }
 
+// Returns how long after each sample's time some channel is read. An on/off channel has no skew.
+pub fn Recording.skews(self) -> List<Skew> {
+  claim result.has(0) and every analog in @analogs { result.has(analog.skew) }
+  claim every skew in result {
+    skew == 0 or any analog in @analogs { analog.skew == skew }
+  }
+
+  var skews: List<Skew> = [0]
+  for analog in @analogs { skews.push_unique(analog.skew) }
+  skews
+}
+
 // Returns the last sample that was taken at or before `at`, or none outside the recording.
 fn Recording.sample_at(self, at: Int) -> Int? {
   if not @start() <= at <= @end() { return none }

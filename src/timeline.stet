@@ -55,19 +55,28 @@ pub fn Track.label(self) -> Text {
   if @is_aligned() { @name } else { "{@name} (unaligned)" }
 }
 
-// Returns every time at which some relay took a sample, once each and in order.
+// Whether the relay took a sample at this time on the timeline, or read a skewed channel.
+pub spec fn Track.was_read_at(self, at: Int) -> Bool {
+  any time in @recording.times {
+    at == time + @shift or any analog in @recording.analogs { at == time + analog.skew + @shift }
+  }
+}
+
+fn Track.reading_times(self) -> List<Int> {
+  claim every at: Int { result.has(at) == @was_read_at(at) }
+
+  @recording.skews().flat_map(skew => @recording.times.map(time => time + skew + @shift))
+}
+
+// Returns every time at which some relay read a channel, once each and in order.
 pub fn Timeline.sample_times(self) -> List<Int> {
-  claim every track in @tracks {
-    every at in track.recording.times { result.has(at + track.shift) }
+  claim every at: Int {
+    result.has(at) == any track in @tracks { track.was_read_at(at) }
   }
 
   claim every i in 1..result.size { result[i - 1] < result[i] }
 
-  var times = List<Int>()
-  for track in @tracks {
-    for at in track.recording.times { times.push(at + track.shift) }
-  }
-
+  var times = @tracks.flat_map(track => track.reading_times())
   times.sort()
   times.dedup()
   times
