@@ -1,11 +1,11 @@
 // Collects what each breaker did, from the on/off channels of every recording.
 import ./contacts { Choices }
 import ./order { Opening }
-import ./recording { Status }
 import ./timeline { Timeline, Track }
 import ./waveform { Onset }
 
-pub data Event { breaker: Text, opening: Opening }
+// `channel` is the contact's position among its recording's on/off channels.
+pub data Event { breaker: Text, channel: Int, opening: Opening }
 
 pub data Survey {
   events: List<Event> = [],  // in the order that they were seen on the timeline
@@ -15,12 +15,16 @@ pub data Survey {
 }
 
 pub fn survey(timeline: Timeline, choices: Choices) -> Survey {
-  var found = Survey {}
-  for number, track in timeline.tracks {
+  // Every opening that a breaker's contact recorded is there once, and no other.
+  claim every number, track in timeline.tracks { covers(result.events, number, track, choices) }
+  claim every event in result.events { is_from(event, timeline.tracks, choices) }
+  claim has_no_repeats(result.events)
+
+  var found = Survey { events: all_events(timeline.tracks, choices) }
+  for track in timeline.tracks {
     for status in track.recording.statuses {
       name = "{track.name}:{status.name}"
       if choices.contact(track.name, status.name) is some(contact) {
-        found.add_breaker(name, openings(number, track, status, contact.closed_state))
         if status.states[0] != contact.closed_state {
           found.open_at_start.push(name)
         } else if status.states.all(state => state == contact.closed_state) {
@@ -32,24 +36,125 @@ pub fn survey(timeline: Timeline, choices: Choices) -> Survey {
     }
   }
 
-  found.events.sort_by(
-    event => event.opening.first_open + timeline.tracks[event.opening.recording].shift
-  )
   found
 }
 
-// A breaker opens more than once if it recloses, or if its contact bounces.
-fn Survey.add_breaker(edit self, name: Str, openings: [Opening]) {
-  for i, opening in openings {
-    breaker = if i == 0 { "{name}" } else { "{name} (opening {i + 1})" }
-    @events.push(Event { breaker, opening })
+// Whether this channel is a breaker's contact, and is first seen open at sample `i`.
+spec fn opens(track: Track, channel: Int, i: Int, choices: Choices) -> Bool {
+  status = track.recording.statuses.get(channel) else return false
+  contact = choices.contact(track.name, status.name) else return false
+  1 <= i < status.states.size
+    and status.states[i - 1] == contact.closed_state
+    and status.states[i] != contact.closed_state
+}
+
+spec fn is_at(event: Event, number: Int, channel: Int, time: Int) -> Bool {
+  event.opening.recording == number
+    and event.channel == channel
+    and event.opening.first_open == time
+}
+
+spec fn covers_channel(
+  events: [Event],
+  number: Int,
+  track: Track,
+  channel: Int,
+  choices: Choices,
+) -> Bool {
+  every i, time in track.recording.times {
+    if opens(track, channel, i, choices) {
+      any event in events { is_at(event, number, channel, time) }
+    }
   }
 }
 
-fn openings(number: Int, track: Track, status: Status, closed_state: Bool) -> List<Opening> {
-  times = track.recording.times
+spec fn covers(events: [Event], number: Int, track: Track, choices: Choices) -> Bool {
+  every channel in 0..track.recording.statuses.size {
+    covers_channel(events, number, track, channel, choices)
+  }
+}
+
+spec fn is_recorded(event: Event, track: Track, choices: Choices) -> Bool {
+  (opening, times) = (event.opening, track.recording.times)
+  status = track.recording.statuses.get(event.channel) else return false
+  event.breaker.starts_with("{track.name}:{status.name}")
+    and (if track.finding is :found(onset) {
+      opening.onset == onset
+    } else {
+      opening.onset is none
+    })
+    and any i in 1..times.size {
+      opens(track, event.channel, i, choices)
+        and opening.last_closed == times[i - 1]
+        and opening.first_open == times[i]
+    }
+}
+
+spec fn is_from(event: Event, tracks: [Track], choices: Choices) -> Bool {
+  tracks.get(event.opening.recording) is some(track) and is_recorded(event, track, choices)
+}
+
+spec fn has_no_repeats(events: [Event]) -> Bool {
+  every i, a in events {
+    every j, b in events {
+      i == j or not is_at(a, b.opening.recording, b.channel, b.opening.first_open)
+    }
+  }
+}
+
+fn all_events(tracks: [Track], choices: Choices) -> List<Event> {
+  claim every number, track in tracks { covers(result, number, track, choices) }
+  claim every event in result { is_from(event, tracks, choices) }
+  claim has_no_repeats(result)
+
+  var events = List<Event>()
+  for number, track in tracks { events.append(track_events(number, track, choices)) }
+  events.sort_by(event => event.opening.first_open + tracks[event.opening.recording].shift)
+  events
+}
+
+fn track_events(number: Int, track: Track, choices: Choices) -> List<Event> {
+  claim covers(result, number, track, choices)
+  claim every event in result {
+    event.opening.recording == number and is_recorded(event, track, choices)
+  }
+
+  claim has_no_repeats(result)
+
+  var events = List<Event>()
+  for channel in 0..track.recording.statuses.size {
+    events.append(channel_events(number, track, channel, choices))
+  }
+
+  events
+}
+
+// A breaker opens more than once if it recloses, or if its contact bounces.
+fn channel_events(number: Int, track: Track, channel: Int, choices: Choices) -> List<Event> {
+  require 0 <= channel < track.recording.statuses.size
+  claim covers_channel(result, number, track, channel, choices)
+  claim every event in result {
+    event.opening.recording == number
+      and event.channel == channel
+      and is_recorded(event, track, choices)
+  }
+
+  claim has_no_repeats(result)
+
+  (status, times) = (track.recording.statuses[channel], track.recording.times)
+  contact = choices.contact(track.name, status.name) else return []
+  name = "{track.name}:{status.name}"
   onset: Onset? = if track.finding is :found(found) { found } else { none }
-  order.opening_samples(status.states, closed_state).map(i => {
-    Opening { recording: number, last_closed: times[i - 1], first_open: times[i], onset }
-  })
+  samples = order.opening_samples(status.states, contact.closed_state)
+  var events = List<Event>()
+  for earlier, i in samples {
+    invariant events.size == earlier
+    invariant every k, event in events { event.opening.first_open == times[samples[k]] }
+
+    breaker = if earlier == 0 { "{name}" } else { "{name} (opening {earlier + 1})" }
+    opening = Opening { recording: number, last_closed: times[i - 1], first_open: times[i], onset }
+    events.push(Event { breaker, channel, opening })
+  }
+
+  events
 }

@@ -1,6 +1,6 @@
 import random
 import ./disturbance
-import ./recording { Recording }
+import ./recording { Recording, Status }
 import ./synthetic { Plan, Step }
 import ./timeline { Source }
 
