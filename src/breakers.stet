@@ -19,8 +19,9 @@ pub fn survey(timeline: Timeline, choices: Choices) -> Survey {
   claim every number, track in timeline.tracks { covers(result.events, number, track, choices) }
   claim every event in result.events { is_from(event, timeline.tracks, choices) }
   claim has_no_repeats(result.events)
+  claim order.is_in_order(result.events.map(event => event.opening))
 
-  var found = Survey { events: all_events(timeline.tracks, choices) }
+  var found = Survey { events: all_events(timeline, choices) }
   for track in timeline.tracks {
     for status in track.recording.statuses {
       name = "{track.name}:{status.name}"
@@ -102,11 +103,13 @@ spec fn has_no_repeats(events: [Event]) -> Bool {
   }
 }
 
-fn all_events(tracks: [Track], choices: Choices) -> List<Event> {
-  claim every number, track in tracks { covers(result, number, track, choices) }
-  claim every event in result { is_from(event, tracks, choices) }
+fn all_events(timeline: Timeline, choices: Choices) -> List<Event> {
+  claim every number, track in timeline.tracks { covers(result, number, track, choices) }
+  claim every event in result { is_from(event, timeline.tracks, choices) }
   claim has_no_repeats(result)
+  claim order.is_in_order(result.map(event => event.opening))
 
+  tracks = timeline.tracks
   var events = List<Event>()
   for number, track in tracks { events.append(track_events(number, track, choices)) }
   events.sort_by(event => event.opening.first_open + tracks[event.opening.recording].shift)

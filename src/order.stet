@@ -26,13 +26,30 @@ pub fn opening_samples(states: [Bool], closed_state: Bool) -> List<Int> {
 
 // The opening came more than the first time after the fault began, and at most the second.
 pub fn Opening.after_fault(self) -> (Int, Int)? {
+  claim (result is none) == (@onset is none)
+  claim every truth: Truth {
+    if fits(truth, self) and result is some((earliest, latest)) {
+      earliest < truth.opened - truth.fault <= latest
+    }
+  }
+
   onset = try @onset
   (@last_closed - onset.latest, @first_open - onset.earliest)
+}
+
+// What `is_known_before` decides, for claims about many openings at once.
+pub spec fn precedes(a: Opening, b: Opening) -> Bool {
+  if a.recording == b.recording { return a.first_open <= b.last_closed }
+  a.onset is some(onset_a)
+    and b.onset is some(onset_b)
+    and a.first_open - onset_a.earliest <= b.last_closed - onset_b.latest
 }
 
 // One relay's samples are in order whatever its clock says. Between relays, the doubt about where
 // the fault began in each adds to the gaps between their samples.
 pub fn Opening.is_known_before(self, other: Opening) -> Bool {
+  claim result == precedes(self, other)
+
   // An unaligned recording's openings have no order against another recording's.
   claim if @recording != other.recording and (@onset is none or other.onset is none) { not result }
 
@@ -74,11 +91,94 @@ pub proof fn unknown_order_could_be_false(a: Opening, b: Opening, onset_a: Onset
   }
 }
 
+pub spec fn first_place(opening: Opening, all: [Opening]) -> Int {
+  1 + all.count(other => precedes(other, opening))
+}
+
+pub spec fn last_place(opening: Opening, all: [Opening]) -> Int {
+  all.size - all.count(other => precedes(opening, other))
+}
+
 // Returns the first and the last place, counted from 1, that an opening could have among `all`, of
 // which it's one.
 pub fn Opening.places(self, all: [Opening]) -> (Int, Int) {
+  claim result.0 == first_place(self, all) and result.1 == last_place(self, all)
+
   (
     1 + all.count(other => other.is_known_before(self)),
     all.size - all.count(other => @is_known_before(other)),
   )
+}
+
+// Whether this is one way that all of these openings could really have happened.
+spec fn all_fit(truths: [Truth], all: [Opening]) -> Bool {
+  truths.size == all.size and every i, a in all {
+    fits(truths[i], a) and every j, b in all {
+      a.recording != b.recording or truths[i].fault == truths[j].fault
+    }
+  }
+}
+
+// Whatever happened between the samples, and however a tie is broken, an opening's true place is
+// among those that it's given.
+pub proof fn true_place_is_given(all: [Opening], truths: [Truth], i: Int) {
+  require all_fit(truths, all), 0 <= i < all.size
+
+  claim first_place(all[i], all) <= 1 + truths.count(other => is_really_before(other, truths[i]))
+  claim truths.count(other => not is_really_before(truths[i], other)) <= last_place(all[i], all)
+}
+
+// No opening is listed below one that it's known to have come before.
+pub spec fn is_in_order(all: [Opening]) -> Bool {
+  every j in 0..all.size {
+    every i in 0..j { not precedes(all[j], all[i]) }
+  }
+}
+
+pub spec fn are_unordered(a: Opening, b: Opening) -> Bool {
+  not precedes(a, b) and not precedes(b, a)
+}
+
+// Returns the positions of the openings that have no known order. That doesn't carry over from one
+// pair to the next, so each pair is listed.
+pub fn unknown_pairs(all: [Opening]) -> List<(Int, Int)> {
+  proved require is_in_order(all)
+  claim every j in 0..all.size {
+    every i in 0..j {
+      if are_unordered(all[i], all[j]) { result.has((i, j)) }
+    }
+  }
+
+  claim every pair in result {
+    0 <= pair.0 < pair.1 < all.size and are_unordered(all[pair.0], all[pair.1])
+  }
+
+  var pairs = List<(Int, Int)>()
+  for i, a in all {
+    invariant every k in 0..i {
+      every j in k + 1..all.size {
+        if are_unordered(all[k], all[j]) { pairs.has((k, j)) }
+      }
+    }
+
+    for j in i + 1..all.size {
+      invariant every k in 0..=i {
+        every m in k + 1..all.size {
+          if (k < i or m < j) and are_unordered(all[k], all[m]) { pairs.has((k, m)) }
+        }
+      }
+
+      if not a.is_known_before(all[j]) { pairs.push((i, j)) }
+    }
+  }
+
+  pairs
+}
+
+// Unless two openings are said to have no known order, the one that's listed above the other really
+// came first.
+pub proof fn listed_order_is_true(all: [Opening], truths: [Truth], i: Int, j: Int) {
+  require all_fit(truths, all), is_in_order(all), 0 <= i < j < all.size
+
+  claim are_unordered(all[i], all[j]) or is_really_before(truths[i], truths[j])
 }
