@@ -28,6 +28,10 @@ Options is cli.Cli {
   open as "--open CHANNEL"
 }
 
+// Only `run` can change a file, and its claims say which.
+claim never uses files except [files.read, io.save_with]
+claim never uses io.save_with except [run]
+
 // Why the run stopped, in words for the user.
 data Refusal { message: Text }
 
@@ -55,6 +59,10 @@ fn samples_beside(file: cli.File) -> Path {
 
 // A recording is named after its file, or by the whole path if another file has the same name.
 fn find_inputs(files: [cli.File]) -> List<Input> {
+  claim if succeeds {
+    result.size == files.size and every i, file in files { result[i].description == file.path() }
+  }
+
   var inputs = List<Input>()
   for file in files {
     samples_path = samples_beside(file)
@@ -70,8 +78,16 @@ fn find_inputs(files: [cli.File]) -> List<Input> {
   inputs
 }
 
+spec fn is_apart(a: Path, b: Path) -> Bool { io.is_same_file(a, b) returned false }
+
 // The test of the name catches `-o *.cfg`, where the file that would be lost isn't an input.
 fn check_output(out: cli.File, inputs: [Input]) {
+  claim if succeeds {
+    every input in inputs {
+      is_apart(out.path(), input.description) and is_apart(out.path(), input.samples)
+    }
+  }
+
   if has_extension(out, ".cfg") or has_extension(out, ".dat") or inputs.any(input => {
     io.is_same_file(out.path(), input.description) or io.is_same_file(out.path(), input.samples)
   }) {
@@ -104,6 +120,33 @@ fn check_choices(choices: Choices, joined: Timeline) {
 }
 
 fn run(options: Options) {
+  // The only file that's changed is the output, once it's known to be none of the inputs.
+  claim before io.save_with(path, _, _) {
+    path == options.out.path() and any find_inputs(files) returned inputs {
+      files == options.records and check_output(options.out, inputs) returned _
+    }
+  }
+
+  // Nothing is written if an input was refused, and none is left out.
+  claim before io.save_with(_, _, _) { load never failed }
+  claim before timeline.align(sources) { sources.size == options.records.size }
+
+  // The record and the report are both of the timeline that was aligned.
+  claim before combined.write(written, _) {
+    any timeline.align(_) returned joined { identical(written, joined) }
+  }
+
+  claim if succeeds {
+    io.save_with returned _
+      and combined.write returned _
+      and any timeline.align(_) returned joined {
+        io.printed() == report.text(joined, breakers.survey(joined, Choices {
+          closed: options.closed,
+          open: options.open,
+        }))
+      }
+  }
+
   inputs = find_inputs(options.records)
   check_output(options.out, inputs)
   joined = timeline.align(inputs.map(input => load(input)))

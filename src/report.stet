@@ -12,6 +12,10 @@ pub fn text(timeline: Timeline, survey: Survey) -> Text {
     0 <= event.opening.recording < timeline.tracks.size
   }
 
+  claim every table in tables.of_openings(survey.events, timeline.tracks.size) {
+    result.contains(openings(table, timeline.tracks))
+  }
+
   var sections: List<Text> = [clocks(timeline.tracks)]
   sections += tables.of_openings(survey.events, timeline.tracks.size)
     .map(table => openings(table, timeline.tracks))
