@@ -1,6 +1,10 @@
 # Notes
 
 ## Open questions
+- **Wider margins, or the same ones?** In README.md's limits on the margin, a false order can be
+  told. Strong harmonics on a slow relay that changes its rate matter most. The samples look the same
+  as those of many recordings that are rightly aligned, so a mend would widen or unalign those too,
+  which rule 12 forbids. Until the owner lets rule 1 outrank it, the margins stay as they are.
 - **A beginning or an end, where the channels can't tell?** Rules 10 and 11 can't both hold for a
   relay with fewer than two phase voltages. On one healthy phase, an earth fault's end looks just like
   a sag's beginning, and its beginning like a sag's end. With no voltages, a load that recovers looks
