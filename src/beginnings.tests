@@ -3,7 +3,7 @@ import math { tau }
 import random
 import ./breakers
 import ./contacts { Choices }
-import ./disturbance { Finding }
+import ./disturbance { Doubt, Finding }
 import ./three_phase { Relay, Wave, load, sag, supply, surge }
 import ./timeline { Source }
 
@@ -57,9 +57,12 @@ fn has_one_beginning(relay: Relay) -> Bool {
   finding(relay) is :found(onset) and onset.earliest <= relay.fault <= onset.latest
 }
 
-// A slow relay may not place the first beginning within two cycles, and that reason comes first.
-fn is_too_slow_to_place(relay: Relay) -> Bool {
-  per_cycle(relay) < 24.0 and finding(relay) == :unclear(:blurred)
+// Two beginnings is the last reason to be given, so a first one that can't be placed even when it's
+// `alone` is reported as that.
+fn expected(alone: Relay, doubt: Doubt) -> Finding {
+  :unclear(
+    if per_cycle(alone) < 12.0 and finding(alone) == :unclear(:blurred) { :blurred } else { doubt }
+  )
 }
 
 // Joins `relay` with one that saw only the fault, and whose breaker opened `delay` after its own.
@@ -78,20 +81,50 @@ fn is_told_false_order(relay: Relay, delay: Int) -> Bool {
 test "whatever comes before a much larger current, no false order is told" (seed: u64) {
   var rng = random.new(seed), relay = any_relay(edit rng)
   gap = any_gap(edit rng, relay)
-  relay.currents = [load(100.0, 80_000), any_fault(edit rng, 80_000)]
+  fault = any_fault(edit rng, 80_000)
+  relay.currents = [load(100.0, 80_000)]
   match rng.below(3) {
     0 => relay.earth = [surge(10.0, -gap, 80_000, x_over_r: 0.1)]
     1 => relay.currents.push(surge(400.0, -gap, 80_000))
     else => relay.voltages = [supply(), sag(0.4, -gap, 80_000)]
   }
 
+  alone = relay
+  relay.currents.push(fault)
   expect not is_told_false_order(relay, gap / 4)
+  expect finding(relay) == expected(alone, :two_faults)
+}
 
-  // The slowest relays can miss a sag on a lone voltage channel, and see only the fault itself.
-  may_miss_sag = per_cycle(relay) < 5.0 and relay.phases == 1 and not relay.voltages.is_empty()
+test "a sag isn't missed before a fault, on one channel at four samples a cycle" {
+  relay = Relay {
+    angle: tau * F64(each(0..180)) / 360.0,
+    lead: 170_400,
+    samples: 66,
+    rate: 200.0,
+    phases: 1,
+    currents: [load(100.0, 80_000), surge(4000.0, 0, 80_000)],
+    voltages: [supply(), sag(0.4, -each(50_400, 52_000), 80_000)],
+  }
+
   expect finding(relay) == :unclear(:two_faults)
-    or is_too_slow_to_place(relay)
-    or (may_miss_sag and has_one_beginning(relay))
+}
+
+test "a first beginning that can't be placed is the reason given, with a second or without" {
+  var relay = Relay {
+    lead: 172_059,
+    samples: 101,
+    rate: 303.45875223813755,
+    line_hertz: 60.0,
+    angle: 0.7790690585278395,
+    noise: 0.6154481341188537,
+    seed: 16771243213945715569,
+    phases: 1,
+    currents: [load(100.0, 80_000), surge(400.0, -20_554, 80_000)],
+  }
+
+  expect finding(relay) == :unclear(:blurred)
+  relay.currents.push(surge(4000.0, 0, 80_000))
+  expect finding(relay) == :unclear(:blurred)
 }
 
 test "a fault that starts at once has one beginning, at any angle, offset and rate" (seed: u64) {
@@ -164,7 +197,8 @@ test "whatever current comes before a sag, no false order is told" (seed: u64) {
   phases = List.filled_by(rng.between(1, 3), phase => phase)
   relay.opens = rng.between(30_000 - gap, 100_000)
   relay.currents = [load(100.0, relay.opens)]
-  relay.voltages = [supply(), Wave { ..sag(between(edit rng, 0.25, 0.8), 0, 80_000), phases }]
+  fault = Wave { ..sag(between(edit rng, 0.25, 0.8), 0, 80_000), phases }
+  relay.voltages = [supply()]
   if rng.chance(0.3) {
     relay.earth = [surge(10.0, -gap, relay.opens, x_over_r: 0.1)]
   } else {
@@ -174,8 +208,10 @@ test "whatever current comes before a sag, no false order is told" (seed: u64) {
     }
   }
 
+  alone = relay
+  relay.voltages.push(fault)
   expect not is_told_false_order(relay, gap / 4)
-  expect is_unaligned_by_sag(relay) or is_too_slow_to_place(relay)
+  expect finding(relay) == expected(alone, :later_sag)
 }
 
 test "a fault whose supply is cut has one beginning, however the poles open" (seed: u64) {

@@ -25,13 +25,18 @@ pub fn find(recording: Recording) -> Finding {
     .map(analog => Waveform(analog, recording.times, cycle))
   onsets = search(recording, waves, cycle, keen: false)
   finding = judge(recording, waves, onsets, cycle)
-  if finding is not :unclear(:no_change | :not_a_fault) { return finding }
+  if finding is not (:found(_) | :unclear(:no_change | :not_a_fault)) { return finding }
 
   // A keener search may find a beginning that was missed. It never moves one that wasn't.
   retried = search(recording, waves, cycle, keen: true)
   missed = soonest(retried) else return finding
   if soonest(onsets) is some(first) and first.latest < missed.latest { return finding }
-  judge(recording, waves, retried, cycle)
+  second_look = judge(recording, waves, retried, cycle)
+
+  // A beginning that was found stands, unless it now turns out to be the second of two.
+  :found(onset) = finding else return second_look
+  is_second = onset.follows(missed, cycle) and second_look is :unclear(:two_faults | :later_sag)
+  if is_second { second_look } else { finding }
 }
 
 // Finds each channel's first change. For a cycle after the rate changes, a harmonic is sampled at
