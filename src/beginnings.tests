@@ -293,3 +293,19 @@ test "a sag isn't taken for a cut because a slow relay read the voltage near zer
   relay = Relay { ..pumps(100_000, [sag(0.6, 0, 80_000)]), currents, line_hertz: 60.0, rate: 240.0 }
   expect is_unaligned_by_sag(Relay { ..relay, phases: 1, lead: 170_400 + 4167 * each(0..3) })
 }
+
+// This is a wrong answer, and one of README.md's limits. Looking further past a stray reading mends
+// it, but unaligns more recordings that are rightly aligned today.
+test "at five samples a cycle, a sag after a dip can pass for a stray reading" {
+  relay = Relay {
+    lead: 179_499,
+    samples: 85,
+    rate: 255.766,
+    angle: 2.19004,
+    phases: 1,
+    currents: [load(100.0, -2217), surge(400.0, -52_734, -2217)],
+    voltages: [supply(), sag(0.0487, -52_734, -2217), sag(0.2914, 0, 80_000)],
+  }
+
+  expect finding(relay) is :found(onset) and onset.latest == -50_475
+}
