@@ -2,6 +2,7 @@
 import math { tau }
 import random
 import ./breakers
+import ./circuit { Circuit, Witness }
 import ./contacts { Choices }
 import ./disturbance { Doubt, Finding }
 import ./three_phase { Relay, Wave, load, sag, supply, surge }
@@ -107,6 +108,30 @@ test "a sag isn't missed before a fault, on one channel at four samples a cycle"
   }
 
   expect finding(relay) == :unclear(:two_faults)
+}
+
+test "a fault that grows isn't taken for two because a keener search finds it a little sooner" {
+  fault = Circuit {
+    line_hertz: 60.0,
+    frequency_error: -0.2835,
+    angle: 3.9796,
+    harmonics: 0.04838,
+    phases: [1],
+    x_over_r: 3.41,
+    source_share: 0.1825,
+    growth: 41_169,
+  }.fault()
+
+  witness = Witness {
+    has_voltages: false,
+    load: 0.12665,
+    lead: 77_740,
+    rate: 1825.342,
+    new_rate: (11_214, 4063.437),
+  }
+
+  expect disturbance.find(witness.recording(fault)) is :found(onset)
+    and onset.earliest <= 0 <= onset.latest
 }
 
 test "a first beginning that can't be placed is the reason given, with a second or without" {

@@ -186,6 +186,16 @@ test "a channel's name can't control the terminal" with scenarios {
   })
 }
 
+test "nor can it in a table of openings, and nor can a file's name" with scenarios {
+  with_relays(() => {
+    write_file("\u{1b}.cfg", (read_file("c.cfg") else "").replace("IN3", "52B\u{1b}"))
+    write_file("\u{1b}.dat", read_file("c.dat") else "")
+    printed = run_command("\u{1b}.cfg -o o").stdout
+    expect printed.contains("No known order: \u{fffd}:52A and \u{fffd}:52B\u{fffd}")
+    expect not printed.contains("\u{1b}")
+  })
+}
+
 // Saves the files of a relay whose clock puts the fault at 03:20 and `second`.
 fn add_record(name: Str, second: Int, relay: Relay) {
   minute = time.parse("2026-12-04T03:20:00Z") else panic("it's a time")

@@ -65,7 +65,10 @@ test "missed readings widen the onset" {
 
 test "a channel's skew moves its onset" {
   plan = Plan { voltage: [Step { at: 80_200, size: 0.2 }] }
-  expect onset_of(plan, Analog { ..plan.volts(), skew: 40 })?.latest == 80_540
+  plain = onset_of(plan, plan.volts()) else panic("it's a clear sag")
+  skew = each(40, -40)
+  expect onset_of(plan, Analog { ..plan.volts(), skew })
+    == Onset { earliest: plain.earliest + skew, likeliest: 80_250 + skew, latest: 80_500 + skew }
 }
 
 test "the last few counts of an idle channel aren't a fault" {
