@@ -4,7 +4,7 @@
 - **Wider margins, or the same ones?** In README.md's limits on the margin, a false order can be
   told. Strong harmonics on a slow relay that changes its rate matter most. The samples look the same
   as those of many recordings that are rightly aligned, so a mend would widen or unalign those too,
-  which rule 12 forbids. Until the owner lets rule 1 outrank it, the margins stay as they are.
+  which rule 12 forbids. The margins stay as they are until the owner says which rule gives way.
 - **A beginning or an end, where the channels can't tell?** Rules 10 and 11 can't both hold for a
   relay with fewer than two phase voltages. On one healthy phase, an earth fault's end looks just like
   a sag's beginning, and its beginning like a sag's end. With no voltages, a load that recovers looks
@@ -20,17 +20,24 @@
 2. An on/off channel only ever shows the state that its relay last sampled.
 3. A recording with no clear disturbance keeps its own clock, and is marked unaligned.
 4. The fault is at the same moment in every aligned recording, and none is stretched.
-5. Every sample is in the combined record, in real volts and amperes, and nothing is made up for a
-   time that a relay didn't record.
+5. Every reading is in the combined record, at the time that it was taken and in real volts and
+   amperes, and nothing is made up for a time that a relay didn't record.
 6. Every opening that a breaker's contact recorded is reported, and no other.
 7. My recordings are never overwritten, and a damaged one is refused and not guessed at.
 8. A recording with two beginnings keeps its own clock, is marked unaligned, and never sets the
-   others' clock.
-9. A fault that starts at once isn't taken for two, at any angle, DC offset or sample rate.
+   others' clock, within the limit in README.md's "Two beginnings".
+9. A fault that starts at once isn't taken for two, at any angle, DC offset or sample rate. The known
+   exceptions are under "Other rules".
 10. A recording that shows only a fault's end keeps its own clock, is marked unaligned, and never sets
-    the others' clock.
-11. A plain fault's beginning is never called a breaker opening, at four or more samples a cycle.
-12. A recording that's rightly aligned keeps its time and margins from one version to the next.
+    the others' clock. That takes the voltages of two phases or more, with no neutral's recorded in
+    reverse, and no harmonics of a few percent at under 12 samples a cycle.
+11. A plain fault's beginning is never called a breaker opening, at four or more samples a cycle. That
+    takes the same as rule 10. Where no current rises, the voltages also have to fall by 5% or lose
+    their balance, and if they fall under a tenth, to hold steady and be seen to come back.
+12. A recording that's rightly aligned keeps its time and margins from one version to the next. The
+    one known exception came with rules 10 and 11. Some faults that are barely clear (about a tenth
+    deep, or seen only on a neutral), within a cycle of a change of rate, then moved or became
+    unaligned. So did some recordings outside those rules' limits.
 
 ## Other rules
 - The recordings are trusted to be of one fault, since a relay's clock can be years out.
@@ -47,7 +54,8 @@
   neutral's voltage that stays small, or under a twentieth of the relay's largest voltage.
 - Two beginnings is the last reason to be given, and a larger current comes before a sag.
 - At four samples a cycle, a plain fault whose voltage sags but whose current happens to be unchanged
-  at both of its first two samples is taken for two.
+  at both of its first two samples is taken for two. Missed readings, noise or a ringing bus can
+  also hide a sag's start, so that the fault is taken for two, in up to about 2 recordings in 1,000.
 - A later sag is the first clear change in any voltage, if one of those that changed is 5% lower over
   the next cycle. A voltage that dips under a tenth at the first disturbance is still steady, but the
   sag has to be three times that dip.

@@ -1,6 +1,7 @@
 // Draws faults that begin or end at a known time, and checks that neither is taken for the other.
 import math { tau }
 import random
+import ./circuit { Circuit, Witness }
 import ./disturbance
 import ./recording { Analog, Recording }
 import ./three_phase { NewRate, Relay, Wave, earth_fault, load, phase_fault, sag, supply, surge }
@@ -308,4 +309,16 @@ test "a close fault of any kind is never called an opening, if it's seen to clea
     channels = any_channels(edit rng)
     expect not is_called_an_opening(rewired(any_witness(edit rng, fault), channels))
   }
+}
+
+// These two are wrong reasons, and among README.md's limits.
+test "a sag looks like an opening to a relay that has only its load's current" {
+  bystander = Witness { carries_fault: false, has_voltages: false }
+  expect is_called_an_opening(bystander.recording(Circuit {}.fault()))
+}
+
+test "a fault through a high resistance can look like an opening, if it hardly lowers the voltage" {
+  fault = Circuit { angle: 0.0, source_share: 0.6, resistance: 4.0 }.fault()
+  expect is_called_an_opening(Witness { carries_fault: false }.recording(fault))
+  expect is_aligned_truly(Witness { carries_fault: true }.recording(fault))
 }
