@@ -75,7 +75,7 @@ pub proof fn known_order_is_true(a: Opening, b: Opening, real_a: Truth, real_b: 
   require fits(real_a, a), fits(real_b, b)
   require a.recording != b.recording or real_a.fault == real_b.fault
 
-  claim if a.is_known_before(b) { is_really_before(real_a, real_b) }
+  claim if precedes(a, b) { is_really_before(real_a, real_b) }
 }
 
 // An order is withheld between aligned recordings only if the samples allow the opposite, or a tie.
@@ -83,7 +83,7 @@ pub proof fn unknown_order_could_be_false(a: Opening, b: Opening, onset_a: Onset
   require a.onset == onset_a, b.onset == onset_b
   require a.recording != b.recording or onset_a == onset_b
 
-  claim a.is_known_before(b) or {
+  claim precedes(a, b) or {
     real_a = Truth { opened: a.first_open, fault: onset_a.earliest }
     fault_b = if a.recording == b.recording { real_a.fault } else { onset_b.latest }
     real_b = Truth { opened: b.last_closed + 1, fault: fault_b }
