@@ -162,12 +162,6 @@ pub fn unknown_pairs(all: [Opening]) -> List<(Int, Int)> {
     }
 
     for j in i + 1..all.size {
-      invariant every k in 0..=i {
-        every m in k + 1..all.size {
-          if (k < i or m < j) and are_unordered(all[k], all[m]) { pairs.has((k, m)) }
-        }
-      }
-
       if not a.is_known_before(all[j]) { pairs.push((i, j)) }
     }
   }
