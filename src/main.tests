@@ -1,4 +1,5 @@
 // These tests run the real main on a simulated machine.
+import file_details
 import server/scenarios {
   CommandResult, check_all_or_nothing, check_concurrent, read_file, run_command, write_file,
 }
@@ -99,6 +100,31 @@ test "a relay's file is never overwritten" with scenarios {
     expect run_command("-o {out} b.cfg")
       == refused("won't write to {out}, which may be a relay's own file")
     expect read_file(out) == before
+  })
+}
+
+fn link(name: Path, to: Path) {
+  scenarios.main_host().edit_disk(disk => {
+    with Fs, Disk, FileInfo, FileControl = edit disk { file_details.make_symlink(to, name) }
+  })
+}
+
+test "nor is one that isn't an input overwritten through a link" with scenarios {
+  with_relays(() => {
+    link("latest", "c.dat")
+    link("all.csv", "latest")
+    (out, before) = (each("latest", "all.csv"), read_file("c.dat"))
+    expect run_command("a.cfg -o {out}")
+      == refused("won't write to {out}, which may be a relay's own file")
+    expect read_file("c.dat") == before
+  })
+}
+
+test "a link to any other file is written through" with scenarios {
+  with_relays(() => {
+    link("latest", "all.csv")
+    expect run_command("a.cfg -o latest").exit_code == 0
+    expect (read_file("all.csv") else "").starts_with("seconds,clock,")
   })
 }
 
