@@ -1,4 +1,5 @@
 import cli
+import file_details
 import io
 import system
 import ./breakers
@@ -38,8 +39,10 @@ data Refusal { message: Text }
 // One relay's two files.
 type Input { name: Text, description: Path, samples: Path }
 
-fn has_extension(file: cli.File, extension: Str) -> Bool {
-  file.text().lower_ascii().ends_with(extension)
+fn has_extension(name: Str, extension: Str) -> Bool { name.lower_ascii().ends_with(extension) }
+
+fn is_named_like_a_record(name: Str) -> Bool {
+  has_extension(name, ".cfg") or has_extension(name, ".dat")
 }
 
 fn stem(file: cli.File) -> Str {
@@ -48,7 +51,10 @@ fn stem(file: cli.File) -> Str {
 }
 
 fn samples_beside(file: cli.File) -> Path {
-  if not has_extension(file, ".cfg") { fail Refusal { message: "{file.text()} isn't a .cfg file" } }
+  if not has_extension(file.text(), ".cfg") {
+    fail Refusal { message: "{file.text()} isn't a .cfg file" }
+  }
+
   for setting in [file.setting().with_extension("dat"), file.setting().with_extension("DAT")] {
     if setting is some(name) and io.exists("{name}") { return "{name}" }
   }
@@ -88,7 +94,14 @@ fn check_output(out: cli.File, inputs: [Input]) {
     }
   }
 
-  if has_extension(out, ".cfg") or has_extension(out, ".dat") or inputs.any(input => {
+  // The file that a save would replace, after any links, isn't named as a relay's.
+  claim if succeeds {
+    any file_details.resolve_link(path) returned replaced {
+      path == out.path() and not is_named_like_a_record(replaced.display())
+    }
+  }
+
+  if is_named_like_a_record(out.text()) or inputs.any(input => {
     io.is_same_file(out.path(), input.description) or io.is_same_file(out.path(), input.samples)
   }) {
     fail Refusal { message: "won't write to {out.text()}, which may be a relay's own file" }
