@@ -101,9 +101,12 @@ fn check_output(out: cli.File, inputs: [Input]) {
     }
   }
 
-  if is_named_like_a_record(out.text()) or inputs.any(input => {
-    io.is_same_file(out.path(), input.description) or io.is_same_file(out.path(), input.samples)
-  }) {
+  target = file_details.resolve_link(out.path())
+  if is_named_like_a_record(out.text())
+      or is_named_like_a_record(target.display())
+      or inputs.any(input => {
+        io.is_same_file(out.path(), input.description) or io.is_same_file(out.path(), input.samples)
+      }) {
     fail Refusal { message: "won't write to {out.text()}, which may be a relay's own file" }
   }
 }
