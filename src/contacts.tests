@@ -42,3 +42,35 @@ test "a choice has to name a channel, in one way" {
   expect Choices { closed: ["IN3"], open: ["in3"] }.mistake(channels)
     == "IN3 is given as both --closed and --open"
 }
+
+// The ways that relays write a position, with whether each is 1 while the breaker is closed.
+fn each_position() -> (Str, Bool) {
+  each(
+    ("52A", true),
+    ("Feeder 3 52a_1", true),
+    ("CB CLOSED", true),
+    ("52A CLOSED", true),
+    ("52B", false),
+    ("BKR2 Open", false),
+    ("52B OPEN", false),
+  )
+}
+
+test "a position is never read as the opposite of what its name says" {
+  (name, is_on_when_closed) = each_position()
+  expect by_name(name)?.closed_state == is_on_when_closed
+
+  opposite = if is_on_when_closed { each("OPEN", "opened", "Off") } else { "CLOSED" }
+  expect by_name(each("{name} {opposite}", "{opposite}_{name}")) is none
+  expect by_name("{each("!", "~", "/", "¬", "NOT ", "INV_")}{name}") is none
+}
+
+test "an order, a condition or another switch isn't the breaker's position" {
+  orders = "cmd command control ctrl ctl init initiate order pb req request"
+  conditions = "block blocked enable enabled inhibit inhibited interlock permissive permit"
+  switches = "disconnect disconnector door earth earthing ground grounding isolator shutter"
+  (name, words) = (each_position().0, "{orders} {conditions} {switches}")
+  for word in words.words() {
+    expect by_name("{name} {word}") is none and by_name("{word.upper_ascii()}_{name}") is none
+  }
+}
