@@ -34,10 +34,13 @@ pub fn Choices.mistake(self, channels: [(Text, Text)]) -> Text? {
 
 fn is_among(name: Str, names: [Text]) -> Bool { names.any(each => each.equals_no_case_ascii(name)) }
 
-// These mark an order, an alarm, a negation or another switch, as in "CB OPEN CMD".
+// These mark an order, a condition, a negation or another switch, as in "CB OPEN CMD".
 const not_a_position: List<Text> = [
-  "alarm", "alm", "bf", "block", "close", "cmd", "coil", "command", "disconnector", "door", "earth",
-  "fail", "failed", "failure", "isolator", "not", "output", "request", "to", "trip",
+  "alarm", "alm", "bf", "block", "blocked", "close", "cmd", "coil", "command", "control", "ctl",
+  "ctrl", "disconnect", "disconnector", "door", "earth", "earthing", "enable", "enabled", "fail",
+  "failed", "failure", "ground", "grounding", "inhibit", "inhibited", "init", "initiate",
+  "interlock", "inv", "isolator", "not", "off", "order", "output", "pb", "permissive", "permit",
+  "req", "request", "shutter", "to", "trip",
 ]
 
 const separators = ascii_set_where(c => not (c.is_letter() or c.is_digit()))
@@ -47,16 +50,19 @@ const separators = ascii_set_where(c => not (c.is_letter() or c.is_digit()))
 fn by_name(channel: Str) -> Contact? {
   name = channel.lower_ascii().replace("52-", "52").replace("52/", "52")
   words = name.split_in(separators).map(word => without_number(word))
-  if channel.has('!') or words.any(word => not_a_position.has(word)) { return none }
+  if is_negated(channel) or words.any(word => not_a_position.has(word)) { return none }
 
-  is_breaker = words.any(word => word is "cb" | "bkr" | "brk" | "breaker")
-  says_closed = words.any(word => {
-    word is "52a" | "52aa" | "52ab" | "52ac" or (is_breaker and word == "closed")
-  })
-
-  says_open = words.any(word => word == "52b" or (is_breaker and word is "open" | "opened"))
+  is_a = words.any(word => word is "52a" | "52aa" | "52ab" | "52ac")
+  is_b = words.any(word => word == "52b")
+  is_breaker = is_a or is_b or words.any(word => word is "cb" | "bkr" | "brk" | "breaker")
+  says_closed = is_a or (is_breaker and words.any(word => word == "closed"))
+  says_open = is_b or (is_breaker and words.any(word => word is "open" | "opened"))
   if says_closed == says_open { return none }
   if says_closed { :on_when_closed } else { :on_when_open }
+}
+
+fn is_negated(channel: Str) -> Bool {
+  channel.has('!') or channel.has('~') or channel.contains("¬") or channel.starts_with("/")
 }
 
 fn without_number(word: Str) -> Text {
