@@ -74,6 +74,15 @@ test "files with the same name are told apart, and may be in capitals" with scen
   })
 }
 
+test "a byte-order mark at the start of either file changes nothing" with scenarios {
+  with_relays(() => {
+    plain = run_command("a.cfg -o all.csv")
+    file = each("a.cfg", "a.dat")
+    write_file(file, "\u{feff}" + (read_file(file) else ""))
+    expect run_command("a.cfg -o all.csv") == plain
+  })
+}
+
 test "a wrong or damaged input is refused, and nothing is written" with scenarios {
   with_relays(() => {
     expect run_command("-o o").exit_code == 2
