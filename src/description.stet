@@ -60,14 +60,14 @@ fn Reader.count(self, text: Str, what: Str) -> Size {
   Size.of(digits) else fail @damaged("{what} is too large")
 }
 
-// Old relays end a file with Ctrl-Z.
-pub fn without_end_mark(file: [u8]) -> [u8] {
-  text = file.trim_end()
+// Windows may begin a file with a byte-order mark, and old relays end one with Ctrl-Z.
+pub fn without_marks(file: [u8]) -> [u8] {
+  text = (file.strip_prefix("\u{feff}") else file).trim_end()
   (text.strip_suffix("\u{1a}") else text).trim_end()
 }
 
 pub fn parse(file: [u8]) -> Description {
-  bytes = without_end_mark(file)
+  bytes = without_marks(file)
   text = if bytes.utf8() is some(valid) { "{valid}" } else { Text.from_latin1(bytes) }
   var reader = Reader { lines: text.lines().map(line => "{line}") }
 

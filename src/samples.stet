@@ -17,7 +17,7 @@ pub fn parse(described: Description, file: [u8]) -> Recording {
     states: List.filled(described.status_names.size, List<Bool>()),
   }
 
-  for line in description.without_end_mark(file).split('\n') { columns.add_row(described, line) }
+  for line in description.without_marks(file).split('\n') { columns.add_row(described, line) }
   count = columns.stamps.size
   if count != described.sample_count {
     fail Damaged {
