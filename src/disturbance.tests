@@ -113,3 +113,18 @@ test "a fault on all three phases is found by its voltages" {
 test "the end of an earth fault isn't taken for its start" {
   expect verdict(phases([0.05, 1.7, 1.7], [1.0, 1.0, 1.0])) == "not_a_fault"
 }
+
+// The current's readings are missed from one time until another.
+fn with_gap(plan: Plan, from: Int, until: Int) -> Recording {
+  var amperes = plan.amperes()
+  for i, at in plan.times() {
+    if from <= at < until { amperes.values[i] = none }
+  }
+
+  Recording { ..plan.recording(), analogs: [amperes] }
+}
+
+test "a slight change is no disturbance, though the first cycle's readings were missed" {
+  plan = Plan { noise: 0.0, current: steps([1.07, 1.07]) }
+  expect verdict(with_gap(plan, 0, 21_000)) == "no_change"
+}
