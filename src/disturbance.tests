@@ -1,3 +1,5 @@
+import math { tau }
+import random
 import ./synthetic { Plan, Step }
 
 const fault_at = 80_200
@@ -127,4 +129,19 @@ fn with_gap(plan: Plan, from: Int, until: Int) -> Recording {
 test "a slight change is no disturbance, though the first cycle's readings were missed" {
   plan = Plan { noise: 0.0, current: steps([1.07, 1.07]) }
   expect verdict(with_gap(plan, 0, 21_000)) == "no_change"
+}
+
+test "whichever readings are missed, a slight change is no disturbance" (seed: u64) {
+  var rng = random.new(seed)
+  plan = Plan {
+    rates: [(50.0 * F64(rng.between(4, 40)), 240_000)],
+    angle: tau * rng.float(),
+    noise: 0.0,
+    current: [Step { at: rng.between(80_000, 160_000), size: 1.0 + 0.04 * rng.float() }],
+  }
+
+  for _ in 0..10 {
+    from = rng.between(-10_000, [10_000, 160_000][rng.below(2)])
+    expect verdict(with_gap(plan, from, from + rng.below(50_000))) == "no_change"
+  }
 }
