@@ -36,14 +36,10 @@ pub type Waveform {
 }
 
 pub fn Waveform.new(analog: Analog, times: [Instant], cycle: F64) -> Waveform {
-  var pairs = List<Pair?>(), steady_peak = 0.0, earlier = 0
-  for i, value in analog.values {
+  var pairs = List<Pair?>(), earlier = 0
+  for i in 0..analog.values.size {
     while F64(times[i] - times[min(earlier + 1, i)]) >= cycle { earlier += 1 }
     has_cycle_before = F64(times[i] - times[earlier]) >= cycle
-    if not has_cycle_before and value is some(steady) {
-      steady_peak = max(steady_peak, steady.abs())
-    }
-
     pairs.push(
       if has_cycle_before { pair_at(analog.values, times, i, earlier, cycle) } else { none }
     )
@@ -56,9 +52,23 @@ pub fn Waveform.new(analog: Analog, times: [Instant], cycle: F64) -> Waveform {
     cycle,
     skew: analog.skew,
     resolution: analog.resolution,
-    steady_peak,
+    steady_peak: first_peak(analog.values, times, cycle),
     pairs,
   }
+}
+
+// The largest reading of the first cycle. If much of that was missed, this reads on until it has
+// seen two thirds of a cycle, which is enough to come near a peak.
+fn first_peak(values: [F64?], times: [Instant], cycle: F64) -> F64 {
+  var peak = 0.0, seen = 0
+  for i, value in values {
+    if F64(times[i] - times[0]) >= cycle and F64(seen) >= cycle * 2.0 / 3.0 { break }
+    reading = value else continue
+    peak = max(peak, reading.abs())
+    if times.get(i + 1) is some(next) { seen += next - times[i] }
+  }
+
+  peak
 }
 
 // The time a cycle before sample `i` is between samples `earlier` and `earlier + 1`. This draws a
