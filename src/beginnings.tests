@@ -334,3 +334,20 @@ test "at five samples a cycle, a sag after a dip can pass for a stray reading" {
 
   expect finding(relay) is :found(onset) and onset.latest == -50_475
 }
+
+test "a leak near the start of a recording isn't passed over for the fault that follows" {
+  relay = Relay {
+    angle: each_angle(),
+    lead: 50_000 + each(15_000, 20_000, 25_000),
+    currents: [load(100.0, 80_000), surge(4000.0, 0, 80_000)],
+    earth: [surge(10.0, -50_000, 80_000, x_over_r: 0.1)],
+  }
+
+  expect not is_told_false_order(relay, 10_000)
+  expect finding(relay) == :unclear(:blurred)
+}
+
+test "a fault near the start of a recording isn't placed where it spreads to a third phase" {
+  currents = [load(200.0, 100_000)] + surge(4000.0, 0, 100_000).spreading(40_000)
+  expect finding(Relay { angle: each_angle(), lead: 20_000, currents }) == :unclear(:blurred)
+}
