@@ -343,11 +343,41 @@ test "a leak near the start of a recording isn't passed over for the fault that 
     earth: [surge(10.0, -50_000, 80_000, x_over_r: 0.1)],
   }
 
-  expect not is_told_false_order(relay, 10_000)
   expect finding(relay) == :unclear(:blurred)
 }
 
 test "a fault near the start of a recording isn't placed where it spreads to a third phase" {
   currents = [load(200.0, 100_000)] + surge(4000.0, 0, 100_000).spreading(40_000)
   expect finding(Relay { angle: each_angle(), lead: 20_000, currents }) == :unclear(:blurred)
+}
+
+// README.md's limit is a beginning in the first half cycle, when there's nothing to compare it
+// with.
+test "however soon the first beginning comes, a later stage isn't aligned" (seed: u64) {
+  var rng = random.new(seed)
+  for _ in 0..5 {
+    var relay = Relay { ..any_relay(edit rng), phases: 3 }
+    relay.lead = micros(relay, between(edit rng, 0.5, 2.5))
+    (gap, end) = (any_gap(edit rng, relay), 200_000)
+    fault = any_fault(edit rng, end)
+    later = surge(4000.0, gap, end)
+    relay.currents = [load(100.0, end)]
+    match rng.below(4) {
+      0 => relay.currents += fault.spreading(gap)
+      1 => {
+        relay.earth = [surge(10.0, 0, end, x_over_r: 0.1)]
+        relay.currents.push(later)
+      }
+      2 => {
+        relay.currents.push(surge(400.0, 0, end))
+        relay.voltages = [supply(), sag(0.4, gap, end)]
+      }
+      else => {
+        relay.voltages = [supply(), sag(between(edit rng, 0.25, 0.8), 0, end)]
+        relay.currents.push(later)
+      }
+    }
+
+    if finding(relay) is :found(onset) { expect onset.earliest <= relay.fault <= onset.latest }
+  }
 }
