@@ -381,3 +381,22 @@ test "however soon the first beginning comes, a later stage isn't aligned" (seed
     if finding(relay) is :found(onset) { expect onset.earliest <= relay.fault <= onset.latest }
   }
 }
+
+test "two beginnings aren't aligned on the second, though both are in the first cycle and a half" {
+  relay = Relay {
+    angle: each_angle(),
+    lead: each(12_000, 15_000, 18_000),
+    currents: [load(100.0, 80_000), surge(4000.0, 11_000, 80_000)],
+    earth: [surge(10.0, 0, 80_000, x_over_r: 0.1)],
+  }
+
+  if finding(relay) is :found(onset) { expect onset.earliest <= 0 <= onset.latest }
+}
+
+test "a stray reading or a load that stops, near the start, isn't a first beginning" {
+  relay = Relay { currents: [load(100.0, 80_000), surge(4000.0, 0, 80_000)] }
+  var recording = relay.recording()
+  recording.analogs[0].values[each(0..40)] = 3000.0
+  expect disturbance.find(recording) is :found(_)
+  expect has_one_beginning(Relay { ..relay, earth: [load(10.0, -50_000)] })
+}

@@ -23,6 +23,17 @@ pub fn find(recording: Recording) -> Finding {
   waves = recording.analogs
     .filter(analog => analog.unit is :volts | :amperes)
     .map(analog => Waveform(analog, recording.times, cycle))
+  finding = first_beginning(recording, waves, cycle)
+
+  // What was found is only a later stage, if something began too near the start to be placed.
+  if finding is :found(onset) and waves.any(wave => wave.changed_early(before: onset.earliest)) {
+    return :unclear(:blurred)
+  }
+
+  finding
+}
+
+fn first_beginning(recording: Recording, waves: [Waveform], cycle: F64) -> Finding {
   onsets = search(recording, waves, cycle, keen: false)
   finding = judge(recording, waves, onsets, cycle)
   if finding is not (:found(_) | :unclear(:no_change | :not_a_fault)) { return finding }

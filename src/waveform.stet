@@ -209,6 +209,30 @@ fn Waveform.trace_back(self, clear: Int, quiet: F64, growth: F64) -> Onset? {
   }
 }
 
+// The search for an onset takes a change in the first two cycles for noise. This says whether the
+// wave doubled in that time, or a voltage fell by a fifth, and did so `before` a given time. It
+// takes two half cycles running, since a stray reading can do that to one.
+pub fn Waveform.changed_early(self, before: Int) -> Bool {
+  read = @values.find_where(value => value is not none) else return false
+  start = @times[read] + @skew
+
+  // A margin may reach back further, but no onset is found without a quiet cycle and a quarter.
+  last_half = max(F64(before - start) / @cycle, 1.25) - 0.5
+  first = @phasor_after(start, 0.0)?.peak() else return false
+  [0.5, 1.0, 1.5, 2.0].any(from => [from, from + 0.5].all(half => {
+    size = @phasor_after(start, min(half, last_half))?.peak() else return false
+    (size > 2.0 * first or (@unit is :volts and size < 0.8 * first))
+      and (size - first).abs() > clear_over_noise * @settled_noise()
+  }))
+}
+
+// The change that a quarter of the whole recording stays under, which a disturbance hardly raises.
+fn Waveform.settled_noise(self) -> F64 {
+  var changes = @pairs.filter_map(pair => pair.map(each => (each.now - each.before).abs()))
+  changes.sort_by(change => change)
+  max(@resolution, changes.get(changes.size / 4) else 0.0)
+}
+
 // Returns the pairs from one number of cycles after `at` until another.
 pub fn Waveform.pairs_after(self, at: Int, from: F64, until: F64) -> List<Pair> {
   first = @times.partition_point(time => F64(time - at) < from * @cycle)
