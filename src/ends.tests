@@ -322,3 +322,23 @@ test "a fault through a high resistance can look like an opening, if it hardly l
   expect is_called_an_opening(Witness { carries_fault: false }.recording(fault))
   expect is_aligned_truly(Witness { carries_fault: true }.recording(fault))
 }
+
+// From time 0, motors hold the voltage up at `left`, and it then keeps a `share` of that each
+// cycle.
+fn running_down(relay: Relay, left: F64, share: F64) -> Recording {
+  var recording = relay.recording()
+  for edit analog in recording.analogs {
+    for i, at in recording.times {
+      if at >= 0 and edit analog.values[i] is some(value) {
+        value = (value * left * share.pow(F64(at) * relay.line_hertz / 1e6)).round()
+      }
+    }
+  }
+
+  recording
+}
+
+test "a cut supply that runs down is an opening, to a relay that has only voltages" {
+  relay = Relay { ..watching([]), angle: tau * F64(each(0..12)) / 24.0 }
+  expect is_called_an_opening(running_down(relay, 0.85, each(0.9, 0.6)))
+}
