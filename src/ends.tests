@@ -342,3 +342,28 @@ test "a cut supply that runs down is an opening, to a relay that has only voltag
   relay = Relay { ..watching([]), angle: tau * F64(each(0..12)) / 24.0 }
   expect is_called_an_opening(running_down(relay, 0.85, each(0.9, 0.6)))
 }
+
+test "a supply that runs down by over 5% a cycle never sets a clock" (seed: u64) {
+  var rng = random.new(seed)
+  for _ in 0..draws {
+    fault = any_fault(edit rng, 0.6 * rng.float(), -300_000, 300_000)
+    relay = Relay { ..any_relay(edit rng), voltages: [supply()] + fault.voltages }
+    (left, share) = (between(edit rng, 0.2, 1.0), between(edit rng, 0.3, 0.94))
+    expect not may_set_a_clock(running_down(relay, left, share))
+  }
+}
+
+test "a sag is aligned, though the supply is then cut and runs down" (seed: u64) {
+  var rng = random.new(seed)
+  for _ in 0..draws {
+    from = -rng.between(25_000, 60_000)
+    fault = any_fault(edit rng, between(edit rng, 0.3, 0.8), from, 300_000)
+    var relay = Relay { ..any_relay(edit rng), voltages: [supply()] + fault.voltages }
+    relay.lead -= from
+    (left, share) = (rng.float(), between(edit rng, 0.3, 0.94))
+    if may_set_a_clock(relay.recording()) {
+      expect disturbance.find(running_down(relay, left, share)) is :found(onset)
+        and onset.earliest <= from <= onset.latest
+    }
+  }
+}
