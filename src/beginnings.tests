@@ -390,7 +390,7 @@ test "two beginnings aren't aligned on the second, though both are in the first 
     earth: [surge(10.0, 0, 80_000, x_over_r: 0.1)],
   }
 
-  if finding(relay) is :found(onset) { expect onset.earliest <= 0 <= onset.latest }
+  expect finding(relay) is :unclear(_)
 }
 
 test "a stray reading or a load that stops, near the start, isn't a first beginning" {

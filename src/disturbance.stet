@@ -125,6 +125,7 @@ fn is_fault(waves: [Waveform], onsets: [Onset?], at: Int, cycle: F64) -> Bool {
   currents = all_changes(waves, :amperes, at, :second)
   voltages = all_changes(waves, :volts, at, :second)
   if stops(sizes(currents)) or stops(sizes(voltages)) { return is_close_fault(waves, at) }
+  if runs_down(waves, at) { return false }
 
   // At a slow rate, only the load's current may show clearly when a sag began.
   if size_now(sizes(voltages)) < 0.9 * size_before(sizes(voltages)) { return true }
@@ -147,11 +148,33 @@ fn is_fault(waves: [Waveform], onsets: [Onset?], at: Int, cycle: F64) -> Bool {
 fn is_close_fault(waves: [Waveform], at: Int) -> Bool {
   voltages = sizes(all_changes(waves, :volts, at, :second))
   (left, before) = (size_now(voltages), size_before(voltages))
-  next =
-    waves.filter_map(wave => if wave.unit is :volts { wave.phasor_after(at, 1.0) } else { none })
   0.01 * before < left < 0.15 * before
-    and next.sum(each => each.peak().powi(2)).sqrt() > 0.9 * left
+    and voltage_after(waves, at, 1.0) is some(next)
+    and next > 0.9 * left
     and peak(waves, :volts, at, 1.0, F64.infinity()) > 0.5 * peak(waves, :volts, at, -1.0, 0.0)
+}
+
+// Motors hold up a supply that's been cut, so it falls smoothly from the first moment until it's
+// gone. A sag holds its level for a cycle, even if the supply is cut after that.
+fn runs_down(waves: [Waveform], at: Int) -> Bool {
+  before = voltage_after(waves, at, -1.0) else return false
+  var halves = List<F64>()
+  while voltage_after(waves, at, 0.5 * F64(halves.size)) is some(size) {
+    if halves.size >= 2 and size >= 0.96 * halves[halves.size - 2] { return false }
+    halves.push(size)
+    if size < min(0.1 * before, 0.5 * halves[0]) { break }
+  }
+
+  halves.size >= 2
+    and halves[1] < 0.99 * halves[0]
+    and every i in 1..min(halves.size, 4) { halves[i] > 0.1 * halves[i - 1] }
+}
+
+// The size of all the voltages together, over the half cycle from a number of cycles after `at`.
+fn voltage_after(waves: [Waveform], at: Int, from: F64) -> F64? {
+  phasors =
+    waves.filter_map(wave => if wave.unit is :volts { wave.phasor_after(at, from) } else { none })
+  if phasors.is_empty() { none } else { phasors.sum(each => each.peak().powi(2)).sqrt() }
 }
 
 // When a fault is cleared, the load's current rises with the voltage. And when an earth fault is

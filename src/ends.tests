@@ -159,10 +159,12 @@ fn is_aligned_truly(recording: Recording) -> Bool {
 }
 
 // With so few samples, the margin can be over two cycles, which is a reason of its own.
+fn is_slow(relay: Relay) -> Bool {
+  min(relay.rate, relay.new_rate?.rate else relay.rate) < 6.0 * relay.line_hertz
+}
+
 fn is_too_slow_to_place(relay: Relay, channels: [Wiring]) -> Bool {
-  slowest = min(relay.rate, relay.new_rate?.rate else relay.rate)
-  slowest < 6.0 * relay.line_hertz
-    and disturbance.find(rewired(relay, channels)) == :unclear(:blurred)
+  is_slow(relay) and disturbance.find(rewired(relay, channels)) == :unclear(:blurred)
 }
 
 test "a fault's beginning is aligned, and never called an opening" (seed: u64) {
@@ -356,14 +358,13 @@ test "a supply that runs down by over 5% a cycle never sets a clock" (seed: u64)
 test "a sag is aligned, though the supply is then cut and runs down" (seed: u64) {
   var rng = random.new(seed)
   for _ in 0..draws {
-    from = -rng.between(25_000, 60_000)
+    from = -rng.between(30_000, 60_000)  // README.md's limit is a cycle and a half.
     fault = any_fault(edit rng, between(edit rng, 0.3, 0.8), from, 300_000)
     var relay = Relay { ..any_relay(edit rng), voltages: [supply()] + fault.voltages }
     relay.lead -= from
     (left, share) = (rng.float(), between(edit rng, 0.3, 0.94))
-    if may_set_a_clock(relay.recording()) {
-      expect disturbance.find(running_down(relay, left, share)) is :found(onset)
-        and onset.earliest <= from <= onset.latest
-    }
+    found = disturbance.find(running_down(relay, left, share))
+    if found == :unclear(:blurred) and is_slow(relay) { continue }
+    expect found is :found(onset) and onset.earliest <= from <= onset.latest
   }
 }
