@@ -115,6 +115,23 @@ test "a relay that carries a bolted fault places it within half a cycle" (seed: 
     and F64(onset.width()) < 0.5e6 / circuit.line_hertz
 }
 
+// What the relay records if one reading of its first channel, the last before a time, is `off` by
+// a share of that channel's healthy peak.
+fn with_stray(fault: Fault, witness: Witness, before: Int, off: F64) -> Finding {
+  var recording = witness.recording(fault)
+  healthy = if witness.has_currents { 10_000.0 * witness.load } else { 8981.0 }
+  sample = recording.times.partition_point(time => time < before) - 1
+  if edit recording.analogs[0].values[sample] is some(value) { value += off * healthy }
+  disturbance.find(recording)
+}
+
+test "a stray reading doesn't put the margin before a fault that comes over a cycle later" {
+  fault = Circuit { line_hertz: 60.0, phases: [0, 1, 2] }.fault()
+  expect with_stray(fault, Witness { has_currents: false }, -each(18_000, 21_000, 24_000), 0.45)
+      is :found(onset)
+    and onset.earliest <= 0 <= onset.latest
+}
+
 // The rest are margins that miss the fault. They're README.md's limits on it, and NOTES.md's first
 // question, so change those too if one is mended.
 test "strong harmonics can put the margin before the fault, if a slow rate has just changed" {
