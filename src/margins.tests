@@ -132,6 +132,21 @@ test "a stray reading doesn't put the margin before a fault that comes over a cy
     and onset.earliest <= 0 <= onset.latest
 }
 
+// README.md's limit is a stray reading in the last two samples, which looks just like the fault.
+test "wherever a stray reading comes, the fault began within its margin" (seed: u64) {
+  var rng = random.new(seed)
+  fault = bolted_fault(edit rng).fault()
+  for _ in 0..witnesses {
+    rate = any_rate(edit rng, fault.circuit, 4.0)
+    witness = Witness { has_currents: rng.chance(0.5), lead: rng.between(90_000, 100_000), rate }
+    two_samples = (2e6 / rate).ceil().to_int(0, 10_000) else panic("it's four a cycle or more")
+    before = -rng.between(two_samples, 45_000)
+    if with_stray(fault, witness, before, between(edit rng, -3.0, 3.0)) is :found(onset) {
+      expect onset.earliest <= 0 <= onset.latest
+    }
+  }
+}
+
 // The rest are margins that miss the fault. They're README.md's limits on it, and NOTES.md's first
 // question, so change those too if one is mended.
 test "strong harmonics can put the margin before the fault, if a slow rate has just changed" {
