@@ -142,6 +142,7 @@ pub fn Waveform.onset(
         and change > clear
         and not (passed is some(start) and F64(@times[i] + @skew - start.latest) < 0.25 * @cycle)
         and not @is_stray(i, quiet, by_time)
+        and not @is_echo(i, quiet, clear)
         and @lasts(i, clear / 2.0, by_time) {
       return @trace_back(i, quiet, change / (quiet + noise))
     }
@@ -163,6 +164,24 @@ fn Waveform.is_stray(self, i: Int, quiet: F64, by_time: Bool) -> Bool {
   var next = i + 2
   while by_time and next < @times.size and @cycles_between(i + 1, next) < 0.15 { next += 1 }
   @is_quiet(next, quiet)
+}
+
+// Whether the change at sample `i` is only `clear` because it was compared with a stray reading.
+fn Waveform.is_echo(self, i: Int, quiet: F64, clear: F64) -> Bool {
+  pair = @pairs[i] else return false
+  after = @reading_after(@times[i] + @skew, -1.0)
+  after > 0 and [after - 1, after].any(source => {
+    stray = @pairs[source] else return false
+    if not (@is_quiet(source - 1, quiet) and @is_stray(source, quiet, by_time: true)) {
+      return false
+    }
+
+    // This is the share that `pair_at` took of it.
+    gap = tau * @cycles_between(after - 1, after)
+    share = (gap - tau * (@cycles_between(source, i) - 1.0).abs()).sin() / gap.sin()
+    echo = share * (stray.now - stray.before)
+    echo.abs() > quiet and (pair.now - pair.before + echo).abs() <= clear
+  })
 }
 
 // Whether the change is above `level` for a third of the cycle that begins at sample `from`. That
