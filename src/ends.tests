@@ -368,3 +368,24 @@ test "a sag is aligned, though the supply is then cut and runs down" (seed: u64)
     expect found is :found(onset) and onset.earliest <= from <= onset.latest
   }
 }
+
+// It takes 4 to 8 samples a cycle, and its currents are only noise, of up to 20 counts.
+fn idle_feeder(seed: u64, changes: List<Wave>) -> Relay {
+  var rng = random.new(seed)
+  rate = 50.0 * (4.0 + 4.0 * rng.float().powi(2))
+  Relay {
+    ..watching(changes),
+    currents: [load(0.0, 0)],
+    rate,
+    samples: sample_count(rate, 300_000),
+    angle: tau * rng.float(),
+    noise: 20.0 * rng.float(),
+    seed,
+  }
+}
+
+test "the noise on a slow relay's idle feeder isn't a fault, and doesn't hide one" {
+  seed = each(u64(399), 487, 522)
+  expect disturbance.find(idle_feeder(seed, []).recording()) == :unclear(:no_change)
+  expect is_aligned_truly(idle_feeder(seed, [sag(0.5, 0, 80_000)]).recording())
+}
