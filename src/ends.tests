@@ -389,3 +389,10 @@ test "the noise on a slow relay's idle feeder isn't a fault, and doesn't hide on
   expect disturbance.find(idle_feeder(seed, []).recording()) == :unclear(:no_change)
   expect is_aligned_truly(idle_feeder(seed, [sag(0.5, 0, 80_000)]).recording())
 }
+
+test "noise alone is no disturbance" (seed: u64) {
+  var rng = random.new(seed)
+  for _ in 0..4 * draws {
+    expect disturbance.find(idle_feeder(rng.next(), []).recording()) == :unclear(:no_change)
+  }
+}
