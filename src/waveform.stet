@@ -144,11 +144,29 @@ pub fn Waveform.onset(
         and not @is_stray(i, quiet, by_time)
         and not @is_echo(i, quiet, clear)
         and @lasts(i, clear / 2.0, by_time) {
+      if @is_only_noise(i) { return none }
       return @trace_back(i, quiet, change / (quiet + noise))
     }
   }
 
   none
+}
+
+// A slow relay's first few readings of an idle channel may repeat by chance, so that the rest seem
+// to be a change at sample `i`. But such a channel begins with no steady wave, never grows much,
+// and never settles.
+fn Waveform.is_only_noise(self, i: Int) -> Bool {
+  start = @first_reading() else return false
+  (first, second) = (@phasor_after(start, 0.0), @phasor_after(start, 0.5))
+  if first is some(a) and second is some(b) and a.distance(b) < 0.2 * a.peak() { return false }
+
+  peak = @peak_after(start, 0.0, F64.infinity())
+  peak < 10.0 * @peak_after(@times[i] + @skew, -F64.infinity(), 0.0)
+    and peak < 20.0 * @settled_noise()
+}
+
+fn Waveform.first_reading(self) -> Int? {
+  @times[try @values.find_where(value => value is not none)] + @skew
 }
 
 fn Waveform.is_quiet(self, i: Int, level: F64) -> Bool {
@@ -232,8 +250,7 @@ fn Waveform.trace_back(self, clear: Int, quiet: F64, growth: F64) -> Onset? {
 // wave doubled in that time, or a voltage fell by a fifth, and did so `before` a given time. It
 // takes two half cycles running, since a stray reading can do that to one.
 pub fn Waveform.changed_early(self, before: Int) -> Bool {
-  read = @values.find_where(value => value is not none) else return false
-  start = @times[read] + @skew
+  start = @first_reading() else return false
 
   // A margin may reach back further, but no onset is found without a quiet cycle and a quarter.
   last_half = max(F64(before - start) / @cycle, 1.25) - 0.5
