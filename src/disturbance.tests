@@ -145,3 +145,16 @@ test "whichever readings are missed, a slight change is no disturbance" (seed: u
     expect verdict(with_gap(plan, from, from + rng.below(50_000))) == "no_change"
   }
 }
+
+test "a current that takes three slow samples to show is found" {
+  current: List<Step> = [Step { at: 54_937, size: 3.076 }]
+  plan = Plan {
+    rates: [(200.0, 160_000)],
+    frequency_error: 0.0839,
+    angle: 3.736,
+    noise: 0.0,
+    current,
+  }
+
+  expect find(plan.recording()) is :found(onset) and onset.earliest <= 54_937 <= onset.latest
+}

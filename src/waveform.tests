@@ -30,7 +30,10 @@ test "a fault is found, and it began within its onset" (seed: u64) {
     voltage: [Step { at, size: 0.85 * rng.float() }],
   }
 
-  expect onset_of(plan, plan.amperes()) is some(onset) and onset.earliest <= at <= onset.latest
+  // As in `disturbance.find`, a keen search follows one that found nothing.
+  wave = Waveform(plan.amperes(), plan.times(), 1e6 / plan.line_hertz)
+  expect (wave.onset() else wave.onset(keen: true)) is some(onset)
+    and onset.earliest <= at <= onset.latest
   if onset_of(plan, plan.volts()) is some(sag) { expect sag.earliest <= at <= sag.latest }
 }
 
