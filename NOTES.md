@@ -13,6 +13,16 @@
 - **A close fault, or a cut supply?** Voltages that fall under a tenth, while no current rises, could
   be either. It's a fault only if at least a hundredth is left, holds steady, and comes back within
   the recording. Otherwise rule 10 outranks rule 11.
+- **Should channels that aren't the supply's be searched?** Every channel in volts or amperes is. A
+  late relay that records its trip coil's current is then aligned on the trip, against rule 10. Leaving
+  out channels that never change sign would stop that, but would also leave out RMS channels and a
+  rectified leak. Or an option could name the channels to ignore.
+- **Rates, or timestamps, where they disagree?** The rates win, as COMTRADE says. If the timestamps
+  show a pause of 40 ms, every opening after it is reported 40 ms early, with no warning. Such a file
+  could be refused instead, but so would one from a relay whose timestamps are merely wrong.
+- **Is a breaker closing a fault?** To a relay with only currents, closing onto a load looks like one,
+  and is aligned. The breaker's contact could rule that out, but it would also rule out closing onto a
+  fault, unless the current's size decided.
 
 ## Rules that must always hold
 1. I'm never told that one breaker opened before another unless the samples show it, within
@@ -30,19 +40,27 @@
    exceptions are under "Other rules".
 10. A recording that shows only a fault's end keeps its own clock, is marked unaligned, and never sets
     the others' clock. That takes the voltages of two phases or more, with no neutral's recorded in
-    reverse, and no harmonics of a few percent at under 12 samples a cycle.
+    reverse, no trip coil's current, and no harmonics of a few percent at under 12 samples a cycle.
+    With no currents, a supply that's cut has to stop, or run down by 5% a cycle or more.
 11. A plain fault's beginning is never called a breaker opening, at four or more samples a cycle. That
     takes the same as rule 10. Where no current rises, the voltages also have to fall by 5% or lose
-    their balance, and if they fall under a tenth, to hold steady and be seen to come back.
+    their balance, and if they fall under a tenth, to hold steady and be seen to come back. A
+    large stray reading just before a sag can also make it look like an opening.
 12. A recording that's rightly aligned keeps its time and margins from one version to the next. The
-    one known exception came with rules 10 and 11. Some faults that are barely clear (about a tenth
-    deep, or seen only on a neutral), within a cycle of a change of rate, then moved or became
-    unaligned. So did some recordings outside those rules' limits.
+    known exceptions, which have moved or become unaligned for the sake of rules 1, 3, 8, 10 and 11:
+    - some barely clear faults (about a tenth deep, or seen only on a neutral) within a cycle of a
+      change of rate, and some recordings outside the limits of rules 10 and 11
+    - a fault that begins just a cycle after a stray reading, or after a first cycle that was largely
+      missed
+    - a recording in which something else began in the first two cycles, or seemed to by its noise
+    - a sag of under a cycle and a half, after which the supply runs down
 
 ## Other rules
 - The recordings are trusted to be of one fault, since a relay's clock can be years out.
 - A change is clear if it differs from the cycle before by a tenth of the steady peak and ten times
   the noise, for a third of a cycle. It needs about two steady cycles before it, and one after.
+- If something began too near a recording's start, and a later stage would have been aligned, the
+  reason given is that its samples don't show when the disturbance began.
 - Only channels in volts or amperes are searched. Other units are scaled and copied. That includes
   "MV", which could mean mega or milli.
 - A recording is also unaligned if its first change is current stopping or voltage recovering, if the
@@ -67,7 +85,8 @@
 - Two openings in one recording have a known order if they're in different samples.
 - Every opening is listed, including a reclose's or a bouncing contact's. A breaker whose 52A and 52B
   are both recorded is listed once for each.
-- A trip signal isn't an opening, and a bare name such as "CB1" isn't guessed at.
+- A trip signal isn't an opening, and a bare name such as "CB1" isn't guessed at. Nor is one that's
+  negated or contradicts itself, such as "/CB CLOSED" or "52A OPEN".
 - A recording is named after its file, or by its path if two share a name. A relay's second channel
   of one name gets " #2".
 - Times are kept to the microsecond, so a rate above 1 MHz is refused. Time zones are ignored, and a
@@ -78,9 +97,11 @@
   interpolated or held. A row after the relay's last sample has none of its on/off states.
 - A missed reading (blank, 99999 or 999999, by the revision) leaves its channel empty between the
   readings on either side.
+- A byte-order mark at the start of either file is skipped.
 - A 1991 description has no transformer ratios, so its values are taken as primary.
 - A sample file is refused if it has too few or too many samples, or they're out of sequence. Binary
   COMTRADE is refused. One refused input stops the run, and nothing is written.
-- The output replaces an existing file, but never an input or any file named .cfg or .dat.
+- The output replaces an existing file, but never an input or any file named .cfg or .dat, even
+  through a link.
 - If nothing is aligned, the record's seconds count from its first row.
 - Values are rounded to seven digits of the channel's peak, or a tenth of a count if that's finer.
