@@ -60,6 +60,30 @@ pub fn Wave.spreading(self, from: Int) -> List<Wave> {
   [Wave { ..self, phases: [0, 1] }, Wave { ..self, phases: [2], from }]
 }
 
+// A channel that isn't the supply's. It rests at one level, and moves to another for a while.
+pub data Direct {
+  name: Text,
+  unit: Unit,
+  rest: F64,
+  level: F64,
+  from: Int,
+  until: Int,
+  time_constant: F64,  // in microseconds
+}
+
+pub fn trip_coil(amperes: F64, from: Int, until: Int) -> Direct {
+  Direct { name: "TC", unit: :amperes, rest: 0.0, level: amperes, from, until, time_constant: 8e3 }
+}
+
+pub fn battery(volts: F64, dips_to: F64, from: Int, until: Int) -> Direct {
+  Direct { name: "VDC", unit: :volts, rest: volts, level: dips_to, from, until, time_constant: 1.0 }
+}
+
+fn Direct.reading(self, at: F64) -> F64 {
+  if not F64(@from) <= at < F64(@until) { return @rest }
+  @level + (@rest - @level) * ((F64(@from) - at) / @time_constant).exp()
+}
+
 // The rate changes `after` this many samples.
 pub data NewRate { after: Int, rate: F64 }
 
@@ -78,6 +102,8 @@ pub data Relay {
   currents: List<Wave> = [],
   earth: List<Wave> = [],
   voltages: List<Wave> = [],
+  is_rms: Bool = false,  // whether it records each wave's RMS value over the last cycle
+  direct: List<Direct> = [],
   opens: Int = 80_000,
 }
 
@@ -89,6 +115,12 @@ fn Relay.level(self, wave: Wave, phase: Int, at: F64) -> F64 {
   decay = if wave.offset > 0.0 { (-turned / wave.lag.tan()).exp() } else { 0.0 }
   harmonic = wave.third_harmonic * (3.0 * (first + turned)).sin()
   wave.peak * ((first + turned).sin() + harmonic - wave.offset * first.sin() * decay)
+}
+
+fn Relay.reading(self, waves: [Wave], phase: Int, at: F64) -> F64 {
+  if not @is_rms { return waves.sum(wave => @level(wave, phase, at)) }
+  moments = List.filled_by(16, i => at - F64(i) / 16.0 * 1e6 / @line_hertz)
+  (moments.sum(moment => waves.sum(wave => @level(wave, phase, moment)).powi(2)) / 16.0).sqrt()
 }
 
 fn Relay.time(self, sample: Int) -> F64 {
@@ -116,11 +148,19 @@ pub fn Relay.recording(self) -> Recording {
   for (name, unit, resolution, phase, waves) in channels {
     if waves.is_empty() { continue }
     values = List.filled_by(@samples, i => {
-      level = waves.sum(wave => @level(wave, phase, @time(i)))
+      level = @reading(waves, phase, @time(i))
       some((level / resolution + @noise * rng.normal()).round() * resolution)
     })
 
     analogs.push(Analog { name, unit, skew: 0, resolution, values })
+  }
+
+  for direct in @direct {
+    values = List.filled_by(@samples, i => {
+      some((direct.reading(@time(i)) / 0.01 + @noise * rng.normal()).round() * 0.01)
+    })
+
+    analogs.push(Analog { name: direct.name, unit: direct.unit, skew: 0, resolution: 0.01, values })
   }
 
   times: List<Instant> = List.filled_by(@samples, i => {
