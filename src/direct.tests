@@ -1,0 +1,174 @@
+// Draws DC channels beside the supply's, and checks which of them have a say in the finding.
+import math { tau }
+import random
+import ./disturbance
+import ./recording { Analog, Recording }
+import ./three_phase {
+  Direct, NewRate, Relay, Wave, battery, earth_fault, load, sag, supply, surge, trip_coil,
+}
+
+const draws = 5  // for each seed
+
+fn between(edit rng: random.Rng, low: F64, high: F64) -> F64 { low + (high - low) * rng.float() }
+
+// A relay with no channels yet. Half of them change their rate.
+fn any_relay(edit rng: random.Rng) -> Relay {
+  line_hertz = [50.0, 60.0][rng.below(2)]
+  rates = List.filled_by(2, _ => line_hertz * 4.0 * 10.0.pow(rng.float()))
+  (rate, next_rate) = (rates[0], rates[rng.below(2)])
+  after = sample_count(rate, rng.between(40_000, 100_000))
+  Relay {
+    lead: rng.between(60_000, 80_000),
+    samples: after + sample_count(next_rate, 170_000),
+    rate,
+    new_rate: NewRate { after, rate: next_rate },
+    line_hertz,
+    angle: tau * rng.float(),
+    noise: 3.0 * rng.float().powi(2),
+    seed: rng.next(),
+    phases: [1, 3][rng.below(2)],
+  }
+}
+
+fn sample_count(rate: F64, micros: Int) -> Size {
+  (rate * F64(micros) / 1e6).ceil().to_int(0, 2000) else panic("a recording is short")
+}
+
+// It sees a fault begin, or only end, or a leak, or a sag, or nothing.
+fn any_witness(edit rng: random.Rng) -> Relay {
+  var relay = any_relay(edit rng)
+  (from, until) = ([0, -300_000][rng.below(2)], rng.between(40_000, 100_000))
+  match rng.below(5) {
+    0 => relay.currents = [load(200.0, until), surge(4000.0, from, until)]
+    1 => relay.earth = [surge(2.0, from, until, x_over_r: 0.1)]
+    2 => relay.voltages = [supply()] + earth_fault(0.6, from, until)
+    3 => {
+      relay.currents = [load(200.0, until), surge(4000.0, from, until)]
+      relay.voltages = [supply(), sag(0.4, from, until)]
+    }
+    else => relay.voltages = [supply()]
+  }
+
+  relay
+}
+
+// A coil or a battery, wired either way round, with noise and perhaps missed readings. One that's
+// well away from zero for long enough may also have hum, a zero that's a little out, and one stray
+// reading.
+fn any_direct(edit rng: random.Rng, relay: Relay) -> Analog {
+  from = rng.between(-60_000, 60_000)
+  until = from + rng.below(150_000)
+  direct = match rng.below(4) {
+    0 => battery(110.0, 110.0 * rng.float(), from, until)
+    1 => trip_coil(0.0, from, until)
+    else => trip_coil(between(edit rng, 2.0, 20.0), from, until)
+  }
+
+  bare = Relay { ..relay, currents: [], earth: [], voltages: [], seed: rng.next() }
+  is_plain = direct.level > 0.0 and until - from > 50_000
+  noise = rng.float() * if is_plain { direct.level / 2.0 } else { 1.5 }  // A count is a hundredth.
+  recording = Relay { ..bare, direct: [direct], noise }.recording()
+  var analog = recording.analogs[0]
+  (hum, zero) = (0.01 * rng.float(), between(edit rng, -0.01, 0.01))
+  (side, missed) = ([1.0, -1.0][rng.below(2)], [0.0, 0.03][rng.below(2)])
+  for i, at in recording.times {
+    var reading = analog.values[i] else panic("none is missed")
+    if is_plain {
+      reading += direct.level * (zero + hum * (tau * F64(at) / 20_000.0).sin())
+    }
+
+    analog.values[i] = if rng.chance(missed) { none } else { side * reading }
+  }
+
+  if is_plain and rng.chance(0.3) {
+    analog.values[rng.below(relay.samples)] = -side * direct.level * 3.0 * rng.float()
+  }
+
+  analog
+}
+
+test "adding a trip coil or a battery to an AC recording never changes its finding" (seed: u64) {
+  var rng = random.new(seed)
+  for _ in 0..draws {
+    relay = any_witness(edit rng)
+    var recording = relay.recording()
+    without = disturbance.find(recording)
+    for _ in 0..rng.between(1, 3) {
+      var analogs = copy recording.analogs
+      analogs.insert(rng.below(analogs.size + 1), any_direct(edit rng, relay))
+      recording.analogs = analogs
+      expect disturbance.find(recording) == without
+    }
+  }
+}
+
+test "nor does a coil that's noisy, if it's idle or has only a brief pulse" {
+  relay = Relay {
+    noise: each(3.0, 10.0, 40.0),
+    seed: u64(each(0..10)),
+    earth: [surge(20.0, -300_000, 100_000)],
+  }
+
+  coil = trip_coil(each(0.0, 20.0, -20.0), 0, 15_000)
+  expect disturbance.find(Relay { ..relay, direct: [coil] }.recording())
+    == disturbance.find(relay.recording())
+}
+
+// The tests above would pass if every channel but one were passed over.
+test "a current counts as AC, however small, brief, distorted or offset it is" (seed: u64) {
+  var rng = random.new(seed)
+  for _ in 0..draws {
+    amperes = 15.0 * 800.0.pow(rng.float())
+    fault = surge(amperes, 0, rng.between(25_000, 250_000), between(edit rng, -2.0, 4.0).exp())
+    steady = Wave { ..load(0.2 * amperes * rng.float().powi(3), 250_000), third_harmonic: 0.1 }
+    relay = Relay { ..any_relay(edit rng), phases: 1, noise: 0.0, currents: [steady, fault] }
+    alone = relay.recording()
+    readings = alone.analogs[0].values.filter_map(value => value)
+
+    // A few samples of a fault that's fully offset can all be on one side of zero.
+    if not (readings.any(each => each > 7.0) and readings.any(each => each < -7.0)) { continue }
+    expect disturbance.find(Relay { ..relay, voltages: [supply()] }.recording())
+      == disturbance.find(alone)
+  }
+}
+
+test "so does one whose offset is still dying away for most of the recording" {
+  currents: List<Wave> = [load(30.0, 250_000), surge(8000.0, 0, each(130_000, 160_000), 50.0)]
+  relay = Relay { angle: tau * F64(each(0..12)) / 12.0, samples: 240, phases: 1, currents }
+  expect disturbance.find(Relay { ..relay, voltages: [supply()] }.recording()) is :found(_)
+}
+
+test "a stray reading in the middle of a coil's pulse doesn't make it AC" {
+  relay = Relay { voltages: [supply()], direct: [trip_coil(5.0, 0, 40_000)] }
+  var recording = relay.recording()
+  recording.analogs[3].values[93] = -10.0
+  expect disturbance.find(recording) == :unclear(:no_change)
+}
+
+test "an idle channel's noise isn't AC, so it doesn't displace RMS values" {
+  rms = Relay { currents: [load(200.0, 80_000), surge(4000.0, 0, 80_000)], is_rms: true }
+  idle = Relay { earth: [load(0.0, 0)], noise: each(0.0, 1.0, 3.0, 20.0), seed: u64(each(0..10)) }
+  analogs = rms.recording().analogs + idle.recording().analogs
+  expect disturbance.find(Recording { ..rms.recording(), analogs }) is :found(onset)
+    and onset.earliest <= 0 <= onset.latest
+}
+
+test "nor does an alternating channel in another unit" {
+  rms = Relay { currents: [load(200.0, 80_000), surge(4000.0, 0, 80_000)], is_rms: true }
+  other = Analog { ..Relay { voltages: [supply()] }.recording().analogs[0], unit: :other("mm/s") }
+  analogs = rms.recording().analogs + [other]
+  expect disturbance.find(Recording { ..rms.recording(), analogs }) is :found(_)
+}
+
+// This is a wrong answer, and one of README.md's limits.
+test "a leak that stays on one side of zero is passed over, like a trip coil" {
+  relay = Relay { lead: 120_400, currents: [load(100.0, 80_000), surge(4000.0, 0, 80_000)] }
+  var recording =
+    Relay { ..relay, earth: [surge(10.0, -50_000, 80_000, x_over_r: 0.1)] }.recording()
+  expect disturbance.find(recording) == :unclear(:two_faults)
+  for i in 0..relay.samples {
+    if edit recording.analogs[3].values[i] is some(value) { value = max(value, 0.0) }
+  }
+
+  expect disturbance.find(recording) == disturbance.find(relay.recording())
+}
