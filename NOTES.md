@@ -13,10 +13,6 @@
 - **A close fault, or a cut supply?** Voltages that fall under a tenth, while no current rises, could
   be either. It's a fault only if at least a hundredth is left, holds steady, and comes back within
   the recording. Otherwise rule 10 outranks rule 11.
-- **Should channels that aren't the supply's be searched?** Every channel in volts or amperes is. A
-  late relay that records its trip coil's current is then aligned on the trip, against rule 10. Leaving
-  out channels that never change sign would stop that, but would also leave out RMS channels and a
-  rectified leak. Or an option could name the channels to ignore.
 - **Rates, or timestamps, where they disagree?** The rates win, as COMTRADE says. If the timestamps
   show a pause of 40 ms, every opening after it is reported 40 ms early, with no warning. Such a file
   could be refused instead, but so would one from a relay whose timestamps are merely wrong.
@@ -40,7 +36,7 @@
    exceptions are under "Other rules".
 10. A recording that shows only a fault's end keeps its own clock, is marked unaligned, and never sets
     the others' clock. That takes the voltages of two phases or more, with no neutral's recorded in
-    reverse, no trip coil's current, and no harmonics of a few percent at under 12 samples a cycle.
+    reverse, and no harmonics of a few percent at under 12 samples a cycle.
     With no currents, a supply that's cut has to stop, or run down by 5% a cycle or more.
 11. A plain fault's beginning is never called a breaker opening, at four or more samples a cycle. That
     takes the same as rule 10. Where no current rises, the voltages also have to fall by 5% or lose
@@ -54,6 +50,8 @@
       missed
     - a recording in which something else began in the first two cycles, or seemed to by its noise
     - a sag of under a cycle and a half, after which the supply runs down
+13. Adding a trip coil's or a battery's channel to a recording of an AC supply never changes the
+    report, within the limits in README.md's "Trip coils and batteries".
 
 ## Other rules
 - The recordings are trusted to be of one fault, since a relay's clock can be years out.
@@ -63,6 +61,11 @@
   reason given is that its samples don't show when the disturbance began.
 - Only channels in volts or amperes are searched. Other units are scaled and copied. That includes
   "MV", which could mean mega or milli.
+- Readings on one side of zero are noise if they stay within seven counts. They're also noise if they
+  don't repeat from cycle to cycle, and stay within about nine standard deviations of the channel's
+  noise. So an idle channel is DC.
+- If a channel holds over half its peak for a whole cycle, then up to a twentieth of that peak on the
+  other side of zero is noise too, and so is one stray reading there.
 - A recording is also unaligned if its first change is current stopping or voltage recovering, if the
   start can't be placed within two cycles, or if it has no line frequency.
 - Voltages recover if they rise by 5% together while none falls, or if the phases come back into

@@ -20,9 +20,12 @@ pub type Finding = found(Onset) | unclear(Doubt)
 pub fn find(recording: Recording) -> Finding {
   hertz = recording.line_hertz else return :unclear(:no_frequency)
   cycle = 1e6 / hertz
-  waves = recording.analogs
+  var waves = recording.analogs
     .filter(analog => analog.unit is :volts | :amperes)
     .map(analog => Waveform(analog, recording.times, cycle))
+
+  // Beside the supply's AC, a DC channel is a trip coil's or a battery's. Alone, it may be RMS.
+  if waves.any(wave => wave.is_ac()) { waves.retain(wave => wave.is_ac()) }
   finding = first_beginning(recording, waves, cycle)
 
   // What was found is only a later stage, if something began too near the start to be placed.
@@ -303,7 +306,7 @@ fn all_changes(waves: [Waveform], unit: Unit, at: Int, half: Half) -> List<Chang
 fn change_in(wave: Waveform, at: Int, half: Half) -> Change? {
   now = try wave.phasor_after(at, half.now)
   before = try wave.phasor_after(at, half.before)
-  if max(now.peak(), before.peak()) <= 7.0 * wave.resolution { return none }
+  if max(now.peak(), before.peak()) <= waveform.idle_counts * wave.resolution { return none }
   Change { now, before }
 }
 

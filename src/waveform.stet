@@ -10,6 +10,8 @@ import ./recording { Analog }
 const clear_share = 0.1
 const clear_over_noise = 10.0
 
+pub const idle_counts = 7.0  // This many or fewer are taken for noise.
+
 // A disturbance began no sooner than `earliest` and no later than `latest`.
 pub data Onset { earliest: Int, likeliest: Int, latest: Int } where earliest <= likeliest <= latest
 
@@ -262,11 +264,59 @@ pub fn Waveform.changed_early(self, before: Int) -> Bool {
   }))
 }
 
+fn Waveform.settled_noise(self) -> F64 { max(@resolution, @settled_change()) }
+
 // The change that a quarter of the whole recording stays under, which a disturbance hardly raises.
-fn Waveform.settled_noise(self) -> F64 {
+fn Waveform.settled_change(self) -> F64 {
   var changes = @pairs.filter_map(pair => pair.map(each => (each.now - each.before).abs()))
   changes.sort_by(change => change)
-  max(@resolution, changes.get(changes.size / 4) else 0.0)
+  changes.get(changes.size / 4) else 0.0
+}
+
+// Whether the readings go to both sides of zero, by more than noise. If they don't, the channel is
+// DC, as a trip coil's, a battery's or an idle one is.
+pub fn Waveform.is_ac(self) -> Bool { [1.0, -1.0].all(side => @swings_to(side)) }
+
+// `side` is 1 for above zero, or -1 for below. Noise is measured, and not taken as a share of the
+// peak, since a load may be tiny beside a fault that's offset to the other side.
+fn Waveform.swings_to(self, side: F64) -> Bool {
+  furthest = @furthest_on(side)
+  furthest > idle_counts * @resolution
+    and not @holds_level_on(-side)
+    and (@repeats_on(side) or furthest > 20.0 * @settled_change())
+}
+
+fn Waveform.furthest_on(self, side: F64) -> F64 {
+  @values.filter_map(value => side * try value).max() else 0.0
+}
+
+// Whether the channel stays above half its peak for a whole cycle, which no wave does, and hardly
+// crosses zero. Beside such a level, a little hum and one stray reading are noise too.
+fn Waveform.holds_level_on(self, side: F64) -> Bool {
+  peak = @furthest_on(side)
+  var crossings = 0, since: Int? = none, has_held = false
+  for i, value in @values {
+    reading = side * (value else continue)
+    if reading < -0.05 * peak {
+      crossings += 1
+    } else if reading > 0.5 * peak {
+      start = since else i
+      since = start
+      has_held = has_held or @cycles_between(start, i) >= 1.0
+    } else {
+      since = none
+    }
+  }
+
+  has_held and crossings <= 1
+}
+
+// Whether the bulk of the readings on one side are much as they were a cycle before, which noise
+// isn't.
+fn Waveform.repeats_on(self, side: F64) -> Bool {
+  pairs = @pairs.filter_map(pair => pair).filter(pair => side * pair.now > 0.0)
+  repeated = pairs.filter(pair => (pair.now - pair.before).abs() < 0.5 * pair.now.abs())
+  repeated.sum(pair => pair.now.abs()) > 0.5 * pairs.sum(pair => pair.now.abs())
 }
 
 // Returns the pairs from one number of cycles after `at` until another.
