@@ -746,3 +746,64 @@ test "a recording that has only RMS values is aligned by them" with scenarios {
       """)
   })
 }
+
+// Rewrites the timestamps of a sample file, given each one's line and value.
+fn restamp(name: Str, stamp: fn(Int, Int) -> Text) {
+  var rows = ""
+  for at, row in (read_file("{name}.dat") else "").lines() {
+    var fields = row.split(',').map(field => "{field}")
+    fields[1] = stamp(at + 1, fields[1].to_int() else panic("it has a timestamp"))
+    rows += fields.join(",") + "\n"
+  }
+
+  write_file("{name}.dat", rows)
+}
+
+// The feeder's relay pauses for two cycles before line 121, so its breaker opens at 120 ms.
+fn add_paused_records() {
+  add_record("incomer", 20, second_to_open())
+  add_record("feeder", 25, carrying(200.0, 80_000))
+  restamp("feeder", (line, at) => "{if line >= 121 { at + 40_000 } else { at }}")
+}
+
+test "a pause that the rate doesn't show is refused, and nothing is written" with scenarios {
+  scenarios.run(main, autostart: false, () => {
+    add_paused_records()
+    expect run_command("incomer.cfg feeder.cfg -o all.csv")
+      == refused("feeder.dat: line 121: the timestamp shows a pause that the sample rate doesn't")
+    expect read_file("all.csv") is none
+  })
+}
+
+test "the rates time samples whose timestamps are zero, wrong or coarse" with scenarios {
+  scenarios.run(main, autostart: false, () => {
+    add_record("incomer", 20, second_to_open())
+    restamp("incomer", (_, _) => "0")
+    add_record("feeder", 25, carrying(200.0, 80_000))
+    restamp("feeder", (_, at) => "{2 * at}")
+    voltages: List<Wave> = [supply(), sag(0.4, 0, 80_000)]
+    add_record("pumps", 13, Relay {
+      angle: 2.6,
+      rate: 960.0,
+      samples: 211,
+      voltages,
+      opens: 115_000,
+    })
+
+    restamp("pumps", (_, at) => "{at / 1000 * 1000}")
+    expect run_command("incomer.cfg feeder.cfg pumps.cfg -o all.csv") == reported("""
+      Clocks:
+        Recording  Relay       Fault by its own clock      Correction (s)
+        incomer    St incomer  2026-12-04T03:20:19.999912       reference
+        feeder     St feeder   2026-12-04T03:20:25.000100       -5.000188
+        pumps      St pumps    2026-12-04T03:20:12.999912       +7.000000
+
+      Breaker openings, in ms after the fault began:
+        Order  Breaker      Seen open  Earliest   Latest
+        1      feeder:52A      80.500    79.000   82.087
+        2      incomer:52A    100.313    99.375  101.416
+        3      pumps:52A      115.105   113.542  116.961
+
+      """)
+  })
+}
