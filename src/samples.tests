@@ -1,5 +1,7 @@
+import random
+
 // `rates` has the description's lines from the count of sample rates to the last rate.
-fn read(rates: Str, rows: Str, revision: Str = "1999") -> Recording {
+fn read(rates: Str, rows: Str, revision: Str = "1999", tick: F64 = 1.0) -> Recording {
   described = description.parse("""
     Shaft,7,{revision}
     2,1A,1D
@@ -10,7 +12,7 @@ fn read(rates: Str, rows: Str, revision: Str = "1999") -> Recording {
     01/01/1970,00:00:01.000000
     01/01/1970,00:00:01.000000
     ASCII
-    1
+    {tick}
     """)
   parse(described, rows)
 }
@@ -70,4 +72,113 @@ test problem {
   "1\n1e-300,2", "1,0,5,1\n2,0,5,1" => "2: the time is out of range"
   "0\n0,2", "1,7,5,1\n2,7,5,1"      => "2: this sample isn't later than the one before it"
   "0\n0,1", "1,,5,1"                => "1: the timestamp is missing, and the description has no sample rate"
+}
+
+// Returns the line that's refused as the first after a pause, if there is one.
+fn paused_line(rates: Str, stamps: [Text], tick: F64 = 1.0) -> Int? {
+  var rows = ""
+  for at, stamp in stamps { rows += "{at + 1},{stamp},0,0\n" }
+  _ = read(rates, rows, tick: tick) catch e {
+    expect e.problem.contains("timestamp shows a pause")
+    return e.line
+  }
+
+  none
+}
+
+fn pause_in(rates: Str, stamps: Str, tick: F64) -> Int? {
+  paused_line(rates, stamps.split(',').map(stamp => "{stamp}"), tick)
+}
+
+test pause_in {
+  // It's longer than one and a half gaps and one unit.
+  "1\n1000,3", "0,1000,2501", 1.0                        => none
+  "1\n1000,3", "0,1000,2502", 1.0                        => 3
+  "1\n1000,3", "0,1000000,2500001", 0.001                => none
+  "1\n1000,3", "0,1000000,2500002", 0.001                => 3
+  "1\n1000,3", "0,1,3", 1000.0                           => none
+  "1\n1000,3", "0,1,4", 1000.0                           => 3
+
+  // The gap before it was within 2%.
+  "1\n1000,4", "0,1000,2020,9000", 1.0                   => 4
+  "1\n1000,4", "0,1000,2021,9000", 1.0                   => none
+  "1\n1000,4", "0,1000,1980,9000", 1.0                   => 4
+  "1\n1000,4", "0,1000,1979,9000", 1.0                   => none
+  "1\n1000,4", "0,9000,10000,11000", 1.0                 => none
+  "1\n1000,5", "0,1000,,9000,19000", 1.0                 => none
+
+  // The first one is named, and timestamps that start again show none.
+  "1\n1000,5", "0,1000,9000,10000,19000", 1.0            => 3
+  "1\n1000,4", "0,1000,0,1000", 1.0                      => none
+
+  // At a change of rate the longer gap counts, and the gap before may be either rate's.
+  "2\n1000,2\n4000,4", "0,1000,2501,2751", 1.0           => none
+  "2\n1000,2\n4000,4", "0,1000,2502,2752", 1.0           => 3
+  "2\n4000,2\n1000,4", "0,250,1751,2751", 1.0            => none
+  "2\n4000,2\n1000,4", "0,250,1752,2752", 1.0            => 3
+  "2\n1000,2\n4000,4", "0,1000,1250,1627", 1.0           => 4
+  "2\n1000,2\n4000,4", "0,1000,2000,2377", 1.0           => 4
+  "2\n1000,3\n4000,4", "0,1000,1250,9000", 1.0           => 4
+
+  // These are twice what they should be throughout, so that one matches the other rate.
+  "2\n1000,3\n2000,6", "0,2000,4000,5000,6000,7000", 1.0 => none
+  "2\n2000,3\n1000,6", "0,1000,2000,4000,6000,8000", 1.0 => none
+
+  // With no rate, the timestamps time the samples.
+  "0\n0,4", "0,1000,2000,9000", 1.0                      => none
+}
+
+// A description's lines for its rates, and the true microseconds from each sample to the next.
+data Sampling { rates: Text, gaps: List<F64> }
+
+// It has up to three rates, and either may space the first sample after a change.
+fn any_sampling(edit rng: random.Rng) -> Sampling {
+  count = rng.between(1, 3)
+  var rates = "{count}", gaps = List<F64>(), last = 0
+  for _ in 0..count {
+    hertz = if rng.chance(0.5) {
+      200.0 * F64(rng.between(1, 8))
+    } else {
+      200.0 * 40.0.pow(rng.float())
+    }
+
+    if gaps.last() is some(old_gap) { gaps.push([old_gap, 1e6 / hertz][rng.below(2)]) }
+    last += rng.between(3, 12)
+    gaps.grow_to(last - 1, 1e6 / hertz)
+    rates += "\n{hertz},{last}"
+  }
+
+  Sampling { rates, gaps }
+}
+
+fn stamps_of(gaps: [F64], tick: F64, first: F64) -> List<Text> {
+  List.filled_by(gaps.size + 1, i => "{(first + gaps[..i].sum() / tick).floor()}")
+}
+
+test "a pause is refused wherever it comes, by the first line after it" (seed: u64) {
+  var rng = random.new(seed), sampling = any_sampling(edit rng)
+  tick = [0.001, 0.5, 1.0][rng.below(3)]
+  at = rng.between(1, sampling.gaps.size - 1)  // The first gap has none before it.
+  longest = sampling.gaps.max() else panic("it has a gap")
+  sampling.gaps[at] = 1.5 * longest + 3.0 * tick + 100_000.0 * rng.float().powi(4)
+  stamps = stamps_of(sampling.gaps, tick, 1e6 * rng.float())
+  expect paused_line(sampling.rates, stamps, tick) == at + 2
+}
+
+test "timestamps that agree with the rates show no pause, in any unit" (seed: u64) {
+  var rng = random.new(seed)
+  sampling = any_sampling(edit rng)
+  tick = [0.001, 1.0, 10.0, 100.0, 1000.0, 10_000.0][rng.below(6)]
+  var stamps = stamps_of(sampling.gaps, tick, 1e6 * rng.float())
+  if rng.chance(0.3) { stamps[rng.below(stamps.size)] = "" }
+  expect paused_line(sampling.rates, stamps, tick) is none
+}
+
+test "nor do timestamps that are blank, zero or wrong throughout" (seed: u64) {
+  var rng = random.new(seed)
+  sampling = any_sampling(edit rng)
+  factor = each(0.0, 0.001, 0.5, 0.9, 1.1, 2.0, 3.0, 1000.0)
+  stamps = stamps_of(sampling.gaps.map(gap => factor * gap), 1.0, 0.0)
+  expect paused_line(sampling.rates, stamps) is none
+  expect paused_line(sampling.rates, stamps.map(_ => "")) is none
 }
