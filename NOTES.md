@@ -1,6 +1,10 @@
 # Notes
 
 ## Open questions
+- **Is a coarse step a pause, if it meets the definition of one?** Timestamps in microseconds that only
+  count whole milliseconds, at 980 to 1,000 samples a second, have gaps of 1,000 and now and then one
+  of 2,000. That meets both conditions for a pause, though coarse timestamps are meant to show none.
+  Such a file is refused, since that can't give a false order, and README.md says how to use it.
 - **Wider margins, or the same ones?** In README.md's limits on the margin, a false order can be
   told. Strong harmonics on a slow relay that changes its rate matter most. The samples look the same
   as those of many recordings that are rightly aligned, so a mend would widen or unalign those too,
@@ -13,9 +17,6 @@
 - **A close fault, or a cut supply?** Voltages that fall under a tenth, while no current rises, could
   be either. It's a fault only if at least a hundredth is left, holds steady, and comes back within
   the recording. Otherwise rule 10 outranks rule 11.
-- **Rates, or timestamps, where they disagree?** The rates win, as COMTRADE says. If the timestamps
-  show a pause of 40 ms, every opening after it is reported 40 ms early, with no warning. Such a file
-  could be refused instead, but so would one from a relay whose timestamps are merely wrong.
 - **Is a breaker closing a fault?** To a relay with only currents, closing onto a load looks like one,
   and is aligned. The breaker's contact could rule that out, but it would also rule out closing onto a
   fault, unless the current's size decided.
@@ -52,6 +53,8 @@
     - a sag of under a cycle and a half, after which the supply runs down
 13. Adding a trip coil's or a battery's channel to a recording of an AC supply never changes the
     report, within the limits in README.md's "Trip coils and batteries".
+14. A sample file with both rates and a pause, as README.md defines one, is refused. One whose
+    timestamps agree with its rates, to the timestamps' unit, is never refused for that.
 
 ## Other rules
 - The recordings are trusted to be of one fault, since a relay's clock can be years out.
@@ -96,6 +99,8 @@
   two-digit year is from 1970 to 2069.
 - Sample rates time the samples, and timestamps do only if there's no rate. After a change of rate,
   the first gap is the new rate's, unless the timestamps show the old one's.
+- Timestamps are wrong throughout if no gap, apart from those at a change of rate, is within 2% of its
+  rate's. Only a file's first pause is named.
 - Each different skew in a recording adds a row for every sample, in which the other channels are
   interpolated or held. A row after the relay's last sample has none of its on/off states.
 - A missed reading (blank, 99999 or 999999, by the revision) leaves its channel empty between the

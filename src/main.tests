@@ -807,3 +807,20 @@ test "the rates time samples whose timestamps are zero, wrong or coarse" with sc
       """)
   })
 }
+
+test "a refused file can be timed by its rates or its timestamps, as README.md says"
+    with scenarios {
+  scenarios.run(main, autostart: false, () => {
+    add_paused_records()
+    by_rates = each(true, false)
+    if by_rates {
+      restamp("feeder", (_, _) => "")
+    } else {
+      described = read_file("feeder.cfg") else ""
+      write_file("feeder.cfg", described.replace("\n1\n1000,200\n", "\n0\n0,200\n"))
+    }
+
+    row = if by_rates { "1      feeder:52A      80.500" } else { "2      feeder:52A     120.500" }
+    expect run_command("incomer.cfg feeder.cfg -o all.csv").stdout.contains(row)
+  })
+}

@@ -27,7 +27,16 @@ pub fn parse(described: Description, file: [u8]) -> Recording {
   }
 
   offsets = match described.timing {
-    :rates(rates) => offsets_by_rate(rates, columns.stamps, described.micros_per_tick)
+    :rates(rates) => {
+      if first_after_pause(rates, columns.stamps, described.micros_per_tick) is some(at) {
+        fail Damaged {
+          line: at + 1,
+          problem: "the timestamp shows a pause that the sample rate doesn't",
+        }
+      }
+
+      offsets_by_rate(rates, columns.stamps, described.micros_per_tick)
+    }
     :timestamps => offsets_by_stamp(columns.stamps, described.micros_per_tick)
   }
 
@@ -123,6 +132,36 @@ fn resolution_of(values: [F64?], scale: F64) -> F64 {
   smallest
 }
 
+// Finds a sample whose timestamp is well past its rate's gap, where the gap before it was right.
+// The rates would time that sample, and all those after it, too soon.
+fn first_after_pause(rates: [Rate], stamps: [F64?], micros_per_tick: F64) -> Int? {
+  var due = List<F64>()  // the gap of each sample's rate, in ticks
+  for rate in rates {
+    due.grow_to(rate.last_sample, 1e6 / rate.hertz / micros_per_tick)
+  }
+
+  // Timestamps that are wrong throughout may still match the other rate, at a change.
+  is_ever_right = any i in 1..due.size { due[i - 1] == due[i] and is_near(stamps, i, due[i]) }
+  if not is_ever_right { return none }
+
+  for i in 2..due.size {
+    if ticks_before(stamps, i) is some(gap)
+        and gap > 1.5 * max(due[i - 1], due[i]) + 1.0
+        and due[i - 2..i + 1].any(either => is_near(stamps, i - 1, either)) {
+      return i
+    }
+  }
+
+  none
+}
+
+// Whether the timestamps' gap before sample `at` is within 2% of `ticks`.
+fn is_near(stamps: [F64?], at: Int, ticks: F64) -> Bool {
+  ticks_before(stamps, at) is some(gap) and 50.0 * (gap - ticks).abs() <= ticks
+}
+
+fn ticks_before(stamps: [F64?], at: Int) -> F64? { try stamps[at] - try stamps[at - 1] }
+
 // Returns each sample's microseconds after the first. They're counted from the start of each rate,
 // so that rounding doesn't add up.
 fn offsets_by_rate(rates: [Rate], stamps: [F64?], micros_per_tick: F64) -> List<F64> {
@@ -144,7 +183,7 @@ fn offsets_by_rate(rates: [Rate], stamps: [F64?], micros_per_tick: F64) -> List<
 }
 
 fn stamped_gap(stamps: [F64?], at: Int, micros_per_tick: F64) -> F64? {
-  (try stamps[at] - try stamps[at - 1]) * micros_per_tick
+  (try ticks_before(stamps, at)) * micros_per_tick
 }
 
 // Relays disagree on which rate spaces the first sample after a change. Most use the new one.
