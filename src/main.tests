@@ -824,3 +824,72 @@ test "a refused file can be timed by its rates or its timestamps, as README.md s
     expect run_command("incomer.cfg feeder.cfg -o all.csv").stdout.contains(row)
   })
 }
+
+// Their relay goes from 200 to 1,600 samples a second, 85 ms after it began to record.
+fn quickening_pumps(lead: Int, fifth_harmonic: F64) -> Relay {
+  Relay {
+    angle: 2.6,
+    lead,
+    rate: 200.0,
+    new_rate: NewRate { after: 18, rate: 1600.0 },
+    samples: 218,
+    voltages: [Wave { ..supply(), fifth_harmonic }, sag(0.4, 0, 80_000)],
+    opens: 62_000,
+  }
+}
+
+test "a harmonic isn't taken for the fault as a slow relay speeds up" with scenarios {
+  scenarios.run(main, autostart: false, () => {
+    add_record("pumps", 13, quickening_pumps(96_800, 0.05))
+    add_record("feeder", 25, carrying(200.0, 66_000, rate: 1600))
+    expect run_command("pumps.cfg feeder.cfg -o all.csv") == reported("""
+      Clocks:
+        Recording  Relay      Fault by its own clock      Correction (s)
+        pumps      St pumps   not clear                        unaligned
+        feeder     St feeder  2026-12-04T03:20:24.999912       reference
+
+      Unaligned, and left on their own clocks:
+        pumps: its samples don't show when the disturbance began
+
+      Breaker openings, in ms after the fault began:
+        Order  Breaker     Seen open  Earliest  Latest
+        1      feeder:52A     66.563    65.625  67.594
+
+      Breaker openings in pumps (unaligned), with no known order against other recordings:
+        Order  Breaker    Seen open, by its own clock
+        1      pumps:52A  2026-12-04T03:20:13.062575
+
+      """)
+  })
+}
+
+test "a fault as the rate rises is unaligned, but one that comes later isn't" with scenarios {
+  scenarios.run(main, autostart: false, () => {
+    add_record("pumps", 13, quickening_pumps(85_200, 0.0))
+    add_record("feeder", 25, Relay {
+      ..carrying(200.0, 80_000, rate: 200),
+      lead: 96_800,
+      new_rate: NewRate { after: 14, rate: 1600.0 },
+      samples: 254,
+    })
+
+    expect run_command("pumps.cfg feeder.cfg -o all.csv") == reported("""
+      Clocks:
+        Recording  Relay      Fault by its own clock      Correction (s)
+        pumps      St pumps   not clear                        unaligned
+        feeder     St feeder  2026-12-04T03:20:24.999762       reference
+
+      Unaligned, and left on their own clocks:
+        pumps: its samples don't show when the disturbance began
+
+      Breaker openings, in ms after the fault began:
+        Order  Breaker     Seen open  Earliest  Latest
+        1      feeder:52A     80.313    79.375  81.423
+
+      Breaker openings in pumps (unaligned), with no known order against other recordings:
+        Order  Breaker    Seen open, by its own clock
+        1      pumps:52A  2026-12-04T03:20:13.062300
+
+      """)
+  })
+}

@@ -15,6 +15,7 @@ pub data Wave {
   lag: F64 = 0.0,
   offset: F64 = 0.0,          // 1 is the whole DC offset that lets the wave start from zero
   third_harmonic: F64 = 0.0,  // as a share of the peak
+  fifth_harmonic: F64 = 0.0,
 }
 
 pub fn load(amperes: F64, until: Int) -> Wave {
@@ -114,6 +115,7 @@ fn Relay.level(self, wave: Wave, phase: Int, at: F64) -> F64 {
   turned = speed * (at - F64(wave.from))
   decay = if wave.offset > 0.0 { (-turned / wave.lag.tan()).exp() } else { 0.0 }
   harmonic = wave.third_harmonic * (3.0 * (first + turned)).sin()
+    + wave.fifth_harmonic * (5.0 * (first + turned) + 3.4).sin()
   wave.peak * ((first + turned).sin() + harmonic - wave.offset * first.sin() * decay)
 }
 
