@@ -147,6 +147,34 @@ test "wherever a stray reading comes, the fault began within its margin" (seed: 
   }
 }
 
+// It goes from one number of samples a cycle to another, within a cycle and a half of the fault.
+fn changing_witness(edit rng: random.Rng, circuit: Circuit, from: F64, to: F64) -> Witness {
+  Witness {
+    ..any_witness(edit rng, circuit),
+    rate: from * circuit.line_hertz,
+    new_rate: (rng.between(-30_000, 30_000), to * circuit.line_hertz),
+  }
+}
+
+// The seeds are fixed, since about one margin in 3,000 still misses. That's a limit in README.md.
+test "strong harmonics don't put the margin off the fault, as a slow relay speeds up" {
+  var aligned = 0
+  for seed in 0..100 {
+    var rng = random.new(u64(seed))
+    circuit = Circuit { ..any_fault(edit rng), harmonics: between(edit rng, 0.03, 0.06) }
+    fault = circuit.fault()
+    for _ in 0..witnesses {
+      (from, to) = (F64(rng.between(4, 11)), between(edit rng, 12.0, 64.0))
+      if finding(fault, changing_witness(edit rng, circuit, from, to)) is :found(onset) {
+        expect onset.earliest <= 0 <= onset.latest
+        aligned += 1
+      }
+    }
+  }
+
+  expect aligned > 100
+}
+
 // The rest are margins that miss the fault. They're README.md's limits on it, and NOTES.md's first
 // question, so change those too if one is mended.
 test "strong harmonics can put the margin before the fault, if a slow rate has just changed" {
