@@ -76,7 +76,11 @@
   three balanced phases, shows neither by itself. Nor does a channel of seven counts or fewer.
 - In the cycle after the rate changes, a change doesn't count if it's only in the harmonics, in a
   neutral's voltage that stays small, or under a twentieth of the relay's largest voltage.
-- Two beginnings is the last reason to be given, and a larger current comes before a sag.
+- A rise in the rate is read from the samples' times, so it counts in a file that has only timestamps.
+  It has to hold for two gaps on each side, and shorten them by over a microsecond, or by a tenth if
+  they're uneven. The last slow sample is the one that ends the last slow gap, at its time without skew.
+- Two beginnings is given only if no other reason applies, but for a margin that spans a rise in the
+  rate, which comes last. A larger current comes before a sag.
 - At four samples a cycle, a plain fault whose voltage sags but whose current happens to be unchanged
   at both of its first two samples is taken for two. Missed readings, noise or a ringing bus can
   also hide a sag's start, so that the fault is taken for two, in up to about 2 recordings in 1,000.

@@ -18,6 +18,31 @@ pub table Doubt | reason: Str {
 pub type Finding = found(Onset) | unclear(Doubt)
 
 pub fn find(recording: Recording) -> Finding {
+  finding = find_in_readings(recording)
+  :found(onset) = finding else return finding
+
+  // A slow relay's harmonics first show as it speeds up, and can't be told from a fault just then.
+  spans_speed_up = any i, time in recording.times {
+    onset.earliest <= time < onset.latest and is_last_slow_sample(recording, i)
+  }
+
+  if spans_speed_up { :unclear(:blurred) } else { finding }
+}
+
+// Whether the rate rises after sample `i`, from under 12 samples a cycle. It takes two gaps on each
+// side, since one alone may be a pause, or a coarse timestamp's step.
+fn is_last_slow_sample(recording: Recording, i: Int) -> Bool {
+  hertz = recording.line_hertz else return false
+  [a, b, c, d, e] = recording.times.slice(i - 2, i + 3) else return false
+  (slow, fast) = (min(b - a, c - b), max(d - c, e - d))
+
+  // Times are rounded to the microsecond, and timestamps may wander by more than that.
+  is_even = max(b - a, c - b) - slow <= 1 and fast - min(d - c, e - d) <= 1
+  slow - fast > (if is_even { 1 } else { slow / 10 }) and F64(slow - 1) >= 1e6 / (12.0 * hertz)
+}
+
+// What the readings show, if they can be trusted across a change of rate.
+pub fn find_in_readings(recording: Recording) -> Finding {
   hertz = recording.line_hertz else return :unclear(:no_frequency)
   cycle = 1e6 / hertz
   var waves = recording.analogs

@@ -158,13 +158,19 @@ fn is_aligned_truly(recording: Recording) -> Bool {
   disturbance.find(recording) is :found(onset) and onset.earliest <= 0 <= onset.latest
 }
 
+// A slow relay that speeds up near the fault may be left unaligned for that alone, as margins.tests
+// checks. Its readings still have to place the fault.
+fn is_placed_truly(recording: Recording) -> Bool {
+  disturbance.find_in_readings(recording) is :found(onset) and onset.earliest <= 0 <= onset.latest
+}
+
 // With so few samples, the margin can be over two cycles, which is a reason of its own.
 fn is_slow(relay: Relay) -> Bool {
   min(relay.rate, relay.new_rate?.rate else relay.rate) < 6.0 * relay.line_hertz
 }
 
 fn is_too_slow_to_place(relay: Relay, channels: [Wiring]) -> Bool {
-  is_slow(relay) and disturbance.find(rewired(relay, channels)) == :unclear(:blurred)
+  is_slow(relay) and disturbance.find_in_readings(rewired(relay, channels)) == :unclear(:blurred)
 }
 
 test "a fault's beginning is aligned, and never called an opening" (seed: u64) {
@@ -175,9 +181,9 @@ test "a fault's beginning is aligned, and never called an opening" (seed: u64) {
     bystander = Relay { ..any_relay(edit rng), voltages: [supply()] + fault.voltages }
     feeder = Relay { ..bystander, currents: [surge(4000.0, 0, until)] }
     channels = any_channels(edit rng)
-    expect is_aligned_truly(rewired(feeder, channels))
+    expect is_placed_truly(rewired(feeder, channels))
     if not is_too_slow_to_place(bystander, channels) {
-      expect is_aligned_truly(rewired(bystander, channels))
+      expect is_placed_truly(rewired(bystander, channels))
     }
 
     expect not is_called_an_opening(rewired(any_witness(edit rng, fault), channels))
@@ -260,7 +266,7 @@ test "a change of rate isn't a disturbance, though it changes how a harmonic is 
   relay = Relay { angle: tau * F64(each(0..6)) / 18.0, rate: 400.0, new_rate }
   beginning = Relay { ..relay, voltages: distorted + earth_fault(0.9, 0, 80_000) }
   end = Relay { ..relay, voltages: distorted + earth_fault(0.9, -300_000, 0) }
-  expect may_set_a_clock(rewired(beginning, three_phases + [neutral]))
+  expect disturbance.find_in_readings(rewired(beginning, three_phases + [neutral])) is :found(_)
   expect is_called_an_opening(rewired(end, three_phases + [neutral]))
 }
 
@@ -363,7 +369,7 @@ test "a sag is aligned, though the supply is then cut and runs down" (seed: u64)
     var relay = Relay { ..any_relay(edit rng), voltages: [supply()] + fault.voltages }
     relay.lead -= from
     (left, share) = (rng.float(), between(edit rng, 0.3, 0.94))
-    found = disturbance.find(running_down(relay, left, share))
+    found = disturbance.find_in_readings(running_down(relay, left, share))
     if found == :unclear(:blurred) and is_slow(relay) { continue }
     expect found is :found(onset) and onset.earliest <= from <= onset.latest
   }

@@ -1,6 +1,6 @@
-// A recording that's rightly aligned keeps its time and margins from one version to the next.
-// kept.txt has a line for each numbered recording that is: its number, and then the earliest,
-// likeliest and latest beginning. If this fails, mend the code and not that file.
+// Pins the findings of recordings that were rightly aligned, so that none moves unnoticed. kept.txt
+// has a line for each: its number, and then the earliest, likeliest and latest beginning, or why
+// it's unaligned. Change a line only for a rule that avoids a false order.
 import math { tau }
 import random
 import ./disturbance
@@ -52,7 +52,7 @@ fn line_for(number: u64) -> Text {
   }
 }
 
-test "a recording that was rightly aligned keeps its time and margins" {
+test "each pinned recording keeps its time and margins, or its reason" {
   lines = (kept.utf8() else "").lines()
   expect lines.size == 400
   for line in lines {

@@ -23,11 +23,11 @@
 27 -12877 -1171 3405
 28 -4342 821 2022
 29 -11545 -1812 244
-30 -24589 147 2362
+30 blurred
 31 -4009 824 1874
 32 -9572 1206 2707
 33 -2794 494 1361
-34 -3422 442 1575
+34 blurred
 35 -2945 281 1164
 36 -986 5 281
 37 -2912 -151 1607
@@ -41,7 +41,7 @@
 46 -3150 370 1159
 47 -3079 -66 786
 48 -7994 1372 5386
-49 -6522 1055 4586
+49 blurred
 50 -10245 -464 1581
 51 -1762 128 712
 52 -6768 2502 4584
@@ -58,7 +58,7 @@
 66 -2284 -345 1079
 67 -1380 -64 316
 68 -1196 120 527
-69 -23588 -630 4357
+69 blurred
 70 -1420 105 497
 71 -1931 611 1324
 73 -9266 -305 1253
@@ -75,14 +75,14 @@
 88 -3251 -561 101
 90 -13932 -948 821
 91 -7346 172 1985
-92 -8500 -268 657
+92 blurred
 93 -9638 -1340 1156
 94 -7193 3140 5617
 95 -4657 1478 3455
 96 -8297 -253 2119
 97 -8357 -626 1307
 98 -7126 -265 1480
-100 -7966 -184 1696
+100 blurred
 101 -2043 -11 557
 102 -1402 259 695
 103 -6413 356 3478
@@ -92,7 +92,7 @@
 108 -1584 525 1100
 111 -1265 -154 170
 112 -2320 -252 216
-114 -13528 -157 2152
+114 blurred
 115 -11231 323 2721
 118 -7985 -400 1711
 119 -3357 1120 2903
@@ -126,11 +126,11 @@
 158 -989 379 764
 159 -7171 1927 4427
 160 -7506 -192 1837
-161 -6879 1278 3018
+161 blurred
 162 -8541 825 2901
 163 -5998 -563 1186
 164 -3630 293 1226
-165 -7892 -1016 218
+165 blurred
 167 -8002 -1400 325
 168 -1680 276 759
 169 -2522 716 1447
@@ -143,7 +143,7 @@
 178 -946 327 662
 179 -3800 791 1898
 180 -3667 -803 33
-181 -9566 -521 126
+181 blurred
 182 -16874 3483 7476
 183 -9120 -1198 842
 184 -9634 -411 2082
@@ -192,7 +192,7 @@
 233 -25877 632 6878
 234 -2258 307 897
 235 -10615 1421 3849
-236 -7424 -955 168
+236 blurred
 237 -1187 -56 233
 238 -10318 643 3039
 239 -19614 -1454 960
@@ -209,7 +209,7 @@
 250 -20620 -1599 686
 251 -7034 -161 1752
 252 -7987 -721 4116
-253 -18559 65 2474
+253 blurred
 254 -10561 -1217 1282
 255 -2131 -335 172
 256 -4469 71 1045
@@ -220,7 +220,7 @@
 261 -6934 859 2915
 262 -8567 -1884 83
 263 -2070 2109 4500
-265 -3809 55 1212
+265 blurred
 267 -6365 -1111 244
 268 -12042 1895 4324
 269 -11913 -1191 2776
@@ -242,7 +242,7 @@
 286 -4499 1492 3420
 288 -2080 212 745
 289 -9784 1743 3338
-290 -3081 11 367
+290 blurred
 291 -5662 684 2651
 292 -2068 38 593
 293 -1367 -62 286
@@ -261,7 +261,7 @@
 311 -3510 -338 341
 312 -1982 352 866
 313 -19425 2303 4198
-314 -4822 -163 1023
+314 blurred
 315 -2386 181 809
 316 -1180 8 354
 319 -1702 -102 329
@@ -365,7 +365,7 @@
 437 -6559 427 3305
 438 -7430 -1096 582
 439 -4361 42 1190
-440 -1069 122 447
+440 blurred
 441 -2069 -213 901
 442 -19047 1758 11032
 445 -7002 174 2258
@@ -389,7 +389,7 @@
 469 -1160 411 850
 470 -3028 75 778
 471 -6255 -1152 263
-472 -7531 -985 175
+472 blurred
 473 -3387 226 1149
 474 -7627 495 5175
 475 -15759 -1630 374

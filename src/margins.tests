@@ -175,12 +175,42 @@ test "strong harmonics don't put the margin off the fault, as a slow relay speed
   expect aligned > 100
 }
 
-// The rest are margins that miss the fault. They're README.md's limits on it, and NOTES.md's first
-// question, so change those too if one is mended.
-test "strong harmonics can put the margin before the fault, if a slow rate has just changed" {
+test "nor do they if it speeds up over half a cycle before the fault" {
   fault = Circuit { angle: 5.76, harmonics: 0.05, phases: [1, 2] }.fault()
   witness = Witness { has_currents: false, lead: 62_000, rate: 200.0, new_rate: (-12_000, 4000.0) }
-  expect finding(fault, witness) is :found(onset) and onset.latest == -5000
+  expect finding(fault, witness) == :unclear(:blurred)
+}
+
+test "a change of rate unaligns just the margins that span a slow relay's speeding up" (seed: u64) {
+  var rng = random.new(seed)
+  fault = any_fault(edit rng).fault()
+  for _ in 0..witnesses {
+    from = [4.0, 11.9, 12.0, F64(rng.between(40, 160)) / 10.0][rng.below(4)]
+    to = [from, from + 0.1, 32.0, F64(rng.between(40, 160)) / 10.0][rng.below(4)]
+    witness = changing_witness(edit rng, fault.circuit, from, to)
+    recording = witness.recording(fault)
+    change = witness.new_rate?.0 else panic("it has one")
+    last_slow = recording.times.first_where(at => at >= change) else panic("it goes on")
+    if last_slow == change { continue }  // Rounding decides which rate follows that sample.
+
+    var expected = disturbance.find_in_readings(recording)
+    if expected is :found(onset)
+        and from < 12.0
+        and to > from + 0.05
+        and onset.earliest <= last_slow < onset.latest {
+      expected = :unclear(:blurred)
+    }
+
+    expect disturbance.find(recording) == expected
+  }
+}
+
+// The rest are margins that miss the fault. They're README.md's limits on it, so change those too
+// if one is mended.
+test "strong harmonics can put the margin before the fault, if a slow rate has just fallen" {
+  fault = Circuit { angle: 1.0, harmonics: 0.05, phases: [1, 2] }.fault()
+  witness = Witness { has_currents: false, lead: 62_000, rate: 400.0, new_rate: (-12_000, 240.0) }
+  expect finding(fault, witness) is :found(onset) and onset.latest == -7833
 }
 
 test "far more rarely, they can do that at a steady slow rate" {
