@@ -5,25 +5,10 @@
   count whole milliseconds, at 980 to 1,000 samples a second, have gaps of 1,000 and now and then one
   of 2,000. That meets both conditions for a pause, though coarse timestamps are meant to show none.
   Such a file is refused, since that can't give a false order, and README.md says how to use it.
-- **Wider margins, or the same ones?** In README.md's limits on the margin, a false order can be
-  told. Strong harmonics on a slow relay that changes its rate matter most. The samples look the same
-  as those of many recordings that are rightly aligned, so a mend would widen or unalign those too,
-  which rule 12 forbids. The margins stay as they are until the owner says which rule gives way.
-- **A beginning or an end, where the channels can't tell?** Rules 10 and 11 can't both hold for a
-  relay with fewer than two phase voltages. On one healthy phase, an earth fault's end looks just like
-  a sag's beginning, and its beginning like a sag's end. With no voltages, a load that recovers looks
-  like a fault. Such a relay takes a falling voltage for a beginning, and a rising one for an end.
-  Failing those, a rising current is a beginning.
-- **A close fault, or a cut supply?** Voltages that fall under a tenth, while no current rises, could
-  be either. It's a fault only if at least a hundredth is left, holds steady, and comes back within
-  the recording. Otherwise rule 10 outranks rule 11.
-- **Is a breaker closing a fault?** To a relay with only currents, closing onto a load looks like one,
-  and is aligned. The breaker's contact could rule that out, but it would also rule out closing onto a
-  fault, unless the current's size decided.
 
 ## Rules that must always hold
 1. I'm never told that one breaker opened before another unless the samples show it, within
-   README.md's limits.
+   README.md's limits. That outranks keeping a margin from one version to the next.
 2. An on/off channel only ever shows the state that its relay last sampled.
 3. A recording with no clear disturbance keeps its own clock, and is marked unaligned.
 4. The fault is at the same moment in every aligned recording, and none is stretched.
@@ -43,17 +28,9 @@
     takes the same as rule 10. Where no current rises, the voltages also have to fall by 5% or lose
     their balance, and if they fall under a tenth, to hold steady and be seen to come back. A
     large stray reading just before a sag can also make it look like an opening.
-12. A recording that's rightly aligned keeps its time and margins from one version to the next. The
-    known exceptions, which have moved or become unaligned for the sake of rules 1, 3, 8, 10 and 11:
-    - some barely clear faults (about a tenth deep, or seen only on a neutral) within a cycle of a
-      change of rate, and some recordings outside the limits of rules 10 and 11
-    - a fault that begins just a cycle after a stray reading, or after a first cycle that was largely
-      missed
-    - a recording in which something else began in the first two cycles, or seemed to by its noise
-    - a sag of under a cycle and a half, after which the supply runs down
-13. Adding a trip coil's or a battery's channel to a recording of an AC supply never changes the
+12. Adding a trip coil's or a battery's channel to a recording of an AC supply never changes the
     report, within the limits in README.md's "Trip coils and batteries".
-14. A sample file with both rates and a pause, as README.md defines one, is refused. One whose
+13. A sample file with both rates and a pause, as README.md defines one, is refused. One whose
     timestamps agree with its rates, to the timestamps' unit, is never refused for that.
 
 ## Other rules
@@ -74,6 +51,11 @@
 - Voltages recover if they rise by 5% together while none falls, or if the phases come back into
   balance. Phases that lose their balance show a fault. A neutral's voltage, which is one under 15% of
   three balanced phases, shows neither by itself. Nor does a channel of seven counts or fewer.
+- A relay with fewer than two phase voltages takes a falling voltage for a beginning, and a rising one
+  for an end. Failing those, a rising current is a beginning.
+- Voltages that fall under a tenth, while no current rises, are a close fault only if at least a
+  hundredth is left, holds steady, and comes back within the recording. Otherwise the supply was cut.
+- A breaker's closing is a disturbance, whatever its contact shows, since the cable may be faulted.
 - In the cycle after the rate changes, a change doesn't count if it's only in the harmonics, in a
   neutral's voltage that stays small, or under a twentieth of the relay's largest voltage.
 - A rise in the rate is read from the samples' times, so it counts in a file that has only timestamps.

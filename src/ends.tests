@@ -403,3 +403,9 @@ test "noise alone is no disturbance" {
     expect disturbance.find(idle_feeder(u64(seed), []).recording()) == :unclear(:no_change)
   }
 }
+
+// The first is a wrong answer, and one of README.md's limits.
+test "a closing is a disturbance, onto a load or onto a fault" {
+  current = each(Wave { ..load(200.0, 150_000), from: 0 }, surge(4000.0, 0, 80_000))
+  expect is_aligned_truly(Relay { currents: [current] }.recording())
+}
