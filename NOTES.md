@@ -43,7 +43,7 @@
   "MV", which could mean mega or milli.
 - Readings on one side of zero are noise if they stay within seven counts. They're also noise if they
   don't repeat from cycle to cycle, and stay within about nine standard deviations of the channel's
-  noise. So an idle channel is DC.
+  noise and ten times the peak of its first two cycles. So an idle channel is DC.
 - If a channel holds over half its peak for a whole cycle, then up to a twentieth of that peak on the
   other side of zero is noise too, and so is one stray reading there.
 - A recording is also unaligned if its first change is current stopping or voltage recovering, if the

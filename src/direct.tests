@@ -114,7 +114,8 @@ test "nor does a coil that's noisy, if it's idle or has only a brief pulse" {
     == disturbance.find(relay.recording())
 }
 
-// The tests above would pass if every channel but one were passed over.
+// The tests above would pass if every channel but one were passed over. About one draw in 600,000
+// here still is, at under five samples a cycle, which is a limit in README.md.
 test "a current counts as AC, however small, brief, distorted or offset it is" (seed: u64) {
   var rng = random.new(seed)
   for _ in 0..draws {
@@ -136,6 +137,14 @@ test "so does one whose offset is still dying away for most of the recording" {
   currents: List<Wave> = [load(30.0, 250_000), surge(8000.0, 0, each(130_000, 160_000), 50.0)]
   relay = Relay { angle: tau * F64(each(0..12)) / 12.0, samples: 240, phases: 1, currents }
   expect disturbance.find(Relay { ..relay, voltages: [supply()] }.recording()) is :found(_)
+}
+
+test "and one that fills a slow relay's recording, on a feeder that was idle" {
+  currents: List<Wave> = [surge(757.0, 0, 160_186, 41.6)]
+  relay = Relay { angle: 2.6603, rate: 229.436, samples: 58, lead: 75_078, phases: 1, currents }
+
+  expect disturbance.find(Relay { ..relay, voltages: [supply()] }.recording())
+    == disturbance.find(relay.recording())
 }
 
 test "a stray reading in the middle of a coil's pulse doesn't make it AC" {

@@ -283,7 +283,14 @@ fn Waveform.swings_to(self, side: F64) -> Bool {
   furthest = @furthest_on(side)
   furthest > idle_counts * @resolution
     and not @holds_level_on(-side)
-    and (@repeats_on(side) or furthest > 20.0 * @settled_change())
+    and (@repeats_on(side) or furthest > @noise_reach())
+}
+
+// How far noise alone may go from zero. A disturbance that fills the recording raises its settled
+// change, but not the readings of the first two cycles.
+fn Waveform.noise_reach(self) -> F64 {
+  start = @first_reading() else return 0.0
+  min(20.0 * @settled_change(), clear_over_noise * @peak_after(start, 0.0, 2.0))
 }
 
 fn Waveform.furthest_on(self, side: F64) -> F64 {
