@@ -1,14 +1,11 @@
 # Notes
 
 ## Open questions
-- **Is a coarse step a pause, if it meets the definition of one?** Timestamps in microseconds that only
-  count whole milliseconds, at 980 to 1,000 samples a second, have gaps of 1,000 and now and then one
-  of 2,000. That meets both conditions for a pause, though coarse timestamps are meant to show none.
-  Such a file is refused, since that can't give a false order, and README.md says how to use it.
+None.
 
 ## Rules that must always hold
-1. I'm never told that one breaker opened before another unless the samples show it, within
-   README.md's limits. That outranks keeping a margin from one version to the next.
+1. I'm never told that one breaker opened before another unless the samples show it, with what I say
+   by hand, within README.md's limits. That outranks keeping a margin from one version to the next.
 2. An on/off channel only ever shows the state that its relay last sampled.
 3. A recording with no clear disturbance keeps its own clock, and is marked unaligned.
 4. The fault is at the same moment in every aligned recording, and none is stretched.
@@ -32,6 +29,11 @@
     report, within the limits in README.md's "Trip coils and batteries".
 13. A sample file with both rates and a pause, as README.md defines one, is refused. One whose
     timestamps agree with its rates, to the timestamps' unit, is never refused for that.
+14. If what I say by hand is true, so is every known order, Order place, Earliest and Latest, within
+    README.md's limits.
+15. The report shows everything that I placed by hand.
+16. The rules that leave a recording unaligned or without an order, such as 3, 8 and 10, give way only
+    to `--fault` and `--clock`. My word stands, even against what the samples show.
 
 ## Other rules
 - The recordings are trusted to be of one fault, since a relay's clock can be years out.
@@ -81,12 +83,21 @@
   negated or contradicts itself, such as "/CB CLOSED" or "52A OPEN".
 - A recording is named after its file, or by its path if two share a name. A relay's second channel
   of one name gets " #2".
+- A NAME or OTHER matches in case too, and may hold `=` or `,`. One that fits two recordings is refused
+  with 1, as is a NAME=OTHER that can be read as two different pairs. An empty one is malformed.
+- MS and TIME have digits on both sides of any point, and no sign. TIME has every leading zero, no time
+  zone and no 60th second.
+- A recording is refused as the NAME of two options even if they say the same.
+- Two margins that only touch share a moment. A TIME's 60 s are measured from the samples without skew.
+- The table that tied, unaligned recordings share stands where OTHER's would. Its heading names them
+  all, even those with no opening.
 - Times are kept to the microsecond, so a rate above 1 MHz is refused. Time zones are ignored, and a
   two-digit year is from 1970 to 2069.
 - Sample rates time the samples, and timestamps do only if there's no rate. After a change of rate,
   the first gap is the new rate's, unless the timestamps show the old one's.
 - Timestamps are wrong throughout if no gap, apart from those at a change of rate, is within 2% of its
   rate's. Only a file's first pause is named.
+- A coarse step that meets the definition of a pause is refused as one.
 - Each different skew in a recording adds a row for every sample, in which the other channels are
   interpolated or held. A row after the relay's last sample has none of its on/off states.
 - A missed reading (blank, 99999 or 999999, by the revision) leaves its channel empty between the
