@@ -2,7 +2,6 @@
 import ./contacts { Choices }
 import ./order { Opening }
 import ./timeline { Timeline, Track }
-import ./waveform { Onset }
 
 // `channel` is the contact's position among its recording's on/off channels.
 pub data Event { breaker: Text, channel: Int, opening: Opening }
@@ -79,11 +78,7 @@ spec fn is_recorded(event: Event, track: Track, choices: Choices) -> Bool {
   (opening, times) = (event.opening, track.recording.times)
   status = track.recording.statuses.get(event.channel) else return false
   event.breaker.starts_with("{track.name}:{status.name}")
-    and (if track.finding is :found(onset) {
-      opening.onset == onset
-    } else {
-      opening.onset is none
-    })
+    and opening.onset == track.onset
     and any i in 1..times.size {
       opens(track, event.channel, i, choices)
         and opening.last_closed == times[i - 1]
@@ -147,7 +142,6 @@ fn channel_events(number: Int, track: Track, channel: Int, choices: Choices) -> 
   (status, times) = (track.recording.statuses[channel], track.recording.times)
   contact = choices.contact(track.name, status.name) else return []
   name = "{track.name}:{status.name}"
-  onset: Onset? = if track.finding is :found(found) { found } else { none }
   samples = order.opening_samples(status.states, contact.closed_state)
   var events = List<Event>()
   for earlier, i in samples {
@@ -155,7 +149,13 @@ fn channel_events(number: Int, track: Track, channel: Int, choices: Choices) -> 
     invariant every k, event in events { event.opening.first_open == times[samples[k]] }
 
     breaker = if earlier == 0 { "{name}" } else { "{name} (opening {earlier + 1})" }
-    opening = Opening { recording: number, last_closed: times[i - 1], first_open: times[i], onset }
+    opening = Opening {
+      recording: number,
+      last_closed: times[i - 1],
+      first_open: times[i],
+      onset: track.onset,
+    }
+
     events.push(Event { breaker, channel, opening })
   }
 

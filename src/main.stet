@@ -3,6 +3,7 @@ import file_details
 import io
 import system
 import ./breakers
+import ./by_hand { Mistake, Name, Requests }
 import ./combined
 import ./contacts { Choices }
 import ./description { Damaged }
@@ -14,10 +15,11 @@ import ./timeline { Source, Timeline }
 // Joins relays' fault records on one timeline, using the fault to correct their clocks, and
 // prints the order in which the breakers opened.
 data Options {
-  records: Records,    // each relay's .cfg file, with its .dat file beside it
-  out: cli.File,       // where to write the combined record, as CSV
-  closed: List<Text>,  // a CHANNEL or RECORD:CHANNEL that's 1 while its breaker is closed
-  open: List<Text>,    // a CHANNEL or RECORD:CHANNEL that's 1 while its breaker is open
+  records: Records,       // each relay's .cfg file, with its .dat file beside it
+  out: cli.File,          // where to write the combined record, as CSV
+  closed: List<Text>,     // a CHANNEL or RECORD:CHANNEL that's 1 while its breaker is closed
+  open: List<Text>,       // a CHANNEL or RECORD:CHANNEL that's 1 while its breaker is open
+  unaligned: List<Name>,  // leave the recording NAME on its own clock
 }
 
 type Records = List<cli.File> where it.size > 0, "name at least one .cfg file"
@@ -26,7 +28,8 @@ Options is cli.Cli {
   records as "RECORD.cfg",
   out as "-o --out FILE.csv",
   closed as "--closed CHANNEL",
-  open as "--open CHANNEL"
+  open as "--open CHANNEL",
+  unaligned as "--unaligned NAME"
 }
 
 // Only `run` can change a file, and its claims say which.
@@ -165,7 +168,9 @@ fn run(options: Options) {
 
   inputs = find_inputs(options.records)
   check_output(options.out, inputs)
-  joined = timeline.align(inputs.map(input => load(input)))
+  var sources = inputs.map(input => load(input))
+  by_hand.place(edit sources, Requests { unaligned: options.unaligned })
+  joined = timeline.align(sources)
   choices = Choices { closed: options.closed, open: options.open }
   check_choices(choices, joined)
   io.save_with(options.out.path(), add => combined.write(joined, add))
@@ -177,6 +182,7 @@ fn main() -> u8 {
   run(options) catch e {
     message = match e {
       Refusal(refused) => refused.message
+      Mistake(mistake) => mistake.message
       io.Error(failure) => failure.unquoted()
     }
 

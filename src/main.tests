@@ -893,3 +893,57 @@ test "a fault as the rate rises is unaligned, but one that comes later isn't" wi
       """)
   })
 }
+
+test "a recording that's asked to keeps its own clock, and the next one sets the others'"
+    with scenarios {
+  with_relays(() => {
+    expect run_command("a.cfg b.cfg c.cfg -o all.csv --unaligned c --unaligned a").stdout
+      .starts_with("""
+        Clocks:
+          Recording  Relay   Fault by its own clock      Correction (s)
+          a          Pit R1  not clear                        unaligned
+          b          Pit R1  2026-03-02T10:00:07.078750       reference
+          c          Pit R1  not clear                        unaligned
+
+        Unaligned, and left on their own clocks:
+          a: you asked for that
+          c: you asked for that
+
+        Breaker openings, in ms after the fault began:
+          Order  Breaker  Seen open  Earliest  Latest
+          1      b:52A       41.250    37.500  45.222
+
+        Breaker openings in a (unaligned), with no known order against other recordings:
+          Order  Breaker  Seen open, by its own clock
+          1      a:52A    2026-03-02T10:00:00.150000
+
+        """)
+    record = read_file("all.csv") else ""
+    expect record.contains(",a (unaligned):IN3,b:IA [A],")
+    expect record.lines()[1] == "-7.078750,2026-03-02T10:00:00.000000,100,1,0,,,,,,"
+  })
+}
+
+test "a recording is named exactly as in the report, and only once" with scenarios {
+  with_relays(() => {
+    name = each("A", "a.cfg", "c")
+    expect run_command("a.cfg b.cfg -o o --unaligned {name}")
+      == refused("no recording is named {name}")
+    expect run_command("a.cfg -o o --unaligned a --unaligned a")
+      == refused("a is placed by hand more than once")
+    empty = run_command("a.cfg -o o --unaligned=")
+    expect empty.exit_code == 2 and empty.stderr.contains("--unaligned")
+    expect read_file("o") is none
+  })
+}
+
+test "a recording that shares its file's name is placed by its path" with scenarios {
+  with_relays(() => {
+    for name in ["x/a", "a.cfg"] { add_relay(name, "10:00:00.000000", 24, 60) }
+    expect run_command("a.cfg x/a.cfg -o o --unaligned a") == refused("no recording is named a")
+    expect run_command("a.cfg x/a.cfg a.cfg.cfg -o o --unaligned a.cfg")
+      == refused("more than one recording is named a.cfg")
+    expect run_command("a.cfg x/a.cfg -o o --unaligned x/a.cfg").stdout
+      .contains("clocks:\n  x/a.cfg: you asked for that\n\n")
+  })
+}

@@ -35,20 +35,25 @@ fn clocks(tracks: [Track]) -> Text {
   reference = tracks.find_where(track => track.is_aligned())
   for number, track in tracks {
     relay = "{track.recording.station} {track.recording.device}"
-    match track.finding {
-      :found(onset) => {
-        correction = if number == reference { "reference" } else { signed_seconds(track.shift) }
-        rows.push([track.name, relay, clock.format(onset.likeliest), correction])
-      }
-      :unclear(doubt) => {
-        rows.push([track.name, relay, "not clear", "unaligned"])
-        doubts.push("{track.name}: {doubt.reason}")
-      }
+    if track.onset is some(onset) {
+      correction = if number == reference { "reference" } else { signed_seconds(track.shift) }
+      rows.push([track.name, relay, clock.format(onset.likeliest), correction])
+    } else {
+      rows.push([track.name, relay, "not clear", "unaligned"])
+      doubts.push("{track.name}: {why_unaligned(track)}")
     }
   }
 
   table = "Clocks:\n" + indented(unicode.format_table(rows, [:left, :left, :left, :right]))
   ([table] + list("Unaligned, and left on their own clocks:", doubts)).join("\n")
+}
+
+fn why_unaligned(track: Track) -> Text {
+  match (track.placement, track.finding) {
+    (:unaligned, _) => "you asked for that"
+    (:as_found, :unclear(doubt)) => doubt.reason
+    else => panic("the recording is aligned")
+  }
 }
 
 fn signed_seconds(micros: Int) -> Text {

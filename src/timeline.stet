@@ -1,22 +1,52 @@
-// Puts several recordings on one clock: that of the first one with a clear disturbance.
+// Puts several recordings on one clock: that of the first one that's aligned.
 import ./disturbance { Finding }
 import ./recording { Recording }
+import ./waveform { Onset }
 
-pub data Source { name: Text, recording: Recording, finding: Finding }
+// What the user said of a recording, which overrules what was found in it.
+pub type Placement = as_found | unaligned
 
-// Adding `shift` to a time on the relay's own clock gives a time on the timeline.
-pub data Track { name: Text, recording: Recording, finding: Finding, shift: Int }
+pub data Source {
+  name: Text,
+  recording: Recording,
+  finding: Finding,
+  placement: Placement = :as_found,
+}
 
-// `fault` is when the fault began, if any recording shows that.
+// `onset` is what it's aligned on, if anything. Adding `shift` to a time on the relay's own clock
+// gives a time on the timeline.
+pub data Track {
+  name: Text,
+  recording: Recording,
+  finding: Finding,
+  placement: Placement,
+  onset: Onset?,
+  shift: Int,
+}
+
+// `fault` is when the fault began, if any recording is aligned.
 pub type Timeline { pub readonly tracks: List<Track>, pub readonly fault: Int? }
   // The fault is at the same moment in every aligned recording.
   claim every track in @tracks {
-    if track.finding is :found(onset) { @fault is some(at) and at == onset.likeliest + track.shift }
+    if track.onset is some(onset) { @fault is some(at) and at == onset.likeliest + track.shift }
   }
-  // A recording with no clear disturbance keeps its own clock.
+  // An unaligned recording keeps its own clock.
   claim every track in @tracks {
-    if track.finding is :unclear(_) { track.shift == 0 }
+    if track.onset is none { track.shift == 0 }
   }
+  claim every track in @tracks { is_placed(track) }
+
+// What was found gives way to what the user said, and to nothing else.
+spec fn is_placed(track: Track) -> Bool {
+  match track.placement {
+    :as_found => if track.finding is :found(onset) {
+      track.onset == onset
+    } else {
+      track.onset is none
+    }
+    :unaligned => track.onset is none
+  }
+}
 
 pub fn align(take sources: List<Source>) -> Timeline {
   // Every recording is there, with nothing in it changed.
@@ -25,30 +55,39 @@ pub fn align(take sources: List<Source>) -> Timeline {
     track.name == (old sources)[i].name
       and identical(track.recording, (old sources)[i].recording)
       and track.finding == (old sources)[i].finding
+      and track.placement == (old sources)[i].placement
   }
 
-  // The first recording with a clear disturbance isn't moved.
+  // The first recording that's aligned isn't moved.
   claim every i, track in result.tracks {
-    if (every j in 0..i { result.tracks[j].finding is :unclear(_) }) { track.shift == 0 }
+    if (every j in 0..i { result.tracks[j].onset is none }) { track.shift == 0 }
   }
 
   var tracks = List<Track>(), fault: Int? = none
   for source in take sources {
-    Source { name, recording, finding } = take source
+    onset = source.onset()
+    Source { name, recording, finding, placement } = take source
     var shift = 0
-    if finding is :found(onset) {
-      at = fault else onset.likeliest
-      shift = at - onset.likeliest
+    if onset is some(placed) {
+      at = fault else placed.likeliest
+      shift = at - placed.likeliest
       fault = at
     }
 
-    tracks.push(Track { name, recording, finding, shift })
+    tracks.push(Track { name, recording, finding, placement, onset, shift })
   }
 
   Timeline { tracks, fault }
 }
 
-pub fn Track.is_aligned(self) -> Bool { @finding is :found(_) }
+fn Source.onset(self) -> Onset? {
+  match @placement {
+    :as_found => if @finding is :found(onset) { onset } else { none }
+    :unaligned => none
+  }
+}
+
+pub fn Track.is_aligned(self) -> Bool { @onset is not none }
 
 // The recording's name, marked if it's on its own clock.
 pub fn Track.label(self) -> Text {
