@@ -8,11 +8,30 @@ const day = 86_400 * second
 // Microseconds since 1970. The range is that of a four-digit year.
 pub type Instant = Int where -719_528 * day <= it < 2_932_897 * day
 
+// How far out a time that the user gives may be.
+pub type Leeway = Int where 0 <= it <= second
+
 pub type DateOrder = day_first | month_first
 
 // Reads a date such as "31/12/2026" and a time such as "23:59:59.123456".
 pub fn parse(date: Str, time_of_day: Str, order: DateOrder) -> Instant? {
   Instant.of((try parse_date(date, order)).day_number() * day + try parse_time(time_of_day))
+}
+
+// Reads a time as `format` writes it, but with up to six decimals.
+pub fn parse_formatted(text: Str) -> Instant? {
+  (date, some(time_of_day)) = text.cut('T') else return none
+  at = try parse(date.split('-').list().reversed().join("/"), time_of_day, :day_first)
+  is_whole = text.size >= "2026-12-31T23:59:59".size and not text.ends_with(".")
+  if is_whole and format(at).starts_with(text) { at } else { none }
+}
+
+// Reads a number of milliseconds, with up to three decimals.
+pub fn parse_leeway(text: Str) -> Leeway? {
+  (whole, fraction) = text.cut('.')
+  digits = fraction else "0"
+  if not 1 <= digits.size <= 3 { return none }
+  Leeway.of(try number(whole, 1000) * 1000 + try number(digits.pad_end(3, '0'), 999))
 }
 
 fn parse_date(text: Str, order: DateOrder) -> time.Date? {

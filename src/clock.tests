@@ -26,3 +26,48 @@ test "a time is formatted as std formats it" (ms: Int) {
 expect format(2_932_897 * day) == "10000-01-01T00:00:00.000000"
 expect in_seconds(-250) == "-0.000250"
 expect in_milliseconds(62_500) == "62.500"
+
+fn reread(text: Str) -> Text { parse_formatted(text).map(at => format(at)) else "refused" }
+
+test reread {
+  "2027-01-04T06:41:25"         => "2027-01-04T06:41:25.000000"
+  "2027-01-04T06:41:25.0001"    => "2027-01-04T06:41:25.000100"
+  "0026-01-04T06:41:25.123456"  => "0026-01-04T06:41:25.123456"
+  "2027-01-04T06:41:25.1234560" => "refused"
+  "2027-01-04T06:41:25."        => "refused"
+  "2027-01-04T06:41:25Z"        => "refused"
+  "2027-01-04T06:41:0"          => "refused"
+  "2027-01-04T06:41:60"         => "refused"
+  "2027-01-04T06:41"            => "refused"
+  "2027-01-04 06:41:25"         => "refused"
+  "2027-1-4T06:41:25.000"       => "refused"
+  "27-01-04T06:41:25.000"       => "refused"
+  "2027-02-29T06:41:25"         => "refused"
+  "06:41:25"                    => "refused"
+}
+
+test "any time in a report can be read back" (at: Instant) {
+  expect parse_formatted(format(at)) == at
+}
+
+test "so can any leeway" (leeway: Leeway) { expect parse_leeway(in_milliseconds(leeway)) == leeway }
+
+expect parse_leeway("0") == 0 and parse_leeway("2.5") == 2500 and parse_leeway("1000") == 1_000_000
+
+test "a leeway that's malformed or out of range is refused" {
+  text = each(
+    "",
+    "1000.001",
+    "1001",
+    "-1",
+    "+1",
+    "1.",
+    ".5",
+    "0.0001",
+    "1.-1",
+    "1e2",
+    " 1",
+    "9".repeat(30),
+  )
+  expect parse_leeway(text) is none
+}

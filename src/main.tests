@@ -233,15 +233,20 @@ test "nor can it in a table of openings, and nor can a file's name" with scenari
 
 // Saves the files of a relay whose clock puts the fault at 03:20 and `second`.
 fn add_record(name: Str, second: Int, relay: Relay) {
-  minute = time.parse("2026-12-04T03:20:00Z") else panic("it's a time")
-  record = Relay { ..relay, fault: minute.micros() + second * clock.second }.recording()
+  add_record_in("2026-12-04T03:20", name, second, relay)
+}
+
+fn add_record_in(minute: Str, name: Str, second: Int, relay: Relay) {
+  began = time.parse("{minute}:00Z") else panic("it's a time")
+  record = Relay { ..relay, fault: began.micros() + second * clock.second }.recording()
   var cfg = "St,{name},1999\n{record.analogs.size + 1},{record.analogs.size}A,1D\n"
   for i, analog in record.analogs {
     unit = if analog.unit is :volts { "V" } else { "A" }
     cfg += "{i + 1},{analog.name},,,{unit},{analog.resolution},0,0,-99998,99998,600,5,P\n"
   }
 
-  start = clock.format(record.start()).replace("2026-12-04T", "04/12/2026,")
+  first = clock.format(record.start())
+  start = "{first[8..10]}/{first[5..7]}/{first[..4]},{first[11..]}"
   cfg += "1,52A,,,0\n{relay.line_hertz}\n"
   cfg += if relay.new_rate is some(next) {
     "2\n{relay.rate},{next.after}\n{next.rate},{relay.samples}\n"
@@ -945,5 +950,135 @@ test "a recording that shares its file's name is placed by its path" with scenar
       == refused("more than one recording is named a.cfg")
     expect run_command("a.cfg x/a.cfg -o o --unaligned x/a.cfg").stdout
       .contains("clocks:\n  x/a.cfg: you asked for that\n\n")
+  })
+}
+
+// The relays below saw a fault at 06:41 and `second`, each by its own clock.
+fn add_january(name: Str, second: Int, relay: Relay) {
+  add_record_in("2027-01-04T06:41", name, second, Relay { ..relay, angle: 2.6 })
+}
+
+fn faulted(amperes: F64, opens: Int) -> Relay {
+  Relay {
+    currents: [three_phase.load(amperes, opens), surge(4000.0, 0, opens)],
+    samples: 200,
+    opens,
+  }
+}
+
+fn last_to_open() -> Relay {
+  Relay { ..faulted(600.0, 100_000), rate: 1600.0, samples: 320 }
+}
+
+fn flashed_over() -> Relay {
+  Relay { ..leaking_feeder(-20_000), lead: 90_400, samples: 200 }
+}
+
+test "a leak that flashes over is aligned on the time that's given" with scenarios {
+  scenarios.run(main, autostart: false, () => {
+    add_january("feeder", 25, flashed_over())
+    add_january("incomer", 20, last_to_open())
+    expect run_command(
+      "feeder.cfg incomer.cfg -o all.csv " + "--fault feeder=2027-01-04T06:41:25.0001,1"
+    )
+      == reported("""
+        Clocks:
+          Recording  Relay       Fault by its own clock      Correction (s)
+          feeder     St feeder   2027-01-04T06:41:25.000100       reference
+          incomer    St incomer  2027-01-04T06:41:19.999912       +5.000188
+
+        Placed by hand:
+          feeder: by the fault's time, within 1.000 ms
+
+        Breaker openings, in ms after the fault began:
+          Order  Breaker      Seen open  Earliest   Latest
+          1      feeder:52A      80.500    78.500   81.500
+          2      incomer:52A    100.313    99.375  101.416
+
+        """)
+    record = read_file("all.csv") else ""
+    expect not record.contains("unaligned")
+    expect record.contains("\n0.000500,2027-01-04T06:41:25.000600,671,654,-1325,")
+  })
+}
+
+test "the time that's given stands, but the report says if the samples disagree" with scenarios {
+  scenarios.run(main, autostart: false, () => {
+    closed_early = Wave { ..three_phase.load(200.0, 90_000), from: -30_000 }
+    add_january("incomer", 20, last_to_open())
+    add_january("pumps", 13, Relay {
+      currents: [closed_early],
+      lead: 90_400,
+      samples: 200,
+      opens: 90_000,
+    })
+
+    add_january("feeder", 25, faulted(200.0, 80_000))
+    expect run_command(
+      "incomer.cfg pumps.cfg feeder.cfg -o all.csv "
+        + "--fault pumps=2027-01-04T06:41:13,2.5 --fault feeder=2027-01-04T06:41:25.00135,0.75"
+    )
+      == reported("""
+        Clocks:
+          Recording  Relay       Fault by its own clock      Correction (s)
+          incomer    St incomer  2027-01-04T06:41:19.999912       reference
+          pumps      St pumps    2027-01-04T06:41:13.000000       +6.999912
+          feeder     St feeder   2027-01-04T06:41:25.001350       -5.001438
+
+        Placed by hand:
+          pumps: by the fault's time, within 2.500 ms, though its samples show a beginning at 2027-01-04T06:41:12.970100
+          feeder: by the fault's time, within 0.750 ms
+
+        Breaker openings, in ms after the fault began:
+          Order  Breaker      Seen open  Earliest   Latest
+          1      feeder:52A      79.250    77.500   80.000
+          2      pumps:52A       90.600    87.100   93.100
+          3      incomer:52A    100.313    99.375  101.416
+
+        """)
+  })
+}
+
+test "the samples disagree only if the margins share no moment" with scenarios {
+  scenarios.run(main, autostart: false, () => {
+    add_january("feeder", 25, faulted(200.0, 80_000))  // Its margin is from 24.998513 to 25.000600.
+    (seconds, agrees) =
+      each(("24.997512", false), ("24.997513", true), ("25.0016", true), ("25.001601", false))
+    printed = run_command("feeder.cfg -o o --fault feeder=2027-01-04T06:41:{seconds},1").stdout
+    ending = if agrees {
+      ""
+    } else {
+      ", though its samples show a beginning at 2027-01-04T06:41:25.000100"
+    }
+
+    expect printed.contains("\n  feeder: by the fault's time, within 1.000 ms{ending}\n")
+  })
+}
+
+test "a fault's time may be up to 60 s outside its recording" with scenarios {
+  scenarios.run(main, autostart: false, () => {
+    add_january("feeder", 25, faulted(200.0, 80_000))
+    (near, far) = each(("40:24.9296", "40:24.929599"), ("42:25.1286", "42:25.128601"))
+    expect run_command("feeder.cfg -o all.csv --fault feeder=2027-01-04T06:{far},1") == refused(
+      "the fault's time is over 60 s outside feeder, "
+        + "which runs from 2027-01-04T06:41:24.929600 to 2027-01-04T06:41:25.128600"
+    )
+    expect read_file("all.csv") is none
+    expect run_command("feeder.cfg -o all.csv --fault feeder=2027-01-04T06:{near},1").exit_code == 0
+  })
+}
+
+test "a malformed --fault is named" with scenarios {
+  with_relays(() => {
+    value = each(
+      "a=2026-03-02T10:00:00",
+      "a=2026-03-02T10:00:00,1000.001",
+      "a=10:00:00,1",
+      "=2026-03-02T10:00:00,1",
+      "2026-03-02T10:00:00,1",
+      "a",
+    )
+    ran = run_command("a.cfg -o o --fault {value}")
+    expect ran.exit_code == 2 and ran.stderr.contains("--fault") and read_file("o") is none
   })
 }

@@ -17,6 +17,7 @@ pub fn text(timeline: Timeline, survey: Survey) -> Text {
   }
 
   var sections: List<Text> = [clocks(timeline.tracks)]
+  sections += list("Placed by hand:", timeline.tracks.filter_map(track => placed_by_hand(track)))
   sections += tables.of_openings(survey.events, timeline.tracks.size)
     .map(table => openings(table, timeline.tracks))
   if survey.events.is_empty() { sections.push("No breaker was seen to open.\n") }
@@ -53,6 +54,19 @@ fn why_unaligned(track: Track) -> Text {
     (:unaligned, _) => "you asked for that"
     (:as_found, :unclear(doubt)) => doubt.reason
     else => panic("the recording is aligned")
+  }
+}
+
+fn placed_by_hand(track: Track) -> Text? {
+  how = match track.placement {
+    :by_fault(_, within) => "by the fault's time, within {clock.in_milliseconds(within)} ms"
+    :as_found | :unaligned => return none
+  }
+
+  if track.onset is some(placed) and track.finding is :found(found) and not placed.overlaps(found) {
+    "{track.name}: {how}, though its samples show a beginning at {clock.format(found.likeliest)}"
+  } else {
+    "{track.name}: {how}"
   }
 }
 

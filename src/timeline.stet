@@ -1,10 +1,11 @@
 // Puts several recordings on one clock: that of the first one that's aligned.
+import ./clock { Instant, Leeway }
 import ./disturbance { Finding }
 import ./recording { Recording }
 import ./waveform { Onset }
 
 // What the user said of a recording, which overrules what was found in it.
-pub type Placement = as_found | unaligned
+pub type Placement = as_found | by_fault(at: Instant, within: Leeway) | unaligned
 
 pub data Source {
   name: Text,
@@ -44,6 +45,10 @@ spec fn is_placed(track: Track) -> Bool {
     } else {
       track.onset is none
     }
+    :by_fault(at, within) => track.onset is some(onset)
+      and onset.earliest == at - within
+      and onset.likeliest == at
+      and onset.latest == at + within
     :unaligned => track.onset is none
   }
 }
@@ -83,6 +88,7 @@ pub fn align(take sources: List<Source>) -> Timeline {
 fn Source.onset(self) -> Onset? {
   match @placement {
     :as_found => if @finding is :found(onset) { onset } else { none }
+    :by_fault(at, within) => Onset { earliest: at, likeliest: at, latest: at }.widened(within)
     :unaligned => none
   }
 }

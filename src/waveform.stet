@@ -1,7 +1,7 @@
 // Compares one channel with itself a cycle earlier. A steady load repeats every cycle, whatever its
 // harmonics, so what's left of the difference is the disturbance.
 import math { tau }
-import ./clock { Instant }
+import ./clock { Instant, Leeway }
 import ./description { Unit }
 import ./phasor { Fit, Phasor }
 import ./recording { Analog }
@@ -16,6 +16,14 @@ pub const idle_counts = 7.0  // This many or fewer are taken for noise.
 pub data Onset { earliest: Int, likeliest: Int, latest: Int } where earliest <= likeliest <= latest
 
 pub fn Onset.width(self) -> Int { @latest - @earliest }
+
+pub fn Onset.widened(self, by: Leeway) -> Onset {
+  Onset { earliest: @earliest - by, likeliest: @likeliest, latest: @latest + by }
+}
+
+pub fn Onset.overlaps(self, other: Onset) -> Bool {
+  @earliest <= other.latest and other.earliest <= @latest
+}
 
 // Whether this may have begun half a cycle or more after `first`. At a slow rate the margin alone
 // is that wide, so the channel must also have stayed quiet for a quarter of a cycle.
