@@ -11,6 +11,9 @@ pub type Instant = Int where -719_528 * day <= it < 2_932_897 * day
 // How far out a time that the user gives may be.
 pub type Leeway = Int where 0 <= it <= second
 
+// The user's word that a relay's clock agrees with that of the recording numbered `other`.
+pub data Tie { other: Int, within: Leeway }
+
 pub type DateOrder = day_first | month_first
 
 // Reads a date such as "31/12/2026" and a time such as "23:59:59.123456".

@@ -1,11 +1,23 @@
 // Finds when breakers opened, and decides which openings are known to have come before which.
+import ./clock { Leeway, Tie }
 import ./waveform { Onset }
 
 // The breaker was closed at the sample at `last_closed`, and open at the next, at `first_open`.
 // These and the onset are on the clock of the recording with that number, which has no onset if
 // it's unaligned.
-pub data Opening { recording: Int, last_closed: Int, first_open: Int, onset: Onset? }
-  where last_closed < first_open
+pub data Opening {
+  recording: Int,
+  last_closed: Int,
+  first_open: Int,
+  onset: Onset?,
+  tie: Tie? = none,
+} where last_closed < first_open
+
+// The number of the recording that this one's clock is tied to, or else its own.
+pub fn Opening.clock_owner(self) -> Int { @tie?.other else @recording }
+
+// How far its clock may be from the owner's.
+pub fn Opening.leeway(self) -> Leeway { @tie?.within else 0 }
 
 // Returns the samples at which a breaker is first seen open.
 pub fn opening_samples(states: [Bool], closed_state: Bool) -> List<Int> {
@@ -40,20 +52,34 @@ pub fn Opening.after_fault(self) -> (Int, Int)? {
 // What `is_known_before` decides, for claims about many openings at once.
 pub spec fn precedes(a: Opening, b: Opening) -> Bool {
   if a.recording == b.recording { return a.first_open <= b.last_closed }
+  if a.clock_owner() == b.clock_owner() {
+    return a.first_open + a.leeway() + b.leeway() <= b.last_closed
+  }
+
   a.onset is some(onset_a)
     and b.onset is some(onset_b)
     and a.first_open - onset_a.earliest <= b.last_closed - onset_b.latest
 }
 
-// One relay's samples are in order whatever its clock says. Between relays, the doubt about where
-// the fault began in each adds to the gaps between their samples.
+// One relay's samples are in order whatever its clock says. Between relays that share a clock, how
+// far the clocks may differ adds to the gaps between their samples. Between any others, the doubt
+// about where the fault began in each does.
 pub fn Opening.is_known_before(self, other: Opening) -> Bool {
   claim result == precedes(self, other)
 
-  // An unaligned recording's openings have no order against another recording's.
-  claim if @recording != other.recording and (@onset is none or other.onset is none) { not result }
+  // An unaligned recording's openings have no order against another recording's, unless they're
+  // tied.
+  claim if @recording != other.recording
+      and @clock_owner() != other.clock_owner()
+      and (@onset is none or other.onset is none) {
+    not result
+  }
 
   if @recording == other.recording { return @first_open <= other.last_closed }
+  if @clock_owner() == other.clock_owner() {
+    return @first_open + @leeway() + other.leeway() <= other.last_closed
+  }
+
   (_, latest) = @after_fault() else return false
   (earliest, _) = other.after_fault() else return false
   latest <= earliest
@@ -67,13 +93,20 @@ spec fn fits(truth: Truth, seen: Opening) -> Bool {
     and if seen.onset is some(onset) { onset.earliest <= truth.fault <= onset.latest } else { true }
 }
 
+// Each relay's clock gave the fault one time, so two such times differ by as much as the clocks do.
+spec fn clocks_fit(real_a: Truth, real_b: Truth, a: Opening, b: Opening) -> Bool {
+  if a.recording == b.recording { return real_a.fault == real_b.fault }
+  apart = a.leeway() + b.leeway()
+  a.clock_owner() != b.clock_owner() or -apart <= real_a.fault - real_b.fault <= apart
+}
+
 // Both relays saw the same fault, so times since it can be compared whatever their clocks say.
 spec fn is_really_before(a: Truth, b: Truth) -> Bool { a.opened - a.fault < b.opened - b.fault }
 
 // Whatever happened between the samples, an order that's called known is the true one.
 pub proof fn known_order_is_true(a: Opening, b: Opening, real_a: Truth, real_b: Truth) {
   require fits(real_a, a), fits(real_b, b)
-  require a.recording != b.recording or real_a.fault == real_b.fault
+  require clocks_fit(real_a, real_b, a, b)
 
   claim if precedes(a, b) { is_really_before(real_a, real_b) }
 }
@@ -83,11 +116,27 @@ pub proof fn unknown_order_could_be_false(a: Opening, b: Opening, onset_a: Onset
   require a.onset == onset_a, b.onset == onset_b
   require a.recording != b.recording or onset_a == onset_b
 
+  // Tied recordings have their owner's margin, each widened by its own leeway.
+  require a.recording == b.recording
+    or a.clock_owner() != b.clock_owner()
+    or (onset_a.earliest + a.leeway() == onset_b.earliest + b.leeway()
+      and onset_b.earliest + b.leeway() <= onset_b.latest - b.leeway())
+
   claim precedes(a, b) or {
     real_a = Truth { opened: a.first_open, fault: onset_a.earliest }
-    fault_b = if a.recording == b.recording { real_a.fault } else { onset_b.latest }
+    fault_b = if a.recording == b.recording {
+      real_a.fault
+    } else if a.clock_owner() == b.clock_owner() {
+      real_a.fault + a.leeway() + b.leeway()
+    } else {
+      onset_b.latest
+    }
+
     real_b = Truth { opened: b.last_closed + 1, fault: fault_b }
-    fits(real_a, a) and fits(real_b, b) and not is_really_before(real_a, real_b)
+    fits(real_a, a)
+      and fits(real_b, b)
+      and clocks_fit(real_a, real_b, a, b)
+      and not is_really_before(real_a, real_b)
   }
 }
 
@@ -113,9 +162,7 @@ pub fn Opening.places(self, all: [Opening]) -> (Int, Int) {
 // Whether this is one way that all of these openings could really have happened.
 spec fn all_fit(truths: [Truth], all: [Opening]) -> Bool {
   truths.size == all.size and every i, a in all {
-    fits(truths[i], a) and every j, b in all {
-      a.recording != b.recording or truths[i].fault == truths[j].fault
-    }
+    fits(truths[i], a) and every j, b in all { clocks_fit(truths[i], truths[j], a, b) }
   }
 }
 

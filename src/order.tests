@@ -30,3 +30,33 @@ test "an unaligned relay's opening has no order against another relay's, however
   expect not seen(0, 50_000, none).is_known_before(seen(1, 900_000, 0))
   expect not seen(0, 50_000, 0).is_known_before(seen(1, 900_000, none))
 }
+
+fn Opening.tied_to(self, other: Int, within: Leeway) -> Opening {
+  Opening { ..self, onset: @onset.map(onset => onset.widened(within)), tie: Tie { other, within } }
+}
+
+test "between tied relays, only their leeway counts, whether they're aligned or not" {
+  doubt = each(none, some(0), some(20_000))
+  owner = seen(0, 50_000, doubt)
+  expect owner.is_known_before(seen(1, 51_500, doubt).tied_to(0, 500))
+  expect not owner.is_known_before(seen(1, 51_499, doubt).tied_to(0, 500))
+  expect seen(1, 48_500, doubt).tied_to(0, 500).is_known_before(owner)
+  expect not seen(1, 48_501, doubt).tied_to(0, 500).is_known_before(owner)
+}
+
+test "two that are tied to the same relay add their leeways, but one alone needs none" {
+  doubt = each(none, some(20_000))
+  first = seen(1, 50_000, doubt).tied_to(0, 500)
+  expect first.is_known_before(seen(2, 51_800, doubt).tied_to(0, 300))
+  expect not first.is_known_before(seen(2, 51_799, doubt).tied_to(0, 300))
+  expect first.is_known_before(seen(1, 51_000, doubt).tied_to(0, 500))
+}
+
+test "a tie gives no order against a relay on another clock" {
+  expect not seen(1, 50_000, none).tied_to(0, 0).is_known_before(seen(2, 900_000, none))
+  expect not seen(1, 50_000, none)
+    .tied_to(0, 0)
+    .is_known_before(seen(3, 900_000, none).tied_to(2, 0))
+  expect seen(1, 50_000, 2000).tied_to(0, 500).is_known_before(seen(2, 53_500, 2000))
+  expect not seen(1, 50_000, 2000).tied_to(0, 500).is_known_before(seen(2, 53_499, 2000))
+}
