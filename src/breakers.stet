@@ -79,6 +79,7 @@ spec fn is_recorded(event: Event, track: Track, choices: Choices) -> Bool {
   status = track.recording.statuses.get(event.channel) else return false
   event.breaker.starts_with("{track.name}:{status.name}")
     and opening.onset == track.onset
+    and opening.tie == track.tie()
     and any i in 1..times.size {
       opens(track, event.channel, i, choices)
         and opening.last_closed == times[i - 1]
@@ -154,6 +155,7 @@ fn channel_events(number: Int, track: Track, channel: Int, choices: Choices) -> 
       last_closed: times[i - 1],
       first_open: times[i],
       onset: track.onset,
+      tie: track.tie(),
     }
 
     events.push(Event { breaker, channel, opening })

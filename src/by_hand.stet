@@ -1,5 +1,5 @@
 // Reads what the user says of the recordings by hand, and checks it against them.
-import ./clock { Instant, Leeway }
+import ./clock { Instant, Leeway, Tie }
 import ./recording { Recording }
 import ./timeline { Placement, Source }
 
@@ -29,8 +29,39 @@ pub FaultTime is FromText {
   }
 }
 
+// The value of --clock. `names` is NAME=OTHER, and either may hold an = of its own.
+pub data SharedClock { names: Text, within: Leeway }
+
+pub SharedClock is Shown {
+  fn text(self) -> Text { "{@names},{clock.in_milliseconds(@within)}" }
+}
+
+pub SharedClock is FromText {
+  misfit = "must be NAME=OTHER,MS, as in incomer=feeder,0.5, with MS from 0 to 1000"
+
+  fn read(text: Str) -> SharedClock? {
+    (names, some(ms)) = text.cut_last(',') else return none
+    if pairs_in(names).is_empty() { return none }
+    SharedClock { names, within: try clock.parse_leeway(ms) }
+  }
+}
+
+// Returns each way of reading NAME=OTHER.
+fn pairs_in(names: Str) -> List<(Text, Text)> {
+  var pairs = List<(Text, Text)>()
+  for i in 1..names.size - 1 {
+    if names[i] == '=' { pairs.push((names[..i], names[i + 1..])) }
+  }
+
+  pairs
+}
+
 // Each use of the options that place a recording.
-pub data Requests { faults: List<FaultTime> = [], unaligned: List<Name> = [] }
+pub data Requests {
+  faults: List<FaultTime> = [],
+  clocks: List<SharedClock> = [],
+  unaligned: List<Name> = [],
+}
 
 // What's wrong with a request, in words that name the recording at fault.
 pub data Mistake { message: Text }
@@ -43,7 +74,15 @@ pub fn place(edit sources: List<Source>, requests: Requests) {
     set(edit sources, number, :by_fault(fault.at, fault.within))
   }
 
+  for shared in requests.clocks {
+    (name, other) = meant_pair(shared.names, sources)
+    number = number_of(name, sources)
+    tie = Tie { other: number_of(other, sources), within: shared.within }
+    set(edit sources, number, :by_clock(tie))
+  }
+
   for name in requests.unaligned { set(edit sources, number_of(name, sources), :unaligned) }
+  check_ties(sources)
 }
 
 fn check_reach(fault: FaultTime, recording: Recording) {
@@ -51,6 +90,29 @@ fn check_reach(fault: FaultTime, recording: Recording) {
     span = "from {clock.format(recording.start())} to {clock.format(recording.end())}"
     fail Mistake {
       message: "the fault's time is over 60 s outside {fault.name}, which runs {span}",
+    }
+  }
+}
+
+// Returns the pair that names the most recordings, so that a mistake is blamed on the right name.
+fn meant_pair(names: Str, sources: [Source]) -> (Text, Text) {
+  pairs = pairs_in(names)
+  if pairs.count(pair => known_names(pair, sources) == 2) > 1 {
+    fail Mistake { message: "{names} could name more than one pair of recordings" }
+  }
+
+  pairs.max_by(pair => known_names(pair, sources)) else panic("it was read as NAME=OTHER")
+}
+
+fn known_names(pair: (Text, Text), sources: [Source]) -> Int {
+  [pair.0, pair.1].count(name => sources.any(source => source.name == name))
+}
+
+fn check_ties(sources: [Source]) {
+  for source in sources {
+    if source.placement is :by_clock(tie) and sources[tie.other].placement is :by_clock(_) {
+      other = sources[tie.other].name
+      fail Mistake { message: "{other} is itself tied by --clock, so nothing can be tied to it" }
     }
   }
 }

@@ -3,7 +3,7 @@ import file_details
 import io
 import system
 import ./breakers
-import ./by_hand { FaultTime, Mistake, Name, Requests }
+import ./by_hand { FaultTime, Mistake, Name, Requests, SharedClock }
 import ./combined
 import ./contacts { Choices }
 import ./description { Damaged }
@@ -15,12 +15,13 @@ import ./timeline { Source, Timeline }
 // Joins relays' fault records on one timeline, using the fault to correct their clocks, and
 // prints the order in which the breakers opened.
 data Options {
-  records: Records,        // each relay's .cfg file, with its .dat file beside it
-  out: cli.File,           // where to write the combined record, as CSV
-  closed: List<Text>,      // a CHANNEL or RECORD:CHANNEL that's 1 while its breaker is closed
-  open: List<Text>,        // a CHANNEL or RECORD:CHANNEL that's 1 while its breaker is open
-  fault: List<FaultTime>,  // the fault began at TIME by NAME's own clock, give or take MS
-  unaligned: List<Name>,   // leave the recording NAME on its own clock
+  records: Records,          // each relay's .cfg file, with its .dat file beside it
+  out: cli.File,             // where to write the combined record, as CSV
+  closed: List<Text>,        // a CHANNEL or RECORD:CHANNEL that's 1 while its breaker is closed
+  open: List<Text>,          // a CHANNEL or RECORD:CHANNEL that's 1 while its breaker is open
+  fault: List<FaultTime>,    // the fault began at TIME by NAME's own clock, give or take MS
+  clock: List<SharedClock>,  // NAME's clock agrees with OTHER's to within MS
+  unaligned: List<Name>,     // leave the recording NAME on its own clock
 }
 
 type Records = List<cli.File> where it.size > 0, "name at least one .cfg file"
@@ -31,6 +32,7 @@ Options is cli.Cli {
   closed as "--closed CHANNEL",
   open as "--open CHANNEL",
   fault as "--fault NAME=TIME,MS",
+  clock as "--clock NAME=OTHER,MS",
   unaligned as "--unaligned NAME"
 }
 
@@ -171,7 +173,12 @@ fn run(options: Options) {
   inputs = find_inputs(options.records)
   check_output(options.out, inputs)
   var sources = inputs.map(input => load(input))
-  by_hand.place(edit sources, Requests { faults: options.fault, unaligned: options.unaligned })
+  by_hand.place(edit sources, Requests {
+    faults: options.fault,
+    clocks: options.clock,
+    unaligned: options.unaligned,
+  })
+
   joined = timeline.align(sources)
   choices = Choices { closed: options.closed, open: options.open }
   check_choices(choices, joined)

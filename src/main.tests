@@ -979,7 +979,7 @@ test "a leak that flashes over is aligned on the time that's given" with scenari
     add_january("feeder", 25, flashed_over())
     add_january("incomer", 20, last_to_open())
     expect run_command(
-      "feeder.cfg incomer.cfg -o all.csv " + "--fault feeder=2027-01-04T06:41:25.0001,1"
+      "feeder.cfg incomer.cfg -o all.csv --fault feeder=2027-01-04T06:41:25.0001,1"
     )
       == reported("""
         Clocks:
@@ -1080,5 +1080,215 @@ test "a malformed --fault is named" with scenarios {
     )
     ran = run_command("a.cfg -o o --fault {value}")
     expect ran.exit_code == 2 and ran.stderr.contains("--fault") and read_file("o") is none
+  })
+}
+
+// Its recording begins 20.7 ms into the fault.
+fn triggered_late() -> Relay {
+  Relay { ..faulted(600.0, 100_200), rate: 1600.0, lead: -20_700, samples: 192 }
+}
+
+// It has no current to show, and records from 70.1 ms after the fault.
+fn idle(opens: Int) -> Relay {
+  Relay { currents: [three_phase.load(0.0, 0)], phases: 1, lead: -70_100, samples: 40, opens }
+}
+
+test "a relay that triggered late is aligned by another's clock, and can set the rest"
+    with scenarios {
+  scenarios.run(main, autostart: false, () => {
+    add_january("incomer", 25, triggered_late())
+    add_january("pumps", 13, faulted(100.0, 90_000))
+    add_january("feeder", 25, faulted(200.0, 80_000))
+    expect run_command("incomer.cfg pumps.cfg feeder.cfg -o all.csv --clock incomer=feeder,0.5")
+      == reported("""
+        Clocks:
+          Recording  Relay       Fault by its own clock      Correction (s)
+          incomer    St incomer  2027-01-04T06:41:25.000100       reference
+          pumps      St pumps    2027-01-04T06:41:13.000100      +12.000000
+          feeder     St feeder   2027-01-04T06:41:25.000100       +0.000000
+
+        Placed by hand:
+          incomer: by the clock of feeder, within 0.500 ms
+
+        Breaker openings, in ms after the fault began:
+          Order  Breaker      Seen open  Earliest   Latest
+          1      feeder:52A      80.500    79.000   82.087
+          2      pumps:52A       90.500    89.000   92.082
+          3      incomer:52A    100.600    98.975  102.687
+
+        """)
+  })
+}
+
+test "tied relays can have an order though their times since the fault overlap" with scenarios {
+  scenarios.run(main, autostart: false, () => {
+    voltages: List<Wave> = [supply(), sag(0.4, 0, 80_000)]
+    add_january("incomer", 20, last_to_open())
+    add_january("pumps", 13, Relay { voltages, rate: 200.0, samples: 40 })
+    add_january("fan", 13, idle(86_000))
+    add_january("hoist", 13, idle(88_000))
+    expect run_command(
+      "incomer.cfg pumps.cfg fan.cfg hoist.cfg -o all.csv "
+        + "--clock fan=pumps,0.5 --clock hoist=pumps,0.501"
+    )
+      == reported("""
+        Clocks:
+          Recording  Relay       Fault by its own clock      Correction (s)
+          incomer    St incomer  2027-01-04T06:41:19.999912       reference
+          pumps      St pumps    2027-01-04T06:41:13.002100       +6.997812
+          fan        St fan      2027-01-04T06:41:13.002100       +6.997812
+          hoist      St hoist    2027-01-04T06:41:13.002100       +6.997812
+
+        Placed by hand:
+          fan: by the clock of pumps, within 0.500 ms
+          hoist: by the clock of pumps, within 0.501 ms
+
+        Breaker openings, in ms after the fault began:
+          Order  Breaker      Seen open  Earliest   Latest
+          1      pumps:52A       82.500    75.000   91.403
+          2-3    fan:52A         84.000    80.000   93.403
+          2-3    hoist:52A       86.000    81.999   95.404
+          4      incomer:52A    100.313    99.375  101.416
+          No known order: fan:52A and hoist:52A
+
+        """)
+  })
+}
+
+test "a relay that's tied to an unaligned one shares its table" with scenarios {
+  scenarios.run(main, autostart: false, () => {
+    add_january("pumps", 13, faulted(100.0, 90_000))
+    add_january("incomer", 25, triggered_late())
+    add_january("feeder", 25, flashed_over())
+    add_january("fan", 29, faulted(100.0, 70_000))
+    expect run_command(
+      "pumps.cfg incomer.cfg feeder.cfg fan.cfg -o all.csv "
+        + "--clock incomer=feeder,1 --unaligned pumps"
+    )
+      == reported("""
+        Clocks:
+          Recording  Relay       Fault by its own clock      Correction (s)
+          pumps      St pumps    not clear                        unaligned
+          incomer    St incomer  not clear                        unaligned
+          feeder     St feeder   not clear                        unaligned
+          fan        St fan      2027-01-04T06:41:29.000100       reference
+
+        Unaligned, and left on their own clocks:
+          pumps: you asked for that
+          incomer: it shares the clock of feeder
+          feeder: a much larger disturbance follows the first, and either could be the fault
+
+        Placed by hand:
+          incomer: by the clock of feeder, within 1.000 ms
+
+        Breaker openings, in ms after the fault began:
+          Order  Breaker  Seen open  Earliest  Latest
+          1      fan:52A     70.500    69.000  72.082
+
+        Breaker openings in pumps (unaligned), with no known order against other recordings:
+          Order  Breaker    Seen open, by its own clock
+          1      pumps:52A  2027-01-04T06:41:13.090600
+
+        Breaker openings in incomer (unaligned) and feeder (unaligned), with no known order against other recordings:
+          Order  Breaker      Seen open, by its own clock
+          1      feeder:52A   2027-01-04T06:41:25.080600
+          2      incomer:52A  2027-01-04T06:41:25.100700
+
+        """)
+  })
+}
+
+test "a shared table stands in its owner's place, and names even those that stayed closed"
+    with scenarios {
+  with_relays(() => {
+    add_relay("d", "10:00:00.000000", 20, 99)
+    printed =
+      run_command("a.cfg c.cfg d.cfg b.cfg -o o --clock b=d,1 --clock a=d,1 --unaligned d").stdout
+    expect printed.lines().filter(line => line.starts_with("Breaker openings")) == [
+      "Breaker openings in c (unaligned), with no known order against other recordings:",
+      "Breaker openings in a (unaligned) and d (unaligned) and b (unaligned), "
+        + "with no known order against other recordings:",
+    ]
+    expect printed.contains(
+      "hand:\n  a: by the clock of d, within 1.000 ms\n  b: by the clock of d, within 1.000 ms\n\n"
+    )
+  })
+}
+
+test "a tie follows a fault's time that's given, and the report says if the samples disagree"
+    with scenarios {
+  with_relays(() => {
+    printed =
+      run_command("a.cfg c.cfg -o o --clock a=c,2 --fault c=2026-03-02T10:00:00.03,1").stdout
+    expect printed.contains("""
+      Placed by hand:
+        a: by the clock of c, within 2.000 ms, though its samples show a beginning at 2026-03-02T10:00:00.058750
+        c: by the fault's time, within 1.000 ms
+
+      Breaker openings, in ms after the fault began:
+        Order  Breaker  Seen open  Earliest   Latest
+        1      c:52A       80.000    76.500   81.000
+        2      a:52A      120.000   114.500  123.000
+
+      """)
+  })
+}
+
+test "openings that are seen at the same moment are in command-line order" with scenarios {
+  with_relays(() => {
+    add_relay("d", "10:00:00.000000", none, 60)
+    (first, second) = each(("a", "d"), ("d", "a"))
+    asked = each("", " --unaligned a")
+    expect run_command("{first}.cfg {second}.cfg -o o --clock d=a,0{asked}").stdout
+      .contains("No known order: {first}:52A and {second}:52A")
+  })
+}
+
+test "nothing can be tied to a recording that's tied" with scenarios {
+  scenarios.run(main, autostart: false, () => {
+    add_january("feeder", 25, faulted(200.0, 80_000))
+    add_january("incomer", 20, last_to_open())
+    add_january("fan", 13, idle(86_000))
+    ties = each(
+      "fan=incomer,1 --clock incomer=feeder,1",
+      "incomer=feeder,1 --clock fan=incomer,1",
+      "incomer=incomer,0",
+    )
+    expect run_command("feeder.cfg incomer.cfg fan.cfg -o all.csv --clock {ties}")
+      == refused("incomer is itself tied by --clock, so nothing can be tied to it")
+    expect read_file("all.csv") is none
+  })
+}
+
+test "any two options for one recording are refused, as is any for an unknown one" with scenarios {
+  with_relays(() => {
+    options: List<Text> = ["--fault b=2026-03-02T10:00:07,1", "--clock b=a,1", "--unaligned b"]
+    (first, second) = (options[each(0..3)], options[each(0..3)])
+    expect run_command("a.cfg b.cfg -o o {first} {second}")
+      == refused("b is placed by hand more than once")
+    expect run_command("a.cfg -o o {first}") == refused("no recording is named b")
+    expect run_command("a.cfg -o o --clock a=b,1") == refused("no recording is named b")
+    expect read_file("o") is none
+  })
+}
+
+test "a malformed --clock is named" with scenarios {
+  with_relays(() => {
+    value = each("a=b", "a=b,", "a=b,1000.001", "a=b,-1", "a,1", "=b,1", "a=,1", ",1")
+    ran = run_command("a.cfg b.cfg -o o --clock {value}")
+    expect ran.exit_code == 2 and ran.stderr.contains("--clock") and read_file("o") is none
+  })
+}
+
+test "a name may hold the options' own punctuation, and can't control the terminal" with scenarios {
+  with_relays(() => {
+    for name in ["a=b", "b=c", "é=,\u{1b}"] { add_relay(name, "10:00:00.000000", none, 60) }
+    expect run_command(
+      "-o o a=b.cfg é=,\u{1b}.cfg --clock a=b=é=,\u{1b},1 --fault é=,\u{1b}=2026-03-02T10:00:00,2"
+    ).stdout
+      .contains("a=b: by the clock of é=,\u{fffd}, within 1.000 ms\n  é=,\u{fffd}: by the fault's")
+    expect run_command("-o o a=b.cfg --clock a=b=z,1") == refused("no recording is named z")
+    expect run_command("a.cfg c.cfg a=b.cfg b=c.cfg -o o --clock a=b=c,1")
+      == refused("a=b=c could name more than one pair of recordings")
   })
 }

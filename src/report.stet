@@ -9,7 +9,7 @@ import ./timeline { Timeline, Track }
 pub fn text(timeline: Timeline, survey: Survey) -> Text {
   proved require tables.is_in_order(survey.events)
   proved require every event in survey.events {
-    0 <= event.opening.recording < timeline.tracks.size
+    0 <= event.opening.clock_owner() < timeline.tracks.size
   }
 
   claim every table in tables.of_openings(survey.events, timeline.tracks.size) {
@@ -17,7 +17,10 @@ pub fn text(timeline: Timeline, survey: Survey) -> Text {
   }
 
   var sections: List<Text> = [clocks(timeline.tracks)]
-  sections += list("Placed by hand:", timeline.tracks.filter_map(track => placed_by_hand(track)))
+  sections += list(
+    "Placed by hand:",
+    timeline.tracks.filter_map(track => placed_by_hand(track, timeline.tracks)),
+  )
   sections += tables.of_openings(survey.events, timeline.tracks.size)
     .map(table => openings(table, timeline.tracks))
   if survey.events.is_empty() { sections.push("No breaker was seen to open.\n") }
@@ -41,7 +44,7 @@ fn clocks(tracks: [Track]) -> Text {
       rows.push([track.name, relay, clock.format(onset.likeliest), correction])
     } else {
       rows.push([track.name, relay, "not clear", "unaligned"])
-      doubts.push("{track.name}: {why_unaligned(track)}")
+      doubts.push("{track.name}: {why_unaligned(track, tracks)}")
     }
   }
 
@@ -49,17 +52,21 @@ fn clocks(tracks: [Track]) -> Text {
   ([table] + list("Unaligned, and left on their own clocks:", doubts)).join("\n")
 }
 
-fn why_unaligned(track: Track) -> Text {
+fn why_unaligned(track: Track, tracks: [Track]) -> Text {
   match (track.placement, track.finding) {
     (:unaligned, _) => "you asked for that"
+    (:by_clock(tie), _) => "it shares the clock of {tracks[tie.other].name}"
     (:as_found, :unclear(doubt)) => doubt.reason
     else => panic("the recording is aligned")
   }
 }
 
-fn placed_by_hand(track: Track) -> Text? {
+fn placed_by_hand(track: Track, tracks: [Track]) -> Text? {
   how = match track.placement {
     :by_fault(_, within) => "by the fault's time, within {clock.in_milliseconds(within)} ms"
+    :by_clock(tie) => {
+      "by the clock of {tracks[tie.other].name}, within {clock.in_milliseconds(tie.within)} ms"
+    }
     :as_found | :unaligned => return none
   }
 
@@ -89,13 +96,23 @@ fn openings(table: Table, tracks: [Track]) -> Text {
     }
     :unaligned(number) => {
       headings: List<Text> = ["Order", "Breaker", "Seen open, by its own clock"]
-      label = safe(tracks[number].label())
+      label = safe(labels_on_clock(number, tracks))
       "Breaker openings in {label}, with no known order against other recordings:\n"
         + indented(unicode.format_table([headings] + table.rows, []))
     }
   }
 
   listing + table.unknown_orders.map(line => "  {safe(line)}\n").join("")
+}
+
+// Names a recording and those that are tied to it.
+fn labels_on_clock(owner: Int, tracks: [Track]) -> Text {
+  var labels = List<Text>()
+  for number, track in tracks {
+    if number == owner or track.tie()?.other == owner { labels.push(track.label()) }
+  }
+
+  labels.join(" and ")
 }
 
 // Returns one section, or none if there's nothing to list.

@@ -1,21 +1,22 @@
 // Fills in the report's tables of breaker openings: one for all the aligned recordings, and one for
-// each of the others.
+// each clock among the others.
 import ./breakers { Event }
 import ./clock
 import ./order { Opening }
 
-// The openings that can be compared: those of every aligned recording, or of one that's unaligned.
+// The openings that can be compared: those of every aligned recording, or of one that's unaligned
+// and any that are tied to it.
 pub type Group = aligned | unaligned(Int)
 
 pub data Table { group: Group, rows: List<List<Text>>, unknown_orders: List<Text> }
 
 fn group_of(event: Event) -> Group {
-  if event.opening.onset is none { :unaligned(event.opening.recording) } else { :aligned }
+  if event.opening.onset is none { :unaligned(event.opening.clock_owner()) } else { :aligned }
 }
 
 pub fn of_openings(events: [Event], recordings: Size) -> List<Table> {
   proved require is_in_order(events)
-  proved require every event in events { 0 <= event.opening.recording < recordings }
+  proved require every event in events { 0 <= event.opening.clock_owner() < recordings }
 
   // Each opening is in one table, with all that it can be compared with.
   claim every event in events {
@@ -35,7 +36,7 @@ pub fn of_openings(events: [Event], recordings: Size) -> List<Table> {
   for number in 0..recordings {
     invariant every table in tables { not (table.group is :unaligned(n) and n >= number) }
     invariant every event in events {
-      (event.opening.onset is none and event.opening.recording >= number)
+      (event.opening.onset is none and event.opening.clock_owner() >= number)
         or any table in tables { table.group == group_of(event) }
     }
 

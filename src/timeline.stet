@@ -1,11 +1,11 @@
 // Puts several recordings on one clock: that of the first one that's aligned.
-import ./clock { Instant, Leeway }
+import ./clock { Instant, Leeway, Tie }
 import ./disturbance { Finding }
 import ./recording { Recording }
 import ./waveform { Onset }
 
 // What the user said of a recording, which overrules what was found in it.
-pub type Placement = as_found | by_fault(at: Instant, within: Leeway) | unaligned
+pub type Placement = as_found | by_fault(at: Instant, within: Leeway) | by_clock(Tie) | unaligned
 
 pub data Source {
   name: Text,
@@ -35,10 +35,10 @@ pub type Timeline { pub readonly tracks: List<Track>, pub readonly fault: Int? }
   claim every track in @tracks {
     if track.onset is none { track.shift == 0 }
   }
-  claim every track in @tracks { is_placed(track) }
+  claim every track in @tracks { is_placed(track, @tracks) }
 
 // What was found gives way to what the user said, and to nothing else.
-spec fn is_placed(track: Track) -> Bool {
+spec fn is_placed(track: Track, tracks: [Track]) -> Bool {
   match track.placement {
     :as_found => if track.finding is :found(onset) {
       track.onset == onset
@@ -49,11 +49,33 @@ spec fn is_placed(track: Track) -> Bool {
       and onset.earliest == at - within
       and onset.likeliest == at
       and onset.latest == at + within
+    :by_clock(tie) => tracks.get(tie.other) is some(other)
+      and other.placement is not :by_clock(_)
+      and is_widened(track.onset, other.onset, tie.within)
     :unaligned => track.onset is none
   }
 }
 
+spec fn is_widened(wide: Onset?, narrow: Onset?, by: Int) -> Bool {
+  inner = narrow else return wide is none
+  wide is some(outer)
+    and outer.earliest == inner.earliest - by
+    and outer.likeliest == inner.likeliest
+    and outer.latest == inner.latest + by
+}
+
+// Each tie leads to a recording that isn't tied.
+pub spec fn has_direct_ties(sources: [Source]) -> Bool {
+  every source in sources {
+    if source.placement is :by_clock(tie) {
+      sources.get(tie.other) is some(other) and other.placement is not :by_clock(_)
+    }
+  }
+}
+
 pub fn align(take sources: List<Source>) -> Timeline {
+  proved require has_direct_ties(sources)
+
   // Every recording is there, with nothing in it changed.
   claim result.tracks.size == (old sources).size
   claim every i, track in result.tracks {
@@ -68,29 +90,38 @@ pub fn align(take sources: List<Source>) -> Timeline {
     if (every j in 0..i { result.tracks[j].onset is none }) { track.shift == 0 }
   }
 
+  onsets = sources.map(source => onset_of(source, sources))
   var tracks = List<Track>(), fault: Int? = none
-  for source in take sources {
-    onset = source.onset()
+  for i, source in take sources {
     Source { name, recording, finding, placement } = take source
     var shift = 0
-    if onset is some(placed) {
-      at = fault else placed.likeliest
-      shift = at - placed.likeliest
+    if onsets[i] is some(onset) {
+      at = fault else onset.likeliest
+      shift = at - onset.likeliest
       fault = at
     }
 
-    tracks.push(Track { name, recording, finding, placement, onset, shift })
+    tracks.push(Track { name, recording, finding, placement, onset: onsets[i], shift })
   }
 
   Timeline { tracks, fault }
 }
 
-fn Source.onset(self) -> Onset? {
-  match @placement {
-    :as_found => if @finding is :found(onset) { onset } else { none }
+fn onset_of(source: Source, sources: [Source]) -> Onset? {
+  :by_clock(tie) = source.placement else return own_onset(source)
+  own_onset(sources[tie.other]).map(onset => onset.widened(tie.within))
+}
+
+fn own_onset(source: Source) -> Onset? {
+  match source.placement {
+    :as_found => if source.finding is :found(onset) { onset } else { none }
     :by_fault(at, within) => Onset { earliest: at, likeliest: at, latest: at }.widened(within)
-    :unaligned => none
+    :by_clock(_) | :unaligned => none
   }
+}
+
+pub fn Track.tie(self) -> Tie? {
+  if @placement is :by_clock(tie) { tie } else { none }
 }
 
 pub fn Track.is_aligned(self) -> Bool { @onset is not none }
