@@ -30,6 +30,71 @@ data Relay {
   times: List<Int>,
   channels: List<Channel>,
   breakers: List<List<Int>>,
+  said: Said = :nothing,
+}
+
+// What the user says of a relay by hand. It's always true.
+type Said = nothing | fault(at: Int, within: Int) | clock(other: Int, within: Int) | unaligned
+
+fn Relay.is_aligned(self, relays: [Relay]) -> Bool {
+  match @said {
+    :nothing => @sees_fault
+    :fault(_, _) => true
+    :clock(other, _) => relays[other].is_aligned(relays)
+    :unaligned => false
+  }
+}
+
+fn Relay.owner(self, relays: [Relay]) -> Text {
+  if @said is :clock(other, _) { relays[other].name } else { @name }
+}
+
+// How much its margin may have grown by, on each side.
+fn Relay.widening(self, relays: [Relay]) -> Int {
+  match @said {
+    :nothing | :unaligned => 0
+    :fault(_, within) => within
+    :clock(other, within) => within + relays[other].widening(relays)
+  }
+}
+
+fn Relay.option(self) -> Text {
+  match @said {
+    :nothing => ""
+    :fault(at, within) => " --fault {@name}=2026-03-02T{time_of_day(at)},{millis(within)}"
+    :clock(other, within) => " --clock {@name}=r{other},{millis(within)}"
+    :unaligned => " --unaligned {@name}"
+  }
+}
+
+// Returns a leeway, and an error that's within it and often at its very edge.
+fn any_error(edit rng: random.Rng) -> (Int, Int) {
+  within = [0, 500, rng.below(3000), rng.below(1_000_001)][rng.below(4)]
+  (within, [-within, within, rng.between(-within, within)][rng.below(3)])
+}
+
+fn say_anything_true(edit rng: random.Rng, edit relays: List<Relay>) {
+  owners = [rng.below(relays.size), rng.below(relays.size)]
+  for i in 0..relays.size {
+    (within, error) = any_error(edit rng)
+    if not owners.has(i) and rng.chance(0.7) {
+      other = owners[rng.below(2)]
+      fault = relays[other].fault + error
+      relays[i].set_clock(fault)
+      relays[i].said = :clock(other, within)
+    } else {
+      choices: List<Said> = [:nothing, :fault(relays[i].fault + error, within), :unaligned]
+      relays[i].said = choices[rng.below(3)]
+    }
+  }
+}
+
+// Sets the relay's clock so that it gives the fault this time.
+fn Relay.set_clock(edit self, fault: Int) {
+  step = fault - @fault
+  @times = @times.map(at => at + step)
+  @breakers = @breakers.map(flips => flips.map(at => at + step))
+  @fault = fault
 }
 
 const first_rate_samples = 50
@@ -115,24 +180,30 @@ fn time_of_day(at: Int) -> Text {
 // The times are printed to the microsecond, so without its point a time is a count of those.
 fn micros(printed: Str) -> Int { printed.replace(".", "").to_int() else panic("it's a time") }
 
+fn millis(micros: Int) -> Text { "{micros / 1000}.{(micros % 1000).zero_pad(3)}" }
+
 fn words(line: Str) -> List<Text> { line.words().map(word => "{word}") }
 
 fn run_on_any_relays(seed: u64, check: fn([Relay], Str, Str)) {
   scenarios.run(main.main, autostart: false, () => {
     var rng = random.new(seed)
-    relays = List.filled_by(3, i => any_relay(edit rng, "r{i}"))
+    by_hand = each(false, true)
+    var relays = List.filled_by(if by_hand { 4 } else { 3 }, i => any_relay(edit rng, "r{i}"))
+    if by_hand { say_anything_true(edit rng, edit relays) }
     for relay in relays { relay.save() }
-    ran = run_command("r0.cfg r1.cfg r2.cfg -o all.csv")
+    ran = run_command(
+      "-o all.csv" + relays.map(relay => " {relay.name}.cfg{relay.option()}").join("")
+    )
     expect ran.exit_code == 0
     check(relays, ran.stdout, read_file("all.csv") else "")
   })
 }
 
-fn Relay.printed_correction(self, report: Str) -> Int {
+fn Relay.printed_correction(self, report: Str, relays: [Relay]) -> Int {
   line =
     report.lines().first_where(each => each.starts_with("  {@name} ")) else panic("it's listed")
   correction = words(line).last() else ""
-  expect (correction == "unaligned") == not @sees_fault
+  expect (correction == "unaligned") == not @is_aligned(relays)
   if correction is "reference" | "unaligned" { 0 } else { micros(correction) }
 }
 
@@ -145,8 +216,8 @@ fn Channel.value_at(self, times: [Int], at: Int) -> F64? {
   @real(after + share * (before - after))
 }
 
-fn Relay.check_cells(self, cell: fn(Str) -> Text, at: Int) {
-  label = if @sees_fault { @name } else { "{@name} (unaligned)" }
+fn Relay.check_cells(self, is_aligned: Bool, cell: fn(Str) -> Text, at: Int) {
+  label = if is_aligned { @name } else { "{@name} (unaligned)" }
   for i, channel in @channels {
     written = cell("{label}:I{i} [A]")
     if channel.value_at(@times, at) is some(value) {
@@ -173,7 +244,19 @@ fn Relay.check_cells(self, cell: fn(Str) -> Text, at: Int) {
 
 test "the record has every reading in real amperes, and nothing else" (seed: u64) with scenarios {
   run_on_any_relays(seed, (relays, report, record) => {
-    shifts = relays.map(relay => relay.printed_correction(report))
+    shifts = relays.map(relay => relay.printed_correction(report, relays))
+    if relays.find_where(relay => relay.is_aligned(relays)) is some(first) {
+      expect shifts[first] == 0
+    }
+
+    for i, relay in relays {
+      if relay.said is :clock(other, _) { expect shifts[i] == shifts[other] }
+      if relay.said is :fault(at, _) {
+        cells = record.lines()[1].split(',').list()
+        expect cells[1] == "2026-03-02T{time_of_day(at + shifts[i] + micros(cells[0]))}"
+      }
+    }
+
     var times = List<Int>()
     for i, relay in relays {
       for channel in relay.channels {
@@ -192,6 +275,7 @@ test "the record has every reading in real amperes, and nothing else" (seed: u64
       expect micros(cells[0]) - micros(rows[1][0]) == at - times[0]
       for i, relay in relays {
         relay.check_cells(
+          relay.is_aligned(relays),
           name => cells[rows[0].find(name) else panic("it has a column")],
           at - shifts[i],
         )
@@ -201,21 +285,32 @@ test "the record has every reading in real amperes, and nothing else" (seed: u64
 }
 
 // `after` is how long after the fault it really opened.
-data Opened { breaker: Text, after: Int }
+data Opened { breaker: Text, after: Int, relay: Relay }
+
+// The ticket's rule, for two openings on one relay's clock or on clocks that are tied to it.
+fn Opened.is_seen_before(self, other: Opened) -> Bool {
+  seen_open =
+    @relay.times.first_where(at => at >= @relay.fault + @after) else panic("it's recorded")
+  last_closed = other.relay.times.last_where(at => at < other.relay.fault + other.after)
+    else panic("it began closed")
+  leeways =
+    [@relay.said, other.relay.said].map(said => if said is :clock(_, within) { within } else { 0 })
+  last_closed - seen_open >= if @relay.name == other.relay.name { 0 } else { leeways.sum() }
+}
 
 fn Relay.openings(self) -> List<Opened> {
   var all = List<Opened>()
   for i, flips in @breakers {
-    all.push(Opened { breaker: "{@name}:52A{i}", after: flips[0] - @fault })
+    all.push(Opened { breaker: "{@name}:52A{i}", after: flips[0] - @fault, relay: self })
     if flips.get(2) is some(again) {
-      all.push(Opened { breaker: "{@name}:52A{i} (opening 2)", after: again - @fault })
+      all.push(Opened { breaker: "{@name}:52A{i} (opening 2)", after: again - @fault, relay: self })
     }
   }
 
   all
 }
 
-fn check_table(report: Str, title: Str, truths: [Opened]) {
+fn check_table(report: Str, title: Str, truths: [Opened], relays: [Relay]) {
   sections = report.split_text("\n\n").filter(section => section.starts_with(title))
   expect sections.size == min(truths.size, 1)
   lines = (sections.first() else return).lines()[2..]
@@ -239,18 +334,51 @@ fn check_table(report: Str, title: Str, truths: [Opened]) {
       if row_of[j] <= row_of[i] { continue }
       is_unknown = lines.has("  No known order: {truth.breaker} and {other.breaker}")
       expect is_unknown or truth.after < other.after
-      if other.after - truth.after > 15_000 { expect not is_unknown }
+      widening = truth.relay.widening(relays) + other.relay.widening(relays)
+      if other.after - truth.after > 15_000 + 2 * widening { expect not is_unknown }
+      if truth.relay.owner(relays) == other.relay.owner(relays) {
+        expect is_unknown != truth.is_seen_before(other)
+        expect not other.is_seen_before(truth)
+      }
     }
   }
 }
 
 test "the report lists every opening once, and tells no false order" (seed: u64) with scenarios {
   run_on_any_relays(seed, (relays, report, _) => {
-    aligned = relays.filter(relay => relay.sees_fault).flat_map(relay => relay.openings())
-    check_table(report, "Breaker openings, in ms", aligned)
+    aligned = relays.filter(relay => relay.is_aligned(relays)).flat_map(relay => relay.openings())
+    check_table(report, "Breaker openings, in ms", aligned, relays)
     for relay in relays {
-      own = if relay.sees_fault { [] } else { relay.openings() }
-      check_table(report, "Breaker openings in {relay.name} (unaligned)", own)
+      tied = relays.filter(each => each.owner(relays) == relay.owner(relays))
+      own = if relay.is_aligned(relays) { [] } else { tied.flat_map(each => each.openings()) }
+      labels = tied.map(each => "{each.name} (unaligned)").join(" and ")
+      check_table(report, "Breaker openings in {labels},", own, relays)
     }
+
+    expect report.count(":52A") - 2 * report.count("No known order:")
+      == relays.sum(relay => relay.openings().size)
+  })
+}
+
+test "the report shows all that was said by hand, and disputes nothing true" (seed: u64)
+    with scenarios {
+  run_on_any_relays(seed, (relays, report, _) => {
+    var placed = ""
+    for relay in relays {
+      match relay.said {
+        :fault(_, within) =>
+          placed += "\n  {relay.name}: by the fault's time, within {millis(within)} ms"
+        :clock(other, within) =>
+          placed += "\n  {relay.name}: by the clock of r{other}, within {millis(within)} ms"
+        :nothing | :unaligned => {}
+      }
+
+      expect report.contains("  {relay.name}: you asked for that\n") == (relay.said is :unaligned)
+      expect report.contains("  {relay.name}: it shares the clock of {relay.owner(relays)}\n")
+        == (relay.said is :clock(_, _) and not relay.is_aligned(relays))
+    }
+
+    sections = report.split_text("\n\n").filter(section => section.starts_with("Placed by hand:"))
+    expect sections.join("") == if placed == "" { "" } else { "Placed by hand:{placed}" }
   })
 }
