@@ -1,6 +1,6 @@
 // Collects what each breaker did, from the on/off channels of every recording.
 import ./contacts { Choices }
-import ./order { Opening }
+import ./order { Opening, Truth }
 import ./timeline { Timeline, Track }
 
 // `channel` is the contact's position among its recording's on/off channels.
@@ -37,6 +37,24 @@ pub fn survey(timeline: Timeline, choices: Choices) -> Survey {
   }
 
   found
+}
+
+// If what the user said by hand is true, then so is what the proofs of the order take as given.
+pub proof fn true_word_is_enough(
+  timeline: Timeline,
+  choices: Choices,
+  events: [Event],
+  faults: [Int],
+  truths: [Truth],
+) {
+  require timeline.allows(faults), truths.size == events.size
+  require every i, event in events {
+    is_from(event, timeline.tracks, choices)
+      and event.opening.last_closed < truths[i].opened <= event.opening.first_open
+      and truths[i].fault == faults[event.opening.recording]
+  }
+
+  claim order.all_fit(truths, events.map(event => event.opening))
 }
 
 // Whether this channel is a breaker's contact, and is first seen open at sample `i`.

@@ -68,21 +68,87 @@ pub data Mistake { message: Text }
 
 // Gives each recording that's named its placement.
 pub fn place(edit sources: List<Source>, requests: Requests) {
+  claim if succeeds { timeline.has_direct_ties(sources) }
+  claim are_same_recordings(sources, old sources)
+
+  // All that was asked is done, and nothing else.
+  claim if succeeds { is_all_done(requests, sources) }
+  claim every i, source in sources {
+    source.placement == (old sources)[i].placement or is_asked(source, requests, sources)
+  }
+
   for fault in requests.faults {
     number = number_of(fault.name, sources)
     check_reach(fault, sources[number].recording)
     set(edit sources, number, :by_fault(fault.at, fault.within))
   }
 
-  for shared in requests.clocks {
+  for done, shared in requests.clocks {
+    invariant every earlier in requests.clocks[..done] {
+      any source in sources { has_clock(source, earlier, sources) }
+    }
+
     (name, other) = meant_pair(shared.names, sources)
     number = number_of(name, sources)
     tie = Tie { other: number_of(other, sources), within: shared.within }
     set(edit sources, number, :by_clock(tie))
+    prove has_clock(sources[number], shared, sources)
   }
 
-  for name in requests.unaligned { set(edit sources, number_of(name, sources), :unaligned) }
+  for done, name in requests.unaligned {
+    invariant every shared in requests.clocks {
+      any source in sources { has_clock(source, shared, sources) }
+    }
+
+    invariant every earlier in requests.unaligned[..done] {
+      any source in sources { is_left(source, earlier) }
+    }
+
+    set(edit sources, number_of(name, sources), :unaligned)
+  }
+
   check_ties(sources)
+}
+
+spec fn are_same_recordings(now: [Source], before: [Source]) -> Bool {
+  now.size == before.size and every i, source in now {
+    source.name == before[i].name
+      and identical(source.recording, before[i].recording)
+      and source.finding == before[i].finding
+  }
+}
+
+spec fn is_all_done(requests: Requests, sources: [Source]) -> Bool {
+  (every fault in requests.faults {
+    any source in sources { has_fault(source, fault) }
+  })
+    and (every shared in requests.clocks {
+      any source in sources { has_clock(source, shared, sources) }
+    })
+    and every name in requests.unaligned {
+      any source in sources { is_left(source, name) }
+    }
+}
+
+spec fn is_asked(source: Source, requests: Requests, sources: [Source]) -> Bool {
+  (any fault in requests.faults { has_fault(source, fault) })
+    or (any shared in requests.clocks { has_clock(source, shared, sources) })
+    or any name in requests.unaligned { is_left(source, name) }
+}
+
+spec fn has_fault(source: Source, fault: FaultTime) -> Bool {
+  source.name == fault.name and source.placement == :by_fault(fault.at, fault.within)
+}
+
+spec fn has_clock(source: Source, shared: SharedClock, sources: [Source]) -> Bool {
+  source.placement is :by_clock(tie)
+    and tie.within == shared.within
+    and sources.get(tie.other) is some(other)
+    and pairs_in(shared.names).has((source.name, other.name))
+}
+
+spec fn is_left(source: Source, name: Text) -> Bool {
+  source.name == name and source.placement is :unaligned
 }
 
 fn check_reach(fault: FaultTime, recording: Recording) {
@@ -118,6 +184,16 @@ fn check_ties(sources: [Source]) {
 }
 
 fn set(edit sources: List<Source>, number: Int, placement: Placement) {
+  require 0 <= number < sources.size
+  claim are_same_recordings(sources, old sources)
+
+  // A recording that's already placed by hand stays as it was.
+  claim succeeds == ((old sources)[number].placement is :as_found)
+  claim every i, source in sources {
+    source.placement
+      == if succeeds and i == number { placement } else { (old sources)[i].placement }
+  }
+
   edit source = sources[number]
   if source.placement is not :as_found {
     fail Mistake { message: "{source.name} is placed by hand more than once" }

@@ -154,6 +154,15 @@ fn run(options: Options) {
   claim before io.save_with(_, _, _) { load never failed }
   claim before timeline.align(sources) { sources.size == options.records.size }
 
+  // Nothing is aligned until the options that place a recording have been accepted.
+  claim before timeline.align(_) {
+    any by_hand.place(_, requests) returned _ {
+      requests.faults == options.fault
+        and requests.clocks == options.clock
+        and requests.unaligned == options.unaligned
+    }
+  }
+
   // The record and the report are both of the timeline that was aligned.
   claim before combined.write(written, _) {
     any timeline.align(_) returned joined { identical(written, joined) }

@@ -160,7 +160,7 @@ pub fn Opening.places(self, all: [Opening]) -> (Int, Int) {
 }
 
 // Whether this is one way that all of these openings could really have happened.
-spec fn all_fit(truths: [Truth], all: [Opening]) -> Bool {
+pub spec fn all_fit(truths: [Truth], all: [Opening]) -> Bool {
   truths.size == all.size and every i, a in all {
     fits(truths[i], a) and every j, b in all { clocks_fit(truths[i], truths[j], a, b) }
   }

@@ -16,6 +16,11 @@ pub fn text(timeline: Timeline, survey: Survey) -> Text {
     result.contains(openings(table, timeline.tracks))
   }
 
+  // Each recording that was placed by hand has its line.
+  claim every track in timeline.tracks {
+    if placed_by_hand(track, timeline.tracks) is some(line) { result.contains(item(line)) }
+  }
+
   var sections: List<Text> = [clocks(timeline.tracks)]
   sections += list(
     "Placed by hand:",
@@ -62,6 +67,8 @@ fn why_unaligned(track: Track, tracks: [Track]) -> Text {
 }
 
 fn placed_by_hand(track: Track, tracks: [Track]) -> Text? {
+  claim (result is not none) == (track.placement is :by_fault(_, _) | :by_clock(_))
+
   how = match track.placement {
     :by_fault(_, within) => "by the fault's time, within {clock.in_milliseconds(within)} ms"
     :by_clock(tie) => {
@@ -102,7 +109,7 @@ fn openings(table: Table, tracks: [Track]) -> Text {
     }
   }
 
-  listing + table.unknown_orders.map(line => "  {safe(line)}\n").join("")
+  listing + table.unknown_orders.map(line => item(line)).join("")
 }
 
 // Names a recording and those that are tied to it.
@@ -118,8 +125,10 @@ fn labels_on_clock(owner: Int, tracks: [Track]) -> Text {
 // Returns one section, or none if there's nothing to list.
 fn list(title: Str, items: [Text]) -> List<Text> {
   if items.is_empty() { return [] }
-  ["{title}\n" + items.map(item => "  {safe(item)}\n").join("")]
+  ["{title}\n" + items.map(line => item(line)).join("")]
 }
+
+fn item(line: Str) -> Text { "  {safe(line)}\n" }
 
 fn indented(lines: Str) -> Text { lines.lines().map(line => "  {line}\n").join("") }
 

@@ -120,6 +120,24 @@ fn own_onset(source: Source) -> Onset? {
   }
 }
 
+// Whether the fault can have begun at these times, each by one relay's own clock, if all that the
+// user said is true. A margin that was found is trusted only where the user said nothing.
+pub spec fn Timeline.allows(self, faults: [Int]) -> Bool {
+  faults.size == @tracks.size and every i, track in @tracks {
+    match track.placement {
+      :as_found => if track.finding is :found(onset) {
+        onset.earliest <= faults[i] <= onset.latest
+      } else {
+        true
+      }
+      :by_fault(at, within) => at - within <= faults[i] <= at + within
+      :by_clock(tie) =>
+        faults.get(tie.other) is some(at) and at - tie.within <= faults[i] <= at + tie.within
+      :unaligned => true
+    }
+  }
+}
+
 pub fn Track.tie(self) -> Tie? {
   if @placement is :by_clock(tie) { tie } else { none }
 }
