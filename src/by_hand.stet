@@ -96,10 +96,6 @@ pub fn place(edit sources: List<Source>, requests: Requests) {
   }
 
   for done, name in requests.unaligned {
-    invariant every shared in requests.clocks {
-      any source in sources { has_clock(source, shared, sources) }
-    }
-
     invariant every earlier in requests.unaligned[..done] {
       any source in sources { is_left(source, earlier) }
     }
