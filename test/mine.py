@@ -2,8 +2,9 @@
 
     python3 test/mine.py FOLDER [SECONDS]
 
-Four relays see one fault between phases A and B on the conveyor's cable. With SECONDS, each records
-for that long at 4,800 samples a second. Times here are seconds after the fault began.
+Five relays see one fault between phases A and B on the conveyor's cable, and one of them also sees the
+leak to earth before it. With SECONDS, each records for that long at 4,800 samples a second. Times here
+are seconds after the fault began.
 """
 import datetime
 import math
@@ -36,6 +37,10 @@ def amperes(phase, t, load, fault, stops):
         decay = math.exp(-OMEGA * t / math.tan(LAG))
         value += (1 - 2 * phase) * fault * (math.sin(OMEGA * t + start) - math.sin(start) * decay)
     return value
+
+
+def leak(t):
+    return 14 * math.sin(OMEGA * t + ANGLE) if -0.03 <= t < CLEARED else 0.0
 
 
 def write(path, heading, clock_error, first, rates, analogs, statuses):
@@ -91,6 +96,9 @@ def main(folder, seconds=None):
           voltages("V", 0.005, 100, 0.8), [("CB OPEN", lambda t: t >= CLEARED + 0.0004)])
     write(f"{folder}/fan", "Vent shaft,FD-2,1999", 0.031, -0.06, rates((600, 120)),
           currents("A", 0.001, 200, 90, 0, SUPPLY_CUT), [("52A", lambda t: t < 0.118)])
+    write(f"{folder}/section", "Level 4,SC-2,1999", 11.25, -0.0904, rates((1000, 200)),
+          currents("A", 1, 1, 300, 5200, SUPPLY_CUT) + [("IN", "A", 0.01, 1, leak)],
+          [("52A", lambda t: t < 0.096)])
 
 
 if __name__ == "__main__":

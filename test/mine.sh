@@ -36,4 +36,9 @@ for row in csv.DictReader(open("combined.csv")):
             assert abs(float(row[column]) - truth) < tolerance, (t, column, row[column], truth)
 assert compared > 200
 PYTHON
+
+  "$PROGRAM" incomer.cfg section.cfg fan.cfg pumps.cfg conveyor.cfg -o combined.csv \
+    --fault section=2026-11-03T02:14:41.75,1 --clock fan=incomer,40 --unaligned pumps > report
+  awk '$1 ~ /^[0-9-]+$/ { print $1, $2 }' report > order
+  printf '%s\n' '1 conveyor:52B' '2 incomer:52A' '3 section:52A' '4 fan:52A' '1 pumps:CB' | diff - order
 done
