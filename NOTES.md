@@ -1,7 +1,12 @@
 # Notes
 
 ## Open questions
-None.
+- **Should `--first` say more when the top row isn't known to be first?** The ticket asks for the top row
+  of the first table. But if its Order is `1-2`, or another table has an opening, naming it would break
+  rule 1. So there the line is "First to open: not known". It could list the candidates instead.
+- **Should a breaker that was already open stop `--first` from naming another?** Today it doesn't, since
+  it may have been open for weeks, and the Order column doesn't count it either. But if its relay began
+  recording after the fault, it may have been the first to trip.
 
 ## Rules that must always hold
 1. I'm never told that one breaker opened before another unless the samples show it, with what I say
@@ -34,6 +39,9 @@ None.
 15. The report shows everything that I placed by hand.
 16. The rules that leave a recording unaligned or without an order, such as 3, 8 and 10, give way only
     to `--fault` and `--clock`. My word stands, even against what the samples show.
+17. A name or a time on the line that `--first` adds is exactly as it is in the table.
+18. The rest of the report, the combined record and the exit status are the same with `--first` as
+    without it.
 
 ## Other rules
 - The recordings are trusted to be of one fault, since a relay's clock can be years out.
@@ -79,6 +87,8 @@ None.
 - Two openings in one recording have a known order if they're in different samples.
 - Every opening is listed, including a reclose's or a bouncing contact's. A breaker whose 52A and 52B
   are both recorded is listed once for each.
+- `--first` names the top row only if it's known to come before every other row of every table. So a
+  breaker whose 52A and 52B change in the same sample gives "not known", as they may be two breakers'.
 - A trip signal isn't an opening, and a bare name such as "CB1" isn't guessed at. Nor is one that's
   negated or contradicts itself, such as "/CB CLOSED" or "52A OPEN".
 - A recording is named after its file, or by its path if two share a name. A relay's second channel
