@@ -39,6 +39,12 @@ pub fn survey(timeline: Timeline, choices: Choices) -> Survey {
   found
 }
 
+// The opening that's listed first, if it's known to have come before all the others.
+pub fn known_first(events: [Event]) -> Event? {
+  first = try events.first()
+  if events[1..].all(other => first.opening.is_known_before(other.opening)) { first } else { none }
+}
+
 // If what the user said by hand is true, then so is what the proofs of the order take as given.
 pub proof fn true_word_is_enough(
   timeline: Timeline,

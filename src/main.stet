@@ -22,6 +22,7 @@ data Options {
   fault: List<FaultTime>,    // the fault began at TIME by NAME's own clock, give or take MS
   clock: List<SharedClock>,  // NAME's clock agrees with OTHER's to within MS
   unaligned: List<Name>,     // leave the recording NAME on its own clock
+  first: Bool,               // begin with a line that names the first breaker to open, if known
 }
 
 type Records = List<cli.File> where it.size > 0, "name at least one .cfg file"
@@ -172,10 +173,10 @@ fn run(options: Options) {
     io.save_with returned _
       and combined.write returned _
       and any timeline.align(_) returned joined {
-        io.printed() == report.text(joined, breakers.survey(joined, Choices {
-          closed: options.closed,
-          open: options.open,
-        }))
+        survey = breakers.survey(joined, Choices { closed: options.closed, open: options.open })
+        io.printed()
+          == (if options.first { report.first_to_open(survey.events) + "\n" } else { "" })
+            + report.text(joined, survey)
       }
   }
 
@@ -192,7 +193,9 @@ fn run(options: Options) {
   choices = Choices { closed: options.closed, open: options.open }
   check_choices(choices, joined)
   io.save_with(options.out.path(), add => combined.write(joined, add))
-  io.write_stdout(report.text(joined, breakers.survey(joined, choices)))
+  survey = breakers.survey(joined, choices)
+  headline = if options.first { report.first_to_open(survey.events) + "\n" } else { "" }
+  io.write_stdout(headline + report.text(joined, survey))
 }
 
 fn main() -> u8 {

@@ -1,7 +1,7 @@
 // Words the report: how each clock was corrected, and the order in which the breakers opened.
 import printf
 import unicode
-import ./breakers { Survey }
+import ./breakers { Event, Survey }
 import ./clock
 import ./tables { Table }
 import ./timeline { Timeline, Track }
@@ -36,6 +36,19 @@ pub fn text(timeline: Timeline, survey: Survey) -> Text {
     survey.other_changes,
   )
   sections.join("\n")
+}
+
+// One line, which has to be true without the rest of the report.
+pub fn first_to_open(events: [Event]) -> Text {
+  first = breakers.known_first(events) else return "First to open: not known\n"
+  seen_open = tables.times(first.opening)[0]
+  when = if first.opening.onset is none {
+    "at {seen_open} by its own clock"
+  } else {
+    "{seen_open} ms after the fault began"
+  }
+
+  "First to open: {as_in_table(first.breaker)}, {when}\n"
 }
 
 fn clocks(tracks: [Track]) -> Text {
@@ -134,3 +147,6 @@ fn indented(lines: Str) -> Text { lines.lines().map(line => "  {line}\n").join("
 
 // Names come from files, and mustn't control the terminal.
 fn safe(name: Str) -> Text { printf.replace_control_chars(name) }
+
+// A table leaves out the direction marks that `safe` replaces.
+fn as_in_table(name: Text) -> Text { unicode.format_table([[name]], []).trim_suffix("\n") }

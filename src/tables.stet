@@ -116,7 +116,7 @@ fn rows(events: [Event]) -> List<List<Text>> {
 
 // When it was seen open, and for an aligned recording the earliest and latest that it can have
 // been.
-fn times(opening: Opening) -> List<Text> {
+pub fn times(opening: Opening) -> List<Text> {
   claim if opening.onset is none { result == [clock.format(opening.first_open)] }
   claim if opening.after_fault() is some((earliest, latest)) {
     result.size == 3
