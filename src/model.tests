@@ -184,6 +184,10 @@ fn millis(micros: Int) -> Text { "{micros / 1000}.{(micros % 1000).zero_pad(3)}"
 
 fn words(line: Str) -> List<Text> { line.words().map(word => "{word}") }
 
+fn arguments(relays: [Relay]) -> Text {
+  relays.map(relay => "{relay.name}.cfg{relay.option()}").join(" ")
+}
+
 fn run_on_any_relays(seed: u64, check: fn([Relay], Str, Str)) {
   scenarios.run(main.main, autostart: false, () => {
     var rng = random.new(seed)
@@ -191,9 +195,7 @@ fn run_on_any_relays(seed: u64, check: fn([Relay], Str, Str)) {
     var relays = List.filled_by(if by_hand { 4 } else { 3 }, i => any_relay(edit rng, "r{i}"))
     if by_hand { say_anything_true(edit rng, edit relays) }
     for relay in relays { relay.save() }
-    ran = run_command(
-      "-o all.csv" + relays.map(relay => " {relay.name}.cfg{relay.option()}").join("")
-    )
+    ran = run_command("-o all.csv {arguments(relays)}")
     expect ran.exit_code == 0
     check(relays, ran.stdout, read_file("all.csv") else "")
   })
@@ -380,5 +382,36 @@ test "the report shows all that was said by hand, and disputes nothing true" (se
 
     sections = report.split_text("\n\n").filter(section => section.starts_with("Placed by hand:"))
     expect sections.join("") == if placed == "" { "" } else { "Placed by hand:{placed}" }
+  })
+}
+
+// The breaker and the time that a reader of the report would give as first. That's its top row, if
+// there's one table and that row's Order is 1.
+fn first_in(report: Str) -> (Text, Text)? {
+  [table] = report.split_text("\n\n").filter(section => section.starts_with("Breaker openings"))
+    else return none
+  cells = words(table.lines()[2])
+  if cells[0] != "1" { return none }
+  if table.starts_with("Breaker openings, in ms") {
+    (cells[1], "{cells[2]} ms after the fault began")
+  } else {
+    (cells[1], "at {cells[2]} by its own clock")
+  }
+}
+
+test "--first adds only its line, and names no breaker that wasn't first" (seed: u64)
+    with scenarios {
+  run_on_any_relays(seed, (relays, report, record) => {
+    var named = "not known"
+    if first_in(report) is some((breaker, when)) {
+      named = "{breaker}, {when}"
+      truths = relays.flat_map(relay => relay.openings())
+      first = truths.first_where(truth => truth.breaker == breaker) else panic("it opened")
+      expect truths.count(truth => truth.after <= first.after) == 1
+    }
+
+    ran = run_command("--first -o first.csv {arguments(relays)}")
+    expect ran.exit_code == 0 and ran.stdout == "First to open: {named}\n\n{report}"
+    expect read_file("first.csv") == record
   })
 }
