@@ -41,6 +41,18 @@ pub fn survey(timeline: Timeline, choices: Choices) -> Survey {
 
 // The opening that's listed first, if it's known to have come before all the others.
 pub fn known_first(events: [Event]) -> Event? {
+  claim if result is some(first) { events.size > 0 and first == events[0] }
+  claim (result is not none)
+    == (events.size > 0
+      and every j in 1..events.size { order.precedes(events[0].opening, events[j].opening) })
+
+  // Whatever happened between the samples, no other breaker opened before it or with it.
+  claim every truths: List<Truth> {
+    if result is not none and order.all_fit(truths, events.map(event => event.opening)) {
+      every j in 1..truths.size { order.is_really_before(truths[0], truths[j]) }
+    }
+  }
+
   first = try events.first()
   if events[1..].all(other => first.opening.is_known_before(other.opening)) { first } else { none }
 }

@@ -164,6 +164,9 @@ fn run(options: Options) {
     }
   }
 
+  // Nothing is printed until the record is saved, so a refused run names no breaker.
+  claim before io.write_stdout(_) { io.save_with returned _ }
+
   // The record and the report are both of the timeline that was aligned.
   claim before combined.write(written, _) {
     any timeline.align(_) returned joined { identical(written, joined) }

@@ -101,7 +101,7 @@ spec fn clocks_fit(real_a: Truth, real_b: Truth, a: Opening, b: Opening) -> Bool
 }
 
 // Both relays saw the same fault, so times since it can be compared whatever their clocks say.
-spec fn is_really_before(a: Truth, b: Truth) -> Bool { a.opened - a.fault < b.opened - b.fault }
+pub spec fn is_really_before(a: Truth, b: Truth) -> Bool { a.opened - a.fault < b.opened - b.fault }
 
 // Whatever happened between the samples, an order that's called known is the true one.
 pub proof fn known_order_is_true(a: Opening, b: Opening, real_a: Truth, real_b: Truth) {

@@ -40,6 +40,12 @@ pub fn text(timeline: Timeline, survey: Survey) -> Text {
 
 // One line, which has to be true without the rest of the report.
 pub fn first_to_open(events: [Event]) -> Text {
+  claim if breakers.known_first(events) is some(first) {
+    result.starts_with("First to open: " + as_in_table(first.breaker) + ", ")
+  } else {
+    result == "First to open: not known\n"
+  }
+
   first = breakers.known_first(events) else return "First to open: not known\n"
   seen_open = tables.times(first.opening)[0]
   when = if first.opening.onset is none {
