@@ -13,7 +13,7 @@ import sys
 import textwrap
 
 examples = re.findall(r"((?:^    .*\n)+)\nThat prints:\n\n((?:^    .*\n|^\n(?=    ))+)", open(sys.argv[1]).read(), re.M)
-assert len(examples) == 3, len(examples)
+assert len(examples) == 5, len(examples)
 for commands, shown in examples:
     commands = textwrap.dedent(commands).replace("stet build\n", "")
     printed = subprocess.run(["sh", "-ec", commands], check=True, stdout=subprocess.PIPE, text=True).stdout
