@@ -103,3 +103,127 @@ These look deliberate, and README.md gives most as limits. I tried each, and it 
   early, and the wrong breaker was named as first.
 - **`--closed` ignores the case of a recording's name,** though `--fault` doesn't. So `--closed Fd:IN3` also
   made a breaker of `fd:IN3`.
+
+## 2027-01-08, of 971c88d
+A second review of the same code, which looked where the one above didn't. That one's bugs still stand.
+
+**Tried,** with the built program: 7,600 drawn beginnings and ends on 19 sets of channels, with line voltages,
+two buses, two voltage levels and two feeders. 16,400 drawn faults that spread, reclose, flash over briefly,
+come near the start or lose readings. Wrong and coarse timestamps at a change of rate. Odd file names, numbers,
+contacts' names and outputs. 20 relays of 76 channels, 32 skews, and two tied, chattering contacts each took
+under two seconds. I saw no panic or hang.
+
+### Bugs, worst first
+This writes the files for bugs 5 to 8. All the clocks agree, and no run gave a warning.
+
+```python
+from math import sin, pi
+
+def write(name, opens, channels, rates=[(1000, 400)], stamp=lambda t: "", multiplier=1):
+    times, count = [0], len(channels)
+    for rate, last in rates:
+        times += [round(times[-1] + k / rate, 9) for k in range(1, last - len(times) + 1)]
+    cfg = [f"Mine,{name},1999", f"{count + 1},{count}A,1D"]
+    cfg += [f"{i},X{i},,,{c[0]},1,0,0,-99998,99998,1,1,P" for i, c in enumerate(channels, 1)]
+    cfg += ["1,52A,,,0", "50", f"{len(rates)}"] + [f"{rate},{last}" for rate, last in rates]
+    cfg += ["04/01/2027,06:00:00.000000"] * 2 + ["ASCII", f"{multiplier}", ""]
+    open(f"{name}.cfg", "w").write("\n".join(cfg))
+    open(f"{name}.dat", "w").writelines(
+        f"{k},{stamp(t)}," + "".join(f"{round(f(t))}," for _, f in channels) + f"{int(t < opens)}\n"
+        for k, t in enumerate(times, 1))
+
+def phases(unit, size):
+    angle = -0.5 if unit == "A" else 0.2
+    return [(unit, lambda t, p=p: size(t, p) * sin(2 * pi * (50 * t - p / 3) + angle)) for p in range(3)]
+
+def step(unit, before, after): return phases(unit, lambda t, p: before if t < 0.1 else after)
+
+def spread(unit, before, after):
+    return phases(unit, lambda t, p: after if p < 2 and t >= (0.1, 0.16)[p] else before)
+
+write("incomer", 0.1, phases("A", lambda t, p: 200 if t < 0.05 else 2000 if t < 0.1 else 0))
+write("bus", 0.11, step("V", 4500, 9000))
+write("buses", 0.11, step("V", 4500, 9000) + step("V", 4500, 0))
+write("level", 0.11, step("V", 450, 900) + step("A", 200, 400))
+write("levels", 0.11, step("V", 450, 900) + step("A", 200, 400) + step("V", 8700, 9000))
+write("cut", 0.11, step("V", 9000, 9000) + step("V", 9000, 0))
+
+write("feeder", 0.22, spread("A", 200, 2000))
+write("whole", 0.25, spread("A", 200, 2000))
+write("four", 0.25, spread("V", 9000, 6300), [(200, 80)])
+write("five", 0.25, spread("V", 9000, 6300), [(250, 100)])
+
+fault, slows, quickens = step("A", 200, 2000), [(4000, 601), (250, 660)], [(1200, 146), (4800, 1400)]
+write("fast", 0.248, fault, [(4000, 1600)])
+write("blank", 0.2495, fault, slows)
+write("wrong", 0.2495, fault, slows, lambda t: round(t * 1e3))
+write("fine", 0.2505, fault, quickens, lambda t: round(t * 1e6))
+write("coarse", 0.2505, fault, quickens, lambda t: int(t * 1e3), 1000)
+```
+
+**5. A relay with two sets of voltages is aligned on a fault's end, and gives the wrong order as known.**
+- Input: `incomer.cfg buses.cfg -o all.csv --first`. The incomer clears a fault, and opens at 100 ms. The other
+  relay has both buses' voltages, and shows only that end: one bus recovers, and the other goes dead. Its
+  breaker opens at 110 ms.
+- Input: the same with `levels.cfg`, which has both sides of a transformer. The low side and its load
+  recover from a half, and the high side from 97%.
+- Right: it's unaligned, and the line is "not known", by rules 10 and 1. Both files meet all of rule 10's
+  conditions. That's what `bus.cfg` and `level.cfg` get, which are the same without the second set of voltages.
+- It did: aligned each on the fault's end, gave it Order `1`, and printed "First to open: buses:52A, 10.500 ms
+  after the fault began", or the same for `levels`. The true time is 60 ms.
+- That was so for all 40 drawn ends of a three-phase fault in each layout, and with two buses for faults to
+  earth too. Two buses with two feeders' currents did the same, and so did one bus with a single voltage from
+  the dead side. `cut.cfg` has no fault at all, only one of two buses being cut, and is aligned on that.
+
+**6. At four samples a cycle, a clear sag is passed over if the fault later spreads.**
+- Input: `feeder.cfg four.cfg -o all.csv --first`, at exactly 50 Hz and with no noise. A fault on phase A at
+  100 ms sags the bus by 30%, and spreads to phase B at 160 ms. The feeder opens at 220 ms, and the bus at 250 ms.
+- Right: the feeder is first, as it is with `five.cfg`, or else `four` is unaligned. That's rule 1. The sag is
+  three times what NOTES.md calls clear, and follows five steady cycles.
+- It did: aligned `four` on the second phase, and printed "First to open: four:52A, 92.500 ms after the fault
+  began".
+- The margin missed in 68 of 1,000 draws with sags of 25% to 60%, and in none at five or six samples a cycle.
+
+**7. Under a cycle of missed readings does the same, even if they end before the fault begins.**
+- Input: `feeder.cfg gap.cfg -o all.csv --first`, where phase A has missed the readings from 80 to 94 ms.
+  Every reading from 5 ms before the fault is there, and the current rises tenfold.
+
+      awk -F, -v OFS=, 'NR >= 81 && NR <= 95 { $3 = 99999 } 1' whole.dat > gap.dat
+      cp whole.cfg gap.cfg
+
+- Right: the feeder is first, as it is with `whole.cfg`, or else `gap` is unaligned. That's rule 1, and README.md
+  says that the margin holds with missed readings.
+- It did: aligned `gap` on 159.5 ms, and printed "First to open: gap:52A, 90.500 ms after the fault began".
+- Missing the fault's first 13 ms does that too. With drawn gaps of 0.5 to 2.5 cycles at the fault's start, the
+  margin missed 96% of the time, and as often for a pause in a file that's timed by its timestamps.
+
+**8. Wrong or coarse timestamps move every sample after a change of rate.**
+- Input: `fast.cfg wrong.cfg -o all.csv --first`. The second relay slows from 4,000 to 250 samples a second, and
+  its timestamps are wrong throughout, being milliseconds with a multiplier of 1. `fast` opens 1.5 ms before it.
+- Right: no known order, as with `blank.cfg`, by rule 1. NOTES.md says that the rates time the samples, and that
+  the first gap is the new rate's "unless the timestamps show the old one's". These show 4 µs, and not 250 µs.
+- It did: put the later samples 3.75 ms early, and printed "First to open: wrong:52A, 146.375 ms after the fault
+  began".
+- True timestamps in whole milliseconds can do it too. `coarse.cfg` opens 150.5 ms after the fault, but its
+  Earliest is 151.042. That of `fine.cfg`, which has microseconds, is 150.417.
+
+**9. A description can be read with another recording's samples, if their extensions differ only in case.**
+- Input: `pumps.CFG -o all.csv --first`, beside copies of example/, and these:
+
+      cp pumps.cfg pumps.CFG
+      awk -F, -v OFS=, '{ $6 = (NR > 150) } 1' pumps.dat > pumps.DAT
+
+- Right: it reads pumps.DAT and gives 79.500 ms, as it does once pumps.dat is gone, or else it refuses.
+- It did: read pumps.dat, and gave 63.500 ms. Naming both descriptions is refused as "pumps.cfg is named twice".
+
+### For the owner to decide
+I tried each of these, and it can mislead without a warning.
+- **A brief flashover can be the beginning in one relay and not in another.** One of 7 ms, 60 ms before the
+  lasting fault, set a feeder's clock but not the bus relay's, and the wrong breaker was named as first. Both
+  files show it. This is within the limit in README.md's "Two beginnings".
+- **A contact that bounces as it closes is named as first to open.** On a closing onto a fault, one sample's
+  bounce gave "First to open: close:52A, 2.500 ms after the fault began". That breaker really opened at 100 ms,
+  and another at 60 ms. NOTES.md says that bounces are listed, but the pasted line doesn't show that it's one.
+- **A contact that's read the wrong way round loses its opening.** `52-B/a`, the "a" contact of a breaker 52-B,
+  is taken for a "b" contact. It was listed as "Already open", and a later breaker was named as first. The
+  report never says that such a channel changed. `52-A/b` and `CB CLOSED_N` are reversed too.
