@@ -1439,3 +1439,23 @@ test "a run that's refused names no first, and --first takes no value" with scen
     expect malformed.exit_code == 2 and malformed.stdout == ""
   })
 }
+
+test "a relay's cells are empty for a pause in its timestamps" with scenarios {
+  scenarios.run(main, autostart: false, () => {
+    add_january("incomer", 20, last_to_open())
+    add_january("feeder", 25, faulted(200.0, 60_000))
+    restamp("feeder", (line, at) => "{if line >= 121 { at + 20_000 } else { at }}")
+    described = read_file("feeder.cfg") else ""
+    write_file("feeder.cfg", described.replace("\n1\n1000,200\n", "\n0\n0,200\n"))
+    expect run_command("incomer.cfg feeder.cfg -o all.csv --first").stdout
+      .starts_with("First to open: feeder:52A, 80.500 ms after the fault began\n")
+
+    rows = (read_file("all.csv") else "").lines()[1..].map(line => line.split(',').list())
+    for row in rows {
+      seconds = row[0].to_float() else panic("it's a time")
+      if not 0.0 <= seconds <= 0.1 { continue }
+      expect row[2..6].all(cell => cell != "")
+      expect row[6..].count(cell => cell == "") == if 0.0485 < seconds < 0.0695 { 4 } else { 0 }
+    }
+  })
+}
