@@ -67,37 +67,40 @@ spec fn names_channels(line: [Text], track: Track) -> Bool {
 }
 
 spec fn shows_channels(line: [Text], track: Track, at: Int) -> Bool {
-  (analogs, times) = (track.recording.analogs, track.recording.times)
+  analogs = track.recording.analogs
   line.size == width(track)
     and (every i, analog in analogs {
-      shows_analog(line[i], analog, times, at - track.shift - analog.skew)
+      shows_analog(line[i], analog, track.recording, at - track.shift - analog.skew)
     })
     and every i, status in track.recording.statuses {
-      shows_status(line[analogs.size + i], status, times, at - track.shift)
+      shows_status(line[analogs.size + i], status, track.recording, at - track.shift)
     }
 }
 
-// At the time of a reading, it's that reading. It's empty outside the recording, and on either side
-// of a missed reading.
-spec fn shows_analog(cell: Text, analog: Analog, times: [Int], at: Int) -> Bool {
+// At the time of a reading, it's that reading. It's empty outside the recording, in a pause, and on
+// either side of a missed reading.
+spec fn shows_analog(cell: Text, analog: Analog, recording: Recording, at: Int) -> Bool {
+  times = recording.times
   if not times[0] <= at <= times[times.size - 1] { return cell == "" }
   every i, value in analog.values {
     if at == times[i] {
       if value is some(read) { cell == number(read, decimal_places(analog)) } else { cell == "" }
     } else if i > 0
         and times[i - 1] < at < times[i]
-        and (value is none or analog.values[i - 1] is none) {
+        and (recording.after_pauses.has(i) or value is none or analog.values[i - 1] is none) {
       cell == ""
     }
   }
 }
 
-// It's the state that was last sampled, and empty outside the recording.
-spec fn shows_status(cell: Text, status: Status, times: [Int], at: Int) -> Bool {
+// It's the state that was last sampled, and empty outside the recording and in a pause.
+spec fn shows_status(cell: Text, status: Status, recording: Recording, at: Int) -> Bool {
+  times = recording.times
   if not times[0] <= at <= times[times.size - 1] { return cell == "" }
   every i, is_on in status.states {
     if times[i] <= at and (i == times.size - 1 or at < times[i + 1]) {
-      cell == if is_on { "1" } else { "0" }
+      is_paused = times[i] < at and recording.after_pauses.has(i + 1)
+      cell == if is_paused { "" } else if is_on { "1" } else { "0" }
     }
   }
 }
@@ -171,7 +174,7 @@ fn analog_cell(recording: Recording, channel: Int, places: Int?, at: Int) -> Tex
   proved require places == decimal_places(recording.analogs[channel])
   claim {
     analog = recording.analogs[channel]
-    shows_analog(result, analog, recording.times, at - analog.skew)
+    shows_analog(result, analog, recording, at - analog.skew)
   }
 
   if recording.value_at(channel, at) is some(value) { number(value, places) } else { "" }
@@ -179,9 +182,7 @@ fn analog_cell(recording: Recording, channel: Int, places: Int?, at: Int) -> Tex
 
 fn status_cells(recording: Recording, at: Int) -> List<Text> {
   claim result.size == recording.statuses.size
-  claim every i, status in recording.statuses {
-    shows_status(result[i], status, recording.times, at)
-  }
+  claim every i, status in recording.statuses { shows_status(result[i], status, recording, at) }
 
   states = recording.states_at(at) else return List.filled(recording.statuses.size, "")
   states.map(is_on => if is_on { "1" } else { "0" })

@@ -93,3 +93,16 @@ test quoted {
   `a,"b"`    => `"a,""b"""`
   "=cmd:IA"  => "'=cmd:IA"
 }
+
+test "a pause is empty between each channel's own readings, and those stay" {
+  var a =
+    source("a", [0, 100, 900, 1000], [0.0, 10.0, 20.0, 30.0], [true, true, false, false], none)
+  a.recording.after_pauses.add(2)
+  a.recording.analogs[0].skew = 30
+  b = source("b", [500], [7.0], [true], none)
+  record = csv([a, b])
+
+  // The rows are at 0, 30, 100, 130, 500, 900, 930, 1000 and 1030.
+  expect column(record, 2) == ["", "0", "7", "10", "", "", "20", "27", "30"]
+  expect column(record, 3) == ["1", "1", "1", "", "", "0", "0", "0", ""]
+}

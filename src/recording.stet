@@ -19,6 +19,7 @@ pub data Recording {
   device: Text,
   line_hertz: F64?,
   times: Times,
+  after_pauses: Set<Int> = Set(),  // the samples with which the relay resumed
   analogs: List<Analog>,
   statuses: List<Status>,
 }

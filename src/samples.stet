@@ -26,7 +26,7 @@ pub fn parse(described: Description, file: [u8]) -> Recording {
     }
   }
 
-  offsets = match described.timing {
+  (offsets, after_pauses) = match described.timing {
     :rates(rates) => {
       if first_after_pause(rates, columns.stamps, described.micros_per_tick) is some(at) {
         fail Damaged {
@@ -35,9 +35,12 @@ pub fn parse(described: Description, file: [u8]) -> Recording {
         }
       }
 
-      offsets_by_rate(rates, columns.stamps, described.micros_per_tick)
+      (offsets_by_rate(rates, columns.stamps, described.micros_per_tick), Set<Int>())
     }
-    :timestamps => offsets_by_stamp(columns.stamps, described.micros_per_tick)
+    :timestamps => {
+      ticks = all_stamps(columns.stamps)
+      (ticks.map(tick => (tick - ticks[0]) * described.micros_per_tick), after_long_gaps(ticks))
+    }
   }
 
   var analogs = List<Analog>(), statuses = List<Status>()
@@ -62,6 +65,7 @@ pub fn parse(described: Description, file: [u8]) -> Recording {
     device: described.device,
     line_hertz: described.line_hertz,
     times: sample_times(described.start, offsets),
+    after_pauses,
     analogs,
     statuses,
   }
@@ -197,7 +201,7 @@ fn gap_between_rates(old_interval: F64, new_interval: F64, stamped: F64?) -> F64
   }
 }
 
-fn offsets_by_stamp(stamps: [F64?], micros_per_tick: F64) -> List<F64> {
+fn all_stamps(stamps: [F64?]) -> List<F64> {
   var ticks = List<F64>()
   for at, stamp in stamps {
     ticks.push(stamp else fail Damaged {
@@ -206,7 +210,19 @@ fn offsets_by_stamp(stamps: [F64?], micros_per_tick: F64) -> List<F64> {
     })
   }
 
-  ticks.map(tick => (tick - ticks[0]) * micros_per_tick)
+  ticks
+}
+
+// Finds the samples that follow a pause, where there's no rate to say how long a gap should be.
+fn after_long_gaps(ticks: [F64]) -> Set<Int> {
+  gaps = List.filled_by(max(ticks.size - 1, 0), i => ticks[i + 1] - ticks[i])
+  var found = Set<Int>()
+  for i, gap in gaps {
+    longer = [i - 1, i + 1].filter_map(beside => gaps.get(beside)).max() else continue
+    if gap > 1.5 * longer + 1.0 { found.add(i + 1) }
+  }
+
+  found
 }
 
 fn sample_times(start: Instant, offsets: [F64]) -> List<Instant> {

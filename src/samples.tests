@@ -182,3 +182,39 @@ test "nor do timestamps that are blank, zero or wrong throughout" (seed: u64) {
   expect paused_line(sampling.rates, stamps) is none
   expect paused_line(sampling.rates, stamps.map(_ => "")) is none
 }
+
+// Returns the lines that follow a pause, in a file with no sample rate.
+fn resumed_lines(stamps: Str, tick: F64) -> List<Int> {
+  var rows = "", count = 0
+  for stamp in stamps.split(',') {
+    count += 1
+    rows += "{count},{stamp},0,0\n"
+  }
+
+  read("0\n0,{count}", rows, tick: tick).after_pauses.map(sample => sample + 1)
+}
+
+test resumed_lines {
+  // It's over one and a half times the longer neighbour, plus one unit.
+  "0,1000,2501,3001", 1.0            => []
+  "0,1000,2502,3002", 1.0            => [3]
+  "0,500,2001,3001", 1.0             => []
+  "0,500,2002,3002", 1.0             => [3]
+  "0,2,6,8", 1000.0                  => []
+  "0,2,7,9", 1000.0                  => [3]
+  "0,1000000,2500002,3500002", 0.001 => [3]
+
+  // A first or last gap has one neighbour, and an only gap has none.
+  "0,9000,10000,11000,20000", 1.0    => [2, 5]
+  "0,9000", 1.0                      => []
+  "0", 1.0                           => []
+
+  // A change of rate is no pause, and nor are two long gaps in a row.
+  "0,250,500,5500,10500,10750", 1.0  => []
+  "0,1000,21000,41000,42000", 1.0    => []
+  "0,1000,21000,61000,62000", 1.0    => [4]
+}
+
+test "a file that's timed by its rates has no pause left in it" {
+  expect read("3\n1000,2\n100,3\n1000,4", "1,,0,0\n2,,0,0\n3,,0,0\n4,,0,0").after_pauses.is_empty()
+}
