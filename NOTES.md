@@ -15,7 +15,8 @@
 3. A recording with no clear disturbance keeps its own clock, and is marked unaligned.
 4. The fault is at the same moment in every aligned recording, and none is stretched.
 5. Every reading is in the combined record, at the time that it was taken and in real volts and
-   amperes, and nothing is made up for a time that a relay didn't record.
+   amperes, and nothing is made up for a time that a relay didn't record. That includes a pause, as
+   README.md defines one.
 6. Every opening that a breaker's contact recorded is reported, and no other.
 7. My recordings are never overwritten, and a damaged one is refused and not guessed at.
 8. A recording with two beginnings keeps its own clock, is marked unaligned, and never sets the

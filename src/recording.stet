@@ -42,15 +42,23 @@ pub fn Recording.skews(self) -> List<Skew> {
   skews
 }
 
-// Returns the last sample that was taken at or before `at`, or none outside the recording.
+// Returns the last sample that was taken at or before `at`, or none if the relay wasn't recording.
 fn Recording.sample_at(self, at: Int) -> Int? {
+  claim if result is some(i) {
+    0 <= i < @times.size and @times[i] <= at and (i == @times.size - 1 or at < @times[i + 1])
+  }
+
   if not @start() <= at <= @end() { return none }
-  @times.partition_point(time => time <= at) - 1
+  sample = @times.partition_point(time => time <= at) - 1
+  if @times[sample] < at and @after_pauses.has(sample + 1) { none } else { sample }
 }
 
-// Returns the state of each on/off channel, or none outside the recording.
+// Returns the state of each on/off channel, or none outside the recording and in a pause.
 pub fn Recording.states_at(self, at: Int) -> List<Bool>? {
-  claim (result is none) == (at < @times[0] or at > @times[@times.size - 1])
+  claim (result is none)
+    == (at < @times[0]
+      or at > @times[@times.size - 1]
+      or any i in 1..@times.size { @after_pauses.has(i) and @times[i - 1] < at < @times[i] })
 
   // From one sample until the next, every channel keeps the state of the first.
   claim every i in 0..@times.size {
@@ -64,7 +72,7 @@ pub fn Recording.states_at(self, at: Int) -> List<Bool>? {
 }
 
 // Returns what an analog channel read at `at`, on a straight line between the readings on either
-// side. There's no value outside the recording, or next to a missed reading.
+// side. There's no value outside the recording, in a pause, or next to a missed reading.
 pub fn Recording.value_at(self, channel: Int, at: Int) -> F64? {
   require 0 <= channel < @analogs.size
 
