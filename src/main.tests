@@ -1459,3 +1459,43 @@ test "a relay's cells are empty for a pause in its timestamps" with scenarios {
     }
   })
 }
+
+test "the first to open isn't known if a breaker may have tripped before its recording began"
+    with scenarios {
+  scenarios.run(main, autostart: false, () => {
+    add_january("incomer", 20, last_to_open())
+    add_january("feeder", 20, Relay { ..idle(40_000), lead: -60_000 })
+    expect_first(
+      "incomer.cfg feeder.cfg"
+        + each(" --clock feeder=incomer,1", " --fault feeder=2027-01-04T06:41:20,1", ""),
+      "not known",
+    )
+  })
+}
+
+test "a breaker that was open by the start of its margin doesn't count" with scenarios {
+  scenarios.run(main, autostart: false, () => {
+    add_january("incomer", 20, last_to_open())
+    add_january("spare", 20, Relay { ..idle(-1_000_000), lead: 2000 })
+    add_january("tie", 13, Relay { ..faulted(100.0, 80_000), opens: -1_000_000 })
+    named = "incomer:52A, 100.313 ms after the fault began"
+
+    // The incomer's own margin starts 1.191 ms before the fault.
+    (arguments, expected) = each(
+      ("spare.cfg --fault spare=2027-01-04T06:41:20,2", named),
+      ("spare.cfg --fault spare=2027-01-04T06:41:20,2.001", "not known"),
+      ("spare.cfg --clock spare=incomer,0.809", named),
+      ("spare.cfg --clock spare=incomer,0.81", "not known"),
+      ("tie.cfg", named),
+      ("tie.cfg --unaligned tie", "not known"),
+    )
+    expect_first("incomer.cfg {arguments}", expected)
+  })
+}
+
+test "a breaker that began open counts, though it then closes and opens" with scenarios {
+  with_relays(() => {
+    write_file("c.dat", (read_file("c.dat") else "").replace("1,0,100,1,0", "1,0,100,0,0"))
+    expect_first("c.cfg", "not known")
+  })
+}
