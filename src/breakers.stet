@@ -57,6 +57,24 @@ pub fn known_first(events: [Event]) -> Event? {
   if events[1..].all(other => first.opening.is_known_before(other.opening)) { first } else { none }
 }
 
+// Whenever the fault really began, no breaker is called first if another may have tripped between
+// then and the start of its own recording.
+pub proof fn no_trip_is_overlooked(timeline: Timeline, choices: Choices, faults: [Int]) {
+  require timeline.allows(faults)
+
+  claim known_first(survey(timeline, choices).events) is none or every i, track in timeline.tracks {
+    if has_open_breaker(track, choices) { track.recording.start() <= faults[i] }
+  }
+}
+
+// Whether some breaker was already open at the recording's first sample.
+spec fn has_open_breaker(track: Track, choices: Choices) -> Bool {
+  any status in track.recording.statuses {
+    choices.contact(track.name, status.name) is some(contact)
+      and status.states[0] != contact.closed_state
+  }
+}
+
 // If what the user said by hand is true, then so is what the proofs of the order take as given.
 pub proof fn true_word_is_enough(
   timeline: Timeline,
