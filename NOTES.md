@@ -1,12 +1,7 @@
 # Notes
 
 ## Open questions
-- **Should `--first` say more when the top row isn't known to be first?** The ticket asks for the top row
-  of the first table. But if its Order is `1-2`, or another table has an opening, naming it would break
-  rule 1. So there the line is "First to open: not known". It could list the candidates instead.
-- **Should a breaker that was already open stop `--first` from naming another?** Today it doesn't, since
-  it may have been open for weeks, and the Order column doesn't count it either. But if its relay began
-  recording after the fault, it may have been the first to trip.
+None.
 
 ## Rules that must always hold
 1. I'm never told that one breaker opened before another unless the samples show it, with what I say
@@ -43,6 +38,8 @@
 17. A name or a time on the line that `--first` adds is exactly as it is in the table.
 18. The rest of the report, the combined record and the exit status are the same with `--first` as
     without it.
+19. `--first` names no breaker if any, even the top row's, was already open when its recording began,
+    unless that recording is aligned and its first sample is at or before the start of its margin.
 
 ## Other rules
 - The recordings are trusted to be of one fault, since a relay's clock can be years out.

@@ -10,6 +10,7 @@ pub data Survey {
   events: List<Event> = [],  // in the order that they were seen on the timeline
   stayed_closed: List<Text> = [],
   open_at_start: List<Text> = [],
+  may_miss_a_trip: Bool = false,   // whether one of those may have opened since the fault began
   other_changes: List<Text> = [],  // channels that changed, but aren't known to be breakers
 }
 
@@ -19,6 +20,10 @@ pub fn survey(timeline: Timeline, choices: Choices) -> Survey {
   claim every event in result.events { is_from(event, timeline.tracks, choices) }
   claim has_no_repeats(result.events)
   claim order.is_in_order(result.events.map(event => event.opening))
+  claim result.may_miss_a_trip == any track in timeline.tracks {
+    has_open_breaker(track, choices)
+      and not (track.onset is some(onset) and track.recording.times[0] <= onset.earliest)
+  }
 
   var found = Survey { events: all_events(timeline, choices) }
   for track in timeline.tracks {
@@ -36,25 +41,35 @@ pub fn survey(timeline: Timeline, choices: Choices) -> Survey {
     }
   }
 
+  found.may_miss_a_trip = timeline.tracks.any(track => {
+    not track.began_before_fault() and track.recording.statuses.any(status => {
+      choices.contact(track.name, status.name) is some(contact)
+        and status.states[0] != contact.closed_state
+    })
+  })
+
   found
 }
 
-// The opening that's listed first, if it's known to have come before all the others.
-pub fn known_first(events: [Event]) -> Event? {
-  claim if result is some(first) { events.size > 0 and first == events[0] }
+// The opening that's listed first, if it's known to have come before all the others, and no breaker
+// may have tripped before its recording began.
+pub fn Survey.known_first(self) -> Event? {
+  claim if result is some(first) { @events.size > 0 and first == @events[0] }
   claim (result is not none)
-    == (events.size > 0
-      and every j in 1..events.size { order.precedes(events[0].opening, events[j].opening) })
+    == (not @may_miss_a_trip
+      and @events.size > 0
+      and every j in 1..@events.size { order.precedes(@events[0].opening, @events[j].opening) })
 
   // Whatever happened between the samples, no other breaker opened before it or with it.
   claim every truths: List<Truth> {
-    if result is not none and order.all_fit(truths, events.map(event => event.opening)) {
+    if result is not none and order.all_fit(truths, @events.map(event => event.opening)) {
       every j in 1..truths.size { order.is_really_before(truths[0], truths[j]) }
     }
   }
 
-  first = try events.first()
-  if events[1..].all(other => first.opening.is_known_before(other.opening)) { first } else { none }
+  if @may_miss_a_trip { return none }
+  first = try @events.first()
+  if @events[1..].all(other => first.opening.is_known_before(other.opening)) { first } else { none }
 }
 
 // Whenever the fault really began, no breaker is called first if another may have tripped between
@@ -62,7 +77,7 @@ pub fn known_first(events: [Event]) -> Event? {
 pub proof fn no_trip_is_overlooked(timeline: Timeline, choices: Choices, faults: [Int]) {
   require timeline.allows(faults)
 
-  claim known_first(survey(timeline, choices).events) is none or every i, track in timeline.tracks {
+  claim survey(timeline, choices).known_first() is none or every i, track in timeline.tracks {
     if has_open_breaker(track, choices) { track.recording.start() <= faults[i] }
   }
 }

@@ -178,7 +178,7 @@ fn run(options: Options) {
       and any timeline.align(_) returned joined {
         survey = breakers.survey(joined, Choices { closed: options.closed, open: options.open })
         io.printed()
-          == (if options.first { report.first_to_open(survey.events) + "\n" } else { "" })
+          == (if options.first { report.first_to_open(survey) + "\n" } else { "" })
             + report.text(joined, survey)
       }
   }
@@ -197,7 +197,7 @@ fn run(options: Options) {
   check_choices(choices, joined)
   io.save_with(options.out.path(), add => combined.write(joined, add))
   survey = breakers.survey(joined, choices)
-  headline = if options.first { report.first_to_open(survey.events) + "\n" } else { "" }
+  headline = if options.first { report.first_to_open(survey) + "\n" } else { "" }
   io.write_stdout(headline + report.text(joined, survey))
 }
 

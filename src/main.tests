@@ -1408,11 +1408,20 @@ test "nor is it if only a row further down could have come before it" with scena
   })
 }
 
-test "a breaker that wasn't seen to open doesn't keep the first from being named" with scenarios {
+test "a breaker that wasn't seen to open counts only if it began open, and is unaligned"
+    with scenarios {
   with_relays(() => {
-    add_relay("d", "09:00:00.000000", each(20, none), each(0, 99))
-    expect_first("d.cfg b.cfg", "b:52A, 41.250 ms after the fault began")
-    expect_first("d.cfg c.cfg", "c:52A, at 2026-03-02T10:00:00.110000 by its own clock")
+    (fault, opens): (Int?, Int) = (each(20, none), each(0, 99))
+    add_relay("d", "09:00:00.000000", fault, opens)
+    for (other, named) in [
+      ("b", "b:52A, 41.250 ms after the fault began"),
+      ("c", "c:52A, at 2026-03-02T10:00:00.110000 by its own clock"),
+    ] {
+      expect_first(
+        "d.cfg {other}.cfg",
+        if fault is none and opens == 0 { "not known" } else { named },
+      )
+    }
   })
 }
 

@@ -1,7 +1,7 @@
 // Words the report: how each clock was corrected, and the order in which the breakers opened.
 import printf
 import unicode
-import ./breakers { Event, Survey }
+import ./breakers { Survey }
 import ./clock
 import ./tables { Table }
 import ./timeline { Timeline, Track }
@@ -39,14 +39,14 @@ pub fn text(timeline: Timeline, survey: Survey) -> Text {
 }
 
 // One line, which has to be true without the rest of the report.
-pub fn first_to_open(events: [Event]) -> Text {
-  claim if breakers.known_first(events) is some(first) {
+pub fn first_to_open(survey: Survey) -> Text {
+  claim if survey.known_first() is some(first) {
     result.starts_with("First to open: " + as_in_table(first.breaker) + ", ")
   } else {
     result == "First to open: not known\n"
   }
 
-  first = breakers.known_first(events) else return "First to open: not known\n"
+  first = survey.known_first() else return "First to open: not known\n"
   seen_open = tables.times(first.opening)[0]
   when = if first.opening.onset is none {
     "at {seen_open} by its own clock"

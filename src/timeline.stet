@@ -144,6 +144,11 @@ pub fn Track.tie(self) -> Tie? {
 
 pub fn Track.is_aligned(self) -> Bool { @onset is not none }
 
+// Whether its first sample is known to be no later than the fault.
+pub fn Track.began_before_fault(self) -> Bool {
+  @onset is some(onset) and @recording.start() <= onset.earliest
+}
+
 // The recording's name, marked if it's on its own clock.
 pub fn Track.label(self) -> Text {
   if @is_aligned() { @name } else { "{@name} (unaligned)" }
