@@ -1508,3 +1508,34 @@ test "a breaker that began open counts, though it then closes and opens" with sc
     expect_first("c.cfg", "not known")
   })
 }
+
+// Rewrites a relay's three voltages, which come after its three currents, as kilovolts.
+fn write_as_decimals(name: Str) {
+  write_file("{name}.cfg", (read_file("{name}.cfg") else "").replace(",V,1,", ",kV,1,"))
+  var rows = ""
+  for row in (read_file("{name}.dat") else "").lines() {
+    var fields = row.split(',').map(field => "{field}")
+    for i in 5..8 {
+      fields[i] = ((fields[i].to_float() else panic("it's a reading")) / 1000.0).to_fixed(3)
+    }
+
+    rows += fields.join(",") + "\n"
+  }
+
+  write_file("{name}.dat", rows)
+}
+
+test "a slow relay's sag is judged the same if its readings are decimals" with scenarios {
+  scenarios.run(main, autostart: false, () => {
+    (from, until, named) = each((-300_000, 0, "not known"), (0, 300_000, "incomer:52A"))
+    currents: List<Wave> = [Wave { peak: 200.0 }, Wave { peak: -60.0, from, until }]
+    voltages: List<Wave> = [Wave { peak: 2700.0 }, Wave { peak: -810.0, from, until }]
+    add_january("incomer", 20, last_to_open())
+    add_january("slow", 20, Relay { rate: 200.0, samples: 44, currents, voltages, opens: 130_000 })
+    whole = run_command("incomer.cfg slow.cfg -o whole.csv --first")
+    expect whole.stdout.starts_with("First to open: {named}")
+    write_as_decimals("slow")
+    expect run_command("incomer.cfg slow.cfg -o decimals.csv --first") == whole
+    expect read_file("decimals.csv") == read_file("whole.csv")
+  })
+}
