@@ -218,3 +218,63 @@ test resumed_lines {
 test "a file that's timed by its rates has no pause left in it" {
   expect read("3\n1000,2\n100,3\n1000,4", "1,,0,0\n2,,0,0\n3,,0,0\n4,,0,0").after_pauses.is_empty()
 }
+
+fn read_channel(
+  multiplier: Str,
+  readings: [Text],
+  unit: Str = "kV",
+  ratio: Str = "1,1,P",
+) -> Analog {
+  described = description.parse("""
+    Shaft,7,1999
+    1,1A,0D
+    1,VA,A,,{unit},{multiplier},0.5,0,-99998,99998,{ratio}
+    50
+    1
+    200,{readings.size}
+    01/01/1970,00:00:01.000000
+    01/01/1970,00:00:01.000000
+    ASCII
+    """)
+  var rows = ""
+  for at, reading in readings { rows += "{at + 1},,{reading}\n" }
+  parse(described, rows).analogs[0]
+}
+
+// Nothing after this sees the files, so the same channel gives the same report and record.
+test "wherever its decimal point is written, a channel is read exactly the same" (seed: u64) {
+  var rng = random.new(seed)
+  largest = [3, 300, 99_990][rng.below(3)]
+  var counts = List.filled_by(rng.between(1, 12), _ => rng.between(-largest, largest))
+
+  // It needs every place.
+  counts.insert(rng.below(counts.size), 10 * rng.below(largest / 10 + 1) + 1)
+  (digits, exponent) = ([1, 5, -25, rng.between(1, 999_999)][rng.below(4)], rng.between(-9, 0))
+  (unit, ratio) =
+    (["V", "kV", "mA"][rng.below(3)], ["1,1,P", "11000,110,S", "400,3,S"][rng.below(3)])
+  whole = read_channel("{digits}e{exponent}", counts.map(count => "{count}"), unit, ratio)
+
+  (places, zeros) = (rng.between(0, 8), rng.between(0, 3))
+  readings = counts.map(count => if rng.chance(0.8) {
+    (F64(count) / 10.0.powi(places)).to_fixed(places + zeros)
+  } else {
+    "{count}E-{places}"
+  })
+
+  expect read_channel("{digits}e{exponent + places}", readings, unit, ratio) == whole
+}
+
+fn count_in(readings: Str) -> F64 {
+  read_channel("1", readings.split(',').map(reading => "{reading}")).resolution
+}
+
+test "a count is the last place that any reading needs" {
+  expect count_in(each("1885,-1885", "1885.000,-1885.000")) == 1000.0
+  expect count_in(each("1.885,-1.885", "1.885000,,-1.9,99999", "1.8850000000000002,-1.88")) == 1.0
+}
+
+test "a decimal isn't a missed reading's mark, and isn't lost beside a far larger one" {
+  expect read_channel("1", ["99.999", "99999.000"]).values == [100_499.0, none]
+  expect read_channel("1e20", ["3.4e38", "1.5e-20"]).values[1] is some(volts)
+    and (volts - 2000.0).abs() < 1e-9
+}
