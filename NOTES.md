@@ -40,6 +40,8 @@ None.
     without it.
 19. `--first` names no breaker if any, even the top row's, was already open when its recording began,
     unless that recording is aligned and its first sample is at or before the start of its margin.
+20. Readings with decimals get the same report and record as the same counts written whole, with a
+    multiplier that much smaller.
 
 ## Other rules
 - The recordings are trusted to be of one fault, since a relay's clock can be years out.
@@ -117,4 +119,6 @@ None.
 - The output replaces an existing file, but never an input or any file named .cfg or .dat, even
   through a link.
 - If nothing is aligned, the record's seconds count from its first row.
+- A count is one unit of the last decimal place that any of a channel's readings needs, up to 15
+  places. Zeros at the end aren't needed, so a channel of `1.880` and `1.890` alone counts in hundredths.
 - Values are rounded to seven digits of the channel's peak, or a tenth of a count if that's finer.

@@ -9,11 +9,13 @@ pub type Unit = volts | amperes | other(Text)
 // How far into each sample period a channel is read, in microseconds.
 pub type Skew = Int where -clock.second <= it <= clock.second
 
-// A raw reading is worth `raw * scale + offset` of `unit`, on the primary side of the transformer.
+// A raw reading is worth `raw * multiplier * factor + offset` of `unit`, on the primary side of the
+// transformer.
 pub data AnalogChannel {
   name: Text,
   unit: Unit,
-  scale: F64,
+  multiplier: F64,  // as it's written
+  factor: F64,      // for the unit's prefix and the transformer's ratio
   offset: F64,
   skew: Skew,
   largest_raw: F64?,
@@ -153,14 +155,15 @@ fn real_unit(written: Str) -> (Unit, F64) {
 
 fn Reader.analog_channel(edit self) -> AnalogChannel {
   fields = @fields("the last analog channel")
-  [number, name, _, _, written_unit, scale, offset, skew, _, largest, ..] =
+  [number, name, _, _, written_unit, multiplier, offset, skew, _, largest, ..] =
     fields else fail @damaged("expected an analog channel, with 10 or 13 fields")
   (unit, prefix) = real_unit(written_unit)
   factor = prefix * @transformer_ratio(fields[10..])
   AnalogChannel {
     name: if name.is_empty() { "A{number}" } else { name },
     unit,
-    scale: @number(scale, "the multiplier") * factor,
+    multiplier: @number(multiplier, "the multiplier"),
+    factor,
     offset: @number(offset, "the offset") * factor,
     skew: @skew(skew),
     largest_raw: largest.to_float(),

@@ -20,7 +20,8 @@ test "each channel is scaled to primary volts or amperes" {
     AnalogChannel {
       name: "VA",
       unit: :volts,
-      scale: 500.0,
+      multiplier: 0.5,
+      factor: 1000.0,
       offset: 1000.0,
       skew: 0,
       largest_raw: 32767.0,
@@ -28,7 +29,8 @@ test "each channel is scaled to primary volts or amperes" {
     AnalogChannel {
       name: "IA",
       unit: :amperes,
-      scale: 20.0,
+      multiplier: 0.25,
+      factor: 80.0,
       offset: -160.0,
       skew: 63,
       largest_raw: 32767.0,
@@ -36,7 +38,8 @@ test "each channel is scaled to primary volts or amperes" {
     AnalogChannel {
       name: "A3",
       unit: :other("Hz"),
-      scale: 0.01,
+      multiplier: 0.01,
+      factor: 1.0,
       offset: 0.0,
       skew: 0,
       largest_raw: none,
@@ -67,7 +70,8 @@ test "a description from 1991, in Latin-1 with DOS line endings" {
   rest = "d,7\r\n2,1A,1D\r\n1, IA ,A,,A,2,0,0,0,4095\r\n1,52B,0\r\n60\r\n0\r\n0,9\r\n"
     + "02/03/96,14:05:09.0\r\n02/03/96,14:05:09.1\r\nascii\r\n\u{1a}"
   found = parse(concat(["S", [0xfc], rest]))
-  expect (found.station, found.analogs[0].name, found.analogs[0].scale) == ("Süd", "IA", 2.0)
+  channel = found.analogs[0]
+  expect (found.station, channel.name, channel.multiplier * channel.factor) == ("Süd", "IA", 2.0)
   expect (found.timing, found.micros_per_tick, found.sample_count) == (:timestamps, 1.0, 9)
   expect clock.format(found.start) == "1996-02-03T14:05:09.000000"
 }

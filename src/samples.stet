@@ -1,12 +1,13 @@
 // Reads a relay's raw samples, which are a COMTRADE .dat file, as its description says to.
 import ./clock { Instant }
+import ./decimal
 import ./description { AnalogChannel, Damaged, Description, Rate, Revision }
 import ./recording { Analog, Recording, Status }
 
 // The file's columns, as far as they've been read. Row `i` is on line `i + 1`.
 type Columns {
   stamps: List<F64?> = [],
-  readings: List<List<F64?>>,
+  readings: List<List<F64?>>,  // as they're written, or none if they were missed
   states: List<List<Bool>>,
   last_number: u64? = none,
 }
@@ -44,16 +45,8 @@ pub fn parse(described: Description, file: [u8]) -> Recording {
   }
 
   var analogs = List<Analog>(), statuses = List<Status>()
-  for at, values in take columns.readings {
-    channel = described.analogs[at]
-    resolution = resolution_of(values, channel.scale)
-    analogs.push(Analog {
-      name: channel.name,
-      unit: channel.unit,
-      skew: channel.skew,
-      resolution,
-      values,
-    })
+  for at, readings in take columns.readings {
+    analogs.push(in_real_units(described.analogs[at], readings))
   }
 
   for at, states in take columns.states {
@@ -90,7 +83,8 @@ fn Columns.add_row(edit self, described: Description, row: [u8]) {
 
   for at, channel in described.analogs {
     raw = optional_number(fields[2 + at], line, channel.name)
-    @readings[at].push(real_value(raw, channel, described.revision, line))
+    is_missed = raw is some(mark) and is_missing_mark(mark, channel, described.revision)
+    @readings[at].push(if is_missed { none } else { raw })
   }
 
   for at, name in described.status_names {
@@ -106,17 +100,6 @@ fn optional_number(field: [u8], line: Int, what: Str) -> F64? {
   number
 }
 
-fn real_value(raw: F64?, channel: AnalogChannel, revision: Revision, line: Int) -> F64? {
-  reading = try raw
-  if is_missing_mark(reading, channel, revision) { return none }
-  value = reading * channel.scale + channel.offset
-  if not value.is_finite() {
-    fail Damaged { line, problem: "{channel.name} is too large" }
-  }
-
-  value
-}
-
 // Each revision marks a missed reading in its own way, and some relays use another's mark.
 fn is_missing_mark(raw: F64, channel: AnalogChannel, revision: Revision) -> Bool {
   is_out_of_range = channel.largest_raw is some(largest) and raw > largest
@@ -124,7 +107,29 @@ fn is_missing_mark(raw: F64, channel: AnalogChannel, revision: Revision) -> Bool
     or (raw == 999_999.0 and (revision is :of_1991 or is_out_of_range))
 }
 
-// This is one raw count, unless the file has fractions of one.
+// Readings with decimals are first made whole counts of their last place. So 1.885 with a
+// multiplier of 1 gives exactly what 1885 does with one of 0.001.
+fn in_real_units(channel: AnalogChannel, readings: [F64?]) -> Analog {
+  places = readings.filter_map(reading => decimal.places(try reading)).max() else 0
+  scale = decimal.shifted(channel.multiplier, -places) * channel.factor
+  values = readings.map(reading => reading.map(raw => {
+    decimal.shifted(raw, places) * scale + channel.offset
+  }))
+
+  if values.find_where(value => value is some(real) and not real.is_finite()) is some(at) {
+    fail Damaged { line: at + 1, problem: "{channel.name} is too large" }
+  }
+
+  Analog {
+    name: channel.name,
+    unit: channel.unit,
+    skew: channel.skew,
+    resolution: resolution_of(values, scale),
+    values,
+  }
+}
+
+// This is one count, unless the readings have more places than a count can.
 fn resolution_of(values: [F64?], scale: F64) -> F64 {
   var smallest = scale.abs()
   for i in 1..values.size {
