@@ -5,6 +5,7 @@ import server/scenarios {
 }
 import time
 import ./clock
+import ./recording { Recording }
 import ./three_phase { NewRate, Relay, Wave, battery, earth_fault, sag, supply, surge, trip_coil }
 
 // A relay that takes 8 samples a cycle. Its current jumps at sample `fault`, if there is one, and
@@ -239,6 +240,11 @@ fn add_record(name: Str, second: Int, relay: Relay) {
 fn add_record_in(minute: Str, name: Str, second: Int, relay: Relay) {
   began = time.parse("{minute}:00Z") else panic("it's a time")
   record = Relay { ..relay, fault: began.micros() + second * clock.second }.recording()
+  save_record(name, relay, record)
+}
+
+// `relay` gives the rates.
+fn save_record(name: Str, relay: Relay, record: Recording) {
   var cfg = "St,{name},1999\n{record.analogs.size + 1},{record.analogs.size}A,1D\n"
   for i, analog in record.analogs {
     unit = if analog.unit is :volts { "V" } else { "A" }
@@ -1537,5 +1543,42 @@ test "a slow relay's sag is judged the same if its readings are decimals" with s
     write_as_decimals("slow")
     expect run_command("incomer.cfg slow.cfg -o decimals.csv --first") == whole
     expect read_file("decimals.csv") == read_file("whole.csv")
+  })
+}
+
+// Saves a relay with the channels of both, and the first one's breaker.
+fn add_two_sets(name: Str, first: Relay, second: Relay) {
+  [a, b] = [first, second].map(relay => Relay { ..relay, fault: january_fault() }.recording())
+    else panic("there are two")
+  save_record(name, first, Recording { ..a, analogs: a.analogs + b.analogs })
+}
+
+fn january_fault() -> clock.Instant {
+  (time.parse("2027-01-04T06:41:20Z") else panic("it's a time")).micros()
+}
+
+// Three voltages that change from one peak to another at 100 ms, when the incomer clears the fault.
+fn stepping(before: F64, after: F64) -> Relay {
+  voltages: List<Wave> = [
+    Wave { peak: before, until: 100_000 },
+    Wave { peak: after, from: 100_000 },
+  ]
+  Relay { lead: -400, samples: 200, voltages, opens: 110_000 }
+}
+
+test "a relay with two sets of voltages isn't aligned on a fault's end, or on a cut"
+    with scenarios {
+  scenarios.run(main, autostart: false, () => {
+    low_side = Relay { ..stepping(450.0, 900.0), currents: stepping(200.0, 400.0).voltages }
+    (first, second) = each(
+      (stepping(4500.0, 9000.0), stepping(4500.0, 0.0)),
+      (low_side, stepping(8730.0, 9000.0)),
+      (stepping(9000.0, 9000.0), stepping(9000.0, 0.0)),
+    )
+    add_january("incomer", 20, last_to_open())
+    add_two_sets("both", first, second)
+    report = run_command("incomer.cfg both.cfg -o all.csv --first").stdout
+    expect report.starts_with("First to open: not known\n")
+    expect report.contains("  both: its first change looks like a breaker opening, not a fault")
   })
 }
