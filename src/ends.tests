@@ -1,4 +1,5 @@
 // Draws faults that begin or end at a known time, and checks that neither is taken for the other.
+import arrays
 import math { tau }
 import random
 import ./circuit { Circuit, Witness }
@@ -408,4 +409,96 @@ test "noise alone is no disturbance" {
 test "a closing is a disturbance, onto a load or onto a fault" {
   current = each(Wave { ..load(200.0, 150_000), from: 0 }, surge(4000.0, 0, 80_000))
   expect is_aligned_truly(Relay { currents: [current] }.recording())
+}
+
+// What a relay records if it also has the `second` voltages, of another bus or a transformer's
+// other side. Either set may have a neutral, and the channels may come in any order.
+fn with_second_set(edit rng: random.Rng, relay: Relay, second: [Wave]) -> Recording {
+  level = [1.0, 1.0, 1.0, 0.6, 0.1, 0.04, 3.0, 10.0, 25.0][rng.below(9)]
+  shift = if level == 1.0 { 0.0 } else { tau * F64(rng.between(-1, 1)) / 12.0 }
+  voltages = second.map(wave => Wave { ..wave, peak: level * wave.peak, lag: wave.lag + shift })
+  other = Relay { ..relay, currents: [], voltages, seed: rng.next() }
+  [first_set, second_set] = [relay, other].map(each => {
+    channels = if rng.chance(0.3) { three_phases + [neutral] } else { three_phases }
+    gains = List.filled_by(3, _ => between(edit rng, 0.98, 1.02))
+    rewired(each, channels.map(shares => arrays.map([0, 1, 2], p => shares[p] * gains[p])))
+  }) else panic("there are two")
+
+  var analogs = first_set.analogs + second_set.analogs
+  if rng.chance(0.5) { rng.shuffle(edit analogs) }
+  Recording { ..first_set, analogs }
+}
+
+fn scaled(waves: [Wave], share: F64) -> List<Wave> {
+  waves.map(wave => Wave { ..wave, peak: share * wave.peak })
+}
+
+// From time 0 these stop, or leave a trace, or run down.
+fn cut_off(edit rng: random.Rng, waves: [Wave]) -> List<Wave> {
+  var left = waves.map(wave => Wave { ..wave, until: 0 })
+  (share, kept) = [(0.0, 0.0), (0.0, 0.0), (0.03, 1.0), (0.8, 0.9)][rng.below(4)]
+  for step in 0..40 {
+    (from, until) = (5000 * step, 5000 * (step + 1))
+    left += scaled(waves, share * kept.powi(step)).map(wave => Wave { ..wave, from, until })
+  }
+
+  left
+}
+
+// One set recovers. The other does too, or hardly saw the fault, or stays faulted, or goes dead.
+fn any_end_on_two_sets(edit rng: random.Rng) -> Recording {
+  fault = any_fault(edit rng, between(edit rng, clear_depth, 1.0), -300_000, 0)
+  lasting = [supply()] + fault.voltages.map(wave => Wave { ..wave, until: 300_000 })
+  second = match rng.below(4) {
+    0 => [supply()] + scaled(fault.voltages, rng.float())
+    1 => [supply()] + scaled(fault.voltages, 0.06 * rng.float())
+    2 => lasting
+    else => cut_off(edit rng, lasting)
+  }
+
+  relay = any_witness(edit rng, fault)
+  with_second_set(edit rng, relay, second)
+}
+
+fn any_cut_of_one_set(edit rng: random.Rng) -> Recording {
+  currents: List<Wave> = [load(200.0, [0, 300_000][rng.below(2)])]
+  relay = Relay { ..any_relay(edit rng), currents: currents.first_items(rng.below(2)) }
+  second = cut_off(edit rng, [supply()])
+  with_second_set(edit rng, Relay { ..relay, voltages: [supply()] }, second)
+}
+
+// One set sags. The other does too, or hardly sees the fault, or is lost, or was dead until a
+// breaker closed it onto the fault.
+fn any_beginning_on_two_sets(edit rng: random.Rng) -> (Relay, Recording) {
+  until = rng.between(25_000, 150_000)
+  fault = any_fault(edit rng, between(edit rng, clear_depth, 0.88), 0, until)
+  second = match rng.below(5) {
+    0 => [supply()] + fault.voltages
+    1 => [supply()] + scaled(fault.voltages, rng.float())
+    2 => [supply()] + scaled(fault.voltages, 0.06 * rng.float())
+    3 => [supply(), sag(1.0, 0, until)]
+    else => [Wave { ..supply(), from: 0 }] + fault.voltages
+  }
+
+  relay = Relay { ..any_relay(edit rng), voltages: [supply()] + fault.voltages }
+  (relay, with_second_set(edit rng, relay, second))
+}
+
+test "a fault's end is an opening, whatever a second set of voltages does" (seed: u64) {
+  var rng = random.new(seed)
+  for _ in 0..draws { expect is_called_an_opening(any_end_on_two_sets(edit rng)) }
+}
+
+test "so is the cutting of one of two sets" (seed: u64) {
+  var rng = random.new(seed)
+  for _ in 0..draws { expect is_called_an_opening(any_cut_of_one_set(edit rng)) }
+}
+
+test "a sag's beginning is aligned, whatever a second set of voltages does" (seed: u64) {
+  var rng = random.new(seed)
+  for _ in 0..draws {
+    (relay, recording) = any_beginning_on_two_sets(edit rng)
+    if is_slow(relay) and disturbance.find_in_readings(recording) == :unclear(:blurred) { continue }
+    expect is_placed_truly(recording)
+  }
 }
