@@ -18,10 +18,11 @@ None.
    others' clock, within the limit in README.md's "Two beginnings".
 9. A fault that starts at once isn't taken for two, at any angle, DC offset or sample rate. The known
    exceptions are under "Other rules".
-10. A recording that shows only a fault's end keeps its own clock, is marked unaligned, and never sets
-    the others' clock. That takes the voltages of two phases or more, with no neutral's recorded in
-    reverse, and no harmonics of a few percent at under 12 samples a cycle.
-    With no currents, a supply that's cut has to stop, or run down by 5% a cycle or more.
+10. A recording that shows only a fault's end, or only one of two buses being cut, keeps its own clock,
+    is marked unaligned, and never sets the others' clock. That's so with one set of voltages or more.
+    It takes two phases or more in the set that recovers, with no neutral's recorded in reverse, and no
+    harmonics of a few percent at under 12 samples a cycle. With no currents, a supply that's cut has to
+    stop, or run down by 5% a cycle or more.
 11. A plain fault's beginning is never called a breaker opening, at four or more samples a cycle. That
     takes the same as rule 10. Where no current rises, the voltages also have to fall by 5% or lose
     their balance, and if they fall under a tenth, to hold steady and be seen to come back. A
@@ -61,13 +62,20 @@ None.
 - Voltages recover if they rise by 5% together while none falls, or if the phases come back into
   balance. Phases that lose their balance show a fault. A neutral's voltage, which is one under 15% of
   three balanced phases, shows neither by itself. Nor does a channel of seven counts or fewer.
+- Four voltages or more are sorted into sets of three phases, or else two, by which of them balance
+  before the change or after it. Their names and order play no part. Any that are left over are judged
+  together, unless they're cut.
+- One set's recovery makes an opening, unless another that was over ten times its size sags, as when a
+  dead cable is closed onto a fault. Failing that, a rising current or any set's sag is a beginning, even
+  if another set is cut.
 - A relay with fewer than two phase voltages takes a falling voltage for a beginning, and a rising one
   for an end. Failing those, a rising current is a beginning.
 - Voltages that fall under a tenth, while no current rises, are a close fault only if at least a
   hundredth is left, holds steady, and comes back within the recording. Otherwise the supply was cut.
 - A breaker's closing is a disturbance, whatever its contact shows, since the cable may be faulted.
 - In the cycle after the rate changes, a change doesn't count if it's only in the harmonics, in a
-  neutral's voltage that stays small, or under a twentieth of the relay's largest voltage.
+  neutral's voltage that stays small, or under a twentieth of the largest voltage in its set of three
+  phases, or else in the relay.
 - A rise in the rate is read from the samples' times, so it counts in a file that has only timestamps.
   It has to hold for two gaps on each side, and shorten them by over a microsecond, or by a tenth if
   they're uneven. The last slow sample is the one that ends the last slow gap, at its time without skew.

@@ -3,6 +3,7 @@
 import ./description { Unit }
 import ./phasor { Phasor }
 import ./recording { Recording }
+import ./voltage_sets
 import ./waveform { Onset, Pair, Waveform }
 
 pub table Doubt | reason: Str {
@@ -105,12 +106,20 @@ fn follows_new_rate(recording: Recording, at: Int, cycle: F64) -> Bool {
 }
 
 // Whether every wave stays as it was, apart from a neutral's that stays small. A faulted phase may
-// be mostly harmonics, so each voltage is also measured against the largest.
+// be mostly harmonics, so each voltage is also measured against the largest. Three phases are
+// judged by themselves too, since they may be a transformer's low side.
 fn is_steady(waves: [Waveform], at: Int) -> Bool {
-  voltages = all_changes(waves, :volts, at, :first)
+  all_changes(waves, :amperes, at, :first).all(each => each.is_slight())
+    and are_steady(all_changes(waves, :volts, at, :first))
+    and grouped(waves, at).sets.all(set => {
+      set.size < 3 or are_steady(set.filter_map(i => change_in(waves[i], at, :first)))
+    })
+}
+
+fn are_steady(voltages: [Change]) -> Bool {
   (now, before) = (voltages.map(each => each.now), voltages.map(each => each.before))
   largest = before.map(each => each.peak()).max() else 0.0
-  all_changes(waves, :amperes, at, :first).all(each => each.is_slight()) and voltages.all(each => {
+  voltages.all(each => {
     each.is_slight()
       or each.now.distance(each.before) < 0.05 * largest
       or (each.now.is_neutral(now) and each.before.is_neutral(before))
@@ -146,29 +155,114 @@ table Half | now: F64 | before: F64 {
 // A relay that triggers late records only the end of a fault, and one downstream may notice only
 // that its supply was cut. Neither is the moment that the other relays saw.
 fn is_fault(waves: [Waveform], onsets: [Onset?], at: Int, cycle: F64) -> Bool {
-  if Half.all.any(half => voltage_recovers(all_changes(waves, :volts, at, half))) { return false }
+  has_changed = onsets.map(onset => onset is some(own) and F64(own.latest - at) <= cycle)
+  grouping = grouped(waves, at)
+  sets = grouping.sets.map(channels => judged(channels, waves, has_changed, at))
+  loose = grouping.loose.map(i => judged([i], waves, has_changed, at))
+
+  // Loose voltages say little one by one, so they're judged together, with any phases they match.
+  var together = still_live(loose)
+  if grouping.loose_match and not together.is_empty() { together += still_live(sets) }
+  rest = judged(together, waves, has_changed, at)
+
+  // One set's recovery shows a fault's end. But a dead cable's voltage also rises if it's closed
+  // onto a fault, so that gives way to a far larger set's sag, and a loose voltage's rise to any.
+  sagging = sizes_of(sets, :sags)
+  if sets.any(set => set.recovers and set.is_sizeable_beside(sagging)) { return false }
+  if rest.recovers and sagging.is_empty() { return false }
   if rises(sizes(all_changes(waves, :amperes, at, :first))) { return true }
 
-  // By the second half cycle, all of a breaker's poles have opened.
-  currents = all_changes(waves, :amperes, at, :second)
-  voltages = all_changes(waves, :volts, at, :second)
-  if stops(sizes(currents)) or stops(sizes(voltages)) { return is_close_fault(waves, at) }
-  if runs_down(waves, at) { return false }
-
-  // At a slow rate, only the load's current may show clearly when a sag began.
-  if size_now(sizes(voltages)) < 0.9 * size_before(sizes(voltages)) { return true }
-  if loses_balance(voltages) { return true }
-
-  var changed = List<Waveform>()
-  for i, wave in waves {
-    if onsets[i] is some(own) and F64(own.latest - at) <= cycle { changed.push(wave) }
+  // Beside a set that's cut, one or two small voltages may be only neutrals.
+  cut = sizes_of(sets + loose, :cut)
+  for set in sets + [rest] {
+    if set.course is :sags and (set.channels.size >= 3 or set.is_sizeable_beside(cut)) {
+      return true
+    }
   }
 
-  if all_changes(changed, :amperes, at, :second).any(each => each.rises()) { return true }
-  Half.all.any(half => {
+  cut.is_empty() and any i, wave in waves {
+    wave.unit is :amperes
+      and has_changed[i]
+      and change_in(wave, at, :second) is some(change)
+      and change.rises()
+  }
+}
+
+// Positions among the waves: of each bus's voltages or each side's of a transformer, and of any
+// that are in no set and aren't neutrals. `loose_match` if one of those balances another voltage.
+data Grouping { sets: List<List<Int>>, loose: List<Int> = [], loose_match: Bool = false }
+
+fn grouped(waves: [Waveform], at: Int) -> Grouping {
+  var all = List<Int>(), live = List<Int>(), changes = List<Change>()
+  for i, wave in waves {
+    if wave.unit is not :volts { continue }
+    all.push(i)
+    changes.push(change_in(wave, at, :second) else continue)
+    live.push(i)
+  }
+
+  (now, before) = (changes.map(each => each.now), changes.map(each => each.before))
+  sets = voltage_sets.find(before, now)
+  if live.size <= 3 or sets.is_empty() { return Grouping { sets: [all] } }
+  var grouping = Grouping { sets: sets.map(set => set.map(i => live[i])) }
+  for i, change in changes {
+    if sets.any(set => set.has(i)) { continue }
+    matches = change.before.is_phase(before) or change.now.is_phase(now)
+    if matches or not change.is_neutral(changes) { grouping.loose.push(live[i]) }
+    if matches { grouping.loose_match = true }
+  }
+
+  grouping
+}
+
+// What some voltages show when they're taken as one supply's. `before` is their size together.
+data VoltageSet { channels: List<Int>, before: F64, recovers: Bool, course: Course }
+
+type Course = sags | cut | neither
+
+fn judged(channels: [Int], waves: [Waveform], has_changed: [Bool], at: Int) -> VoltageSet {
+  own = channels.map(i => waves[i])
+  changed = channels.filter(i => has_changed[i]).map(i => waves[i])
+  currents_stop = stops(sizes(all_changes(waves, :amperes, at, :second)))
+  VoltageSet {
+    channels,
+    before: voltage_after(own, at, -1.0) else 0.0,
+    recovers: Half.all.any(half => voltage_recovers(all_changes(own, :volts, at, half))),
+    course: course_of(own, changed, currents_stop, at),
+  }
+}
+
+fn VoltageSet.is_sizeable_beside(self, others: [F64]) -> Bool {
+  others.all(size => @before >= 0.1 * size)
+}
+
+fn sizes_of(sets: [VoltageSet], course: Course) -> List<F64> {
+  sets.filter(set => set.course == course).map(set => set.before)
+}
+
+fn still_live(sets: [VoltageSet]) -> List<Int> {
+  sets.filter(set => set.course is not :cut).flat_map(set => set.channels)
+}
+
+// `changed` are those of a set's `waves` in which the change is clear.
+fn course_of(waves: [Waveform], changed: [Waveform], currents_stop: Bool, at: Int) -> Course {
+  // By the second half cycle, all of a breaker's poles have opened.
+  voltages = all_changes(waves, :volts, at, :second)
+  if currents_stop or stops(sizes(voltages)) {
+    return if is_close_fault(waves, at) { :sags } else { :cut }
+  }
+
+  if runs_down(waves, at) { return :cut }
+
+  // At a slow rate, only the load's current may show clearly when a sag began.
+  if size_now(sizes(voltages)) < 0.9 * size_before(sizes(voltages)) { return :sags }
+  if loses_balance(voltages) { return :sags }
+  one_falls = Half.all.any(half => {
     all = all_changes(waves, :volts, at, half)
     all_changes(changed, :volts, at, half).any(each => each.falls() and not each.is_neutral(all))
   })
+
+  if one_falls { :sags } else { :neither }
 }
 
 // A close fault leaves a small, steady voltage, which comes back when it's cleared. A supply that's

@@ -502,3 +502,40 @@ test "a sag's beginning is aligned, whatever a second set of voltages does" (see
     expect is_placed_truly(recording)
   }
 }
+
+// The relay has some of one bus's voltages, and some of another's.
+fn two_buses(
+  first: List<Wave>,
+  wiring: [Wiring],
+  second: List<Wave>,
+  other: [Wiring],
+) -> Recording {
+  angle = tau * F64(each(0..6)) / 12.0
+  recording = rewired(Relay { angle, voltages: first }, wiring)
+  analogs = recording.analogs + rewired(Relay { angle, voltages: second }, other).analogs
+  Recording { ..recording, analogs }
+}
+
+const two_lines: List<Wiring> = [[1.0, -1.0, 0.0], [0.0, 1.0, -1.0]]
+
+test "a second bus may have only two line voltages, or one phase's" {
+  one_phase = three_phases.first_items(1)
+  (wiring, other) = each(
+    (two_lines, two_lines),
+    (three_phases, two_lines),
+    (three_phases, copy one_phase),
+    (copy one_phase, three_phases),
+  )
+  phases: List<Int> = each([0], [0, 1, 2])
+  ending: List<Wave> = [supply(), Wave { ..sag(0.5, -300_000, 0), phases }]
+  beginning: List<Wave> = [supply(), Wave { ..sag(0.5, 0, 80_000), phases }]
+  dying = ending.map(wave => Wave { ..wave, until: 0 })
+  expect is_called_an_opening(two_buses(ending, wiring, dying, other))
+  expect is_called_an_opening(two_buses([supply()], wiring, dying.first_items(1), other))
+  expect is_aligned_truly(two_buses(beginning, wiring, [supply()], other))
+}
+
+test "an earth fault's healthy phase isn't taken for a third line voltage that recovers" {
+  relay = watching(earth_fault(each(0.8, 1.0), 0, 80_000, each(0..3)))
+  expect is_aligned_truly(rewired(relay, three_phases + two_lines))
+}
