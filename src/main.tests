@@ -1582,3 +1582,32 @@ test "a relay with two sets of voltages isn't aligned on a fault's end, or on a 
     expect report.contains("  both: its first change looks like a breaker opening, not a fault")
   })
 }
+
+// Phase A sags at the fault, and phase B follows 60 ms later.
+fn spreading_sag(first: F64, second: F64) -> List<Wave> {
+  [
+    supply(),
+    Wave { ..sag(first, 0, 180_000), phases: [0] },
+    Wave { ..sag(second, 60_000, 180_000), phases: [1] },
+  ]
+}
+
+test "a sag that spreads isn't aligned on its second stage" with scenarios {
+  scenarios.run(main, autostart: false, () => {
+    bus = each(
+      Relay {
+        frequency_error: -0.2,
+        angle: 0.125,
+        samples: 300,
+        voltages: spreading_sag(0.2, 0.5),
+      },
+      Relay { rate: 200.0, angle: 0.2, samples: 60, voltages: spreading_sag(0.3, 0.3) },
+    )
+    add_record("feeder", 20, Relay { ..faulted(200.0, 120_000), samples: 270 })
+    add_record("bus", 20, Relay { ..bus, lead: 100_000, opens: 150_000 })
+    expect not run_command("feeder.cfg bus.cfg -o all.csv --first").stdout.contains("open: bus")
+    by_hand = "--fault feeder=2026-12-04T03:20:20,1 --fault bus=2026-12-04T03:20:20,5"
+    expect run_command("feeder.cfg bus.cfg -o all.csv {by_hand}").stdout
+      .contains("  bus: by the fault's time, within 5.000 ms\n")
+  })
+}

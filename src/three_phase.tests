@@ -96,6 +96,7 @@ pub data Relay {
   rate: F64 = 1000.0,
   new_rate: NewRate? = none,
   line_hertz: F64 = 50.0,
+  frequency_error: F64 = 0.0,
   angle: F64 = 1.0,
   noise: F64 = 0.0,  // in counts
   seed: u64 = 1,
@@ -110,7 +111,7 @@ pub data Relay {
 
 fn Relay.level(self, wave: Wave, phase: Int, at: F64) -> F64 {
   if not (wave.phases.has(phase) and F64(wave.from) <= at < F64(wave.until)) { return 0.0 }
-  speed = tau * @line_hertz / 1e6
+  speed = tau * (@line_hertz + @frequency_error) / 1e6
   first = @angle + speed * F64(wave.from) - wave.lag - tau * F64(phase) / 3.0
   turned = speed * (at - F64(wave.from))
   decay = if wave.offset > 0.0 { (-turned / wave.lag.tan()).exp() } else { 0.0 }
