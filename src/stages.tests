@@ -1,0 +1,178 @@
+// Draws faults that come in two stages, and checks that none is aligned on its second.
+import math { tau }
+import random
+import ./disturbance
+import ./recording { Recording }
+import ./three_phase { NewRate, Relay, Wave, earth_fault, load, phase_fault, sag, supply, surge }
+
+const draws = 10  // for each seed
+const end = 400_000
+
+fn between(edit rng: random.Rng, low: F64, high: F64) -> F64 { low + (high - low) * rng.float() }
+
+fn sometimes(edit rng: random.Rng, most: F64) -> F64 {
+  if rng.chance(0.5) { most * rng.float() } else { 0.0 }
+}
+
+fn micros(relay: Relay, cycles: F64) -> Int {
+  hertz = relay.line_hertz + min(relay.frequency_error, 0.0)
+  (cycles * 1e6 / hertz).ceil().to_int() else panic("a recording is short")
+}
+
+fn any_per_cycle(edit rng: random.Rng) -> F64 {
+  [4.0, F64(rng.between(4, 24)), 4.0 + 36.0 * rng.float().powi(3)][rng.below(3)]
+}
+
+fn sample_count(rate: F64, micros: Int) -> Size {
+  (rate * F64(micros) / 1e6).ceil().to_int(0, 2000) else panic("a recording is short")
+}
+
+// It has no channels yet, and records three steady cycles or more. Its supply is within 1 Hz of the
+// line frequency, and its rate may change near the fault.
+fn any_relay(edit rng: random.Rng) -> Relay {
+  line_hertz = [50.0, 60.0][rng.below(2)]
+  var relay = Relay {
+    line_hertz,
+    frequency_error: [
+      0.0,
+      -1.0,
+      1.0,
+      between(edit rng, -1.0, 1.0),
+      between(edit rng, -0.3, 0.3),
+    ][rng.below(5)],
+    rate: line_hertz * any_per_cycle(edit rng),
+    angle: tau * rng.float(),
+    noise: 20.0 * rng.float().powi(3),
+    seed: rng.next(),
+    phases: [1, 3, 3, 3][rng.below(4)],
+  }
+
+  relay.lead = micros(relay, 3.0 + 4.0 * rng.float().powi(2))
+  after = sample_count(relay.rate, relay.lead + rng.between(-30_000, 30_000))
+  rate = if rng.chance(0.25) { line_hertz * any_per_cycle(edit rng) } else { relay.rate }
+  Relay { ..relay, new_rate: NewRate { after, rate }, samples: after + sample_count(rate, 220_000) }
+}
+
+// It lowers phase A by at least `depth`.
+fn any_sag(edit rng: random.Rng, depth: F64, until: Int) -> List<Wave> {
+  match rng.below(5) {
+    0 => earth_fault(depth, 0, until)
+    1 => phase_fault(min(1.5 * depth, 1.0), 0, until, 0)
+    2 => [sag(depth, 0, until)]
+    else => [Wave { ..sag(depth, 0, until), phases: [0] }]
+  }
+}
+
+// The first stage is a sag of 15% or more, for a cycle or longer. The second is on other phases, or
+// is deeper, or draws a current.
+fn any_two_stages(edit rng: random.Rng) -> Relay {
+  var relay = any_relay(edit rng)
+  depth = 0.15 + 0.45 * rng.float().powi(2)
+  until = if rng.chance(0.3) { micros(relay, 1.0 + sometimes(edit rng, 1.0)) } else { end }
+  second = micros(relay, 1.0 + 5.0 * rng.float().powi(2))
+  relay.voltages = [
+    Wave {
+      ..supply(),
+      third_harmonic: sometimes(edit rng, 0.01),
+      fifth_harmonic: sometimes(edit rng, 0.015),
+    },
+  ] + any_sag(edit rng, depth, until)
+  if rng.chance(0.3) { relay.currents = [load(200.0, end)] }
+  match rng.below(4) {
+    0 => relay.currents = [load(200.0, end), surge(4000.0, second, end)]
+    1 => relay.voltages.push(sag(between(edit rng, 0.2, 1.0) * (0.9 - depth), second, end))
+    else => {
+      phases = List.filled_by(rng.between(1, 2), i => i + 1)
+      relay.voltages.push(Wave { ..sag(between(edit rng, 0.15, 0.8), second, end), phases })
+    }
+  }
+
+  relay
+}
+
+// Every channel misses up to a cycle of readings, at the fault or in the cycle before it.
+fn with_gap(edit rng: random.Rng, relay: Relay) -> Recording {
+  var recording = relay.recording()
+  from = rng.between(-20_000, 0)
+  until = from + micros(relay, rng.float())
+  for edit analog in recording.analogs {
+    for i, at in recording.times {
+      if from <= at < until { analog.values[i] = none }
+    }
+  }
+
+  recording
+}
+
+fn is_aligned_late(recording: Recording) -> Bool {
+  disturbance.find(recording) is :found(onset) and onset.earliest > 0
+}
+
+test "a sag of 15% is never passed over for a later stage" (seed: u64) {
+  var rng = random.new(seed)
+  for _ in 0..draws {
+    expect not is_aligned_late(any_two_stages(edit rng).recording())
+  }
+}
+
+test "nor is a lasting one whose first readings were missed" (seed: u64) {
+  var rng = random.new(seed)
+  for _ in 0..draws {
+    var relay = any_relay(edit rng)
+    first = any_sag(edit rng, between(edit rng, 0.15, 0.6), end)
+    relay.voltages = [supply()] + first + [Wave { ..sag(0.4, 60_000, end), phases: [1] }]
+    relay.currents = [load(200.0, end), surge(4000.0, 60_000, end)]
+    expect not is_aligned_late(with_gap(edit rng, relay))
+  }
+}
+
+test "nor is a fault's current whose first readings were missed" (seed: u64) {
+  var rng = random.new(seed)
+  for _ in 0..draws {
+    currents = [load(200.0, end)] + surge(2000.0, 0, end).spreading(60_000)
+    expect not is_aligned_late(with_gap(edit rng, Relay { ..any_relay(edit rng), currents }))
+  }
+}
+
+fn spreading(depth: F64) -> List<Wave> {
+  [
+    supply(),
+    Wave { ..sag(depth, 0, end), phases: [0] },
+    Wave { ..sag(0.5, 60_000, end), phases: [1] },
+  ]
+}
+
+test "nor is a sag that takes up to three cycles to grow" {
+  (angle, growth) = (tau * F64(each(0..6)) / 12.0, each(10_000, 30_000, 60_000))
+  steps = List.filled_by(15, i => Wave { ..sag(0.01, growth * i / 15, end), phases: [0] })
+  voltages = [supply()] + steps + [Wave { ..sag(0.5, 100_000, end), phases: [1] }]
+  found = disturbance.find(Relay { angle, voltages }.recording())
+  expect not (found is :found(onset) and onset.earliest > growth)
+}
+
+test "nor is a sag in a relay's RMS values" {
+  (angle, rate) = (tau * F64(each(0..12)) / 24.0, each(200.0, 1000.0))
+  relay = Relay { angle, rate, is_rms: true, voltages: spreading(each(0.15, 0.3)) }
+  expect not is_aligned_late(relay.recording())
+}
+
+// The tests above would pass if nothing were aligned.
+test "a sag of a fifth is aligned on its first stage, within 1 Hz of the line frequency" {
+  (angle, frequency_error) = (tau * F64(each(0..12)) / 24.0, each(-1.0, -0.2, 0.0, 0.5))
+  (rate, spreads) = (each(200.0, 1000.0), each(false, true))
+  voltages = spreading(0.2).first_items(if spreads { 3 } else { 2 })
+  found = disturbance.find(Relay { angle, rate, frequency_error, voltages }.recording())
+
+  // At four samples a cycle the first sag can pass for a mere dip, which makes two beginnings.
+  if rate == 200.0 and spreads and found == :unclear(:later_sag) { return }
+  expect found is :found(onset) and onset.earliest <= 0 <= onset.latest
+}
+
+test "a neutral's noise isn't a first stage, however long it goes on" {
+  relay = Relay { lead: 2_000_000, samples: 430, rate: 200.0, noise: 3.0, seed: u64(each(0..10)) }
+  supplied = Wave { ..supply(), from: -3_000_000 }
+  var recording = Relay { ..relay, voltages: [supplied, sag(0.4, 0, end)] }.recording()
+  neutral = Relay { ..relay, phases: 1, voltages: [Wave { ..supplied, peak: 50.0 }] }
+  recording.analogs += neutral.recording().analogs
+  expect disturbance.find(recording) is :found(_)
+}
