@@ -43,13 +43,18 @@ None.
     unless that recording is aligned and its first sample is at or before the start of its margin.
 20. Readings with decimals get the same report and record as the same counts written whole, with a
     multiplier that much smaller.
+21. If a phase's voltage falls by 15% or more, for a cycle or longer, after three steady cycles, the
+    recording is never aligned on a later stage, within the limits in README.md's "A fault that spreads".
 
 ## Other rules
 - The recordings are trusted to be of one fault, since a relay's clock can be years out.
 - A change is clear if it differs from the cycle before by a tenth of the steady peak and ten times
   the noise, for a third of a cycle. It needs about two steady cycles before it, and one after.
 - If something began too near a recording's start, and a later stage would have been aligned, the
-  reason given is that its samples don't show when the disturbance began.
+  reason given is that its samples don't show when the disturbance began. So it is if a voltage had
+  already fallen by about a tenth, or a current had doubled, for two thirds of a cycle.
+- A supply that's measured to be from 0.15% to 5% off the line frequency is also searched by its own
+  cycle. That finding is the one used, unless the line frequency's gave the same beginning.
 - Only channels in volts or amperes are searched. Other units are scaled and copied. That includes
   "MV", which could mean mega or milli.
 - Readings on one side of zero are noise if they stay within seven counts. They're also noise if they

@@ -1,4 +1,5 @@
 # Reviews
+Bugs 4, 8 and 9 still stand. The others are fixed, within README.md's limits.
 
 ## 2027-01-08, of fd3ad4b
 **Tried,** with the built program: over 13,000 drawn faults and fault ends at 4 to 64 samples a cycle,

@@ -3,6 +3,7 @@
 import ./description { Unit }
 import ./phasor { Phasor }
 import ./recording { Recording }
+import ./stages
 import ./voltage_sets
 import ./waveform { Onset, Pair, Waveform }
 
@@ -46,20 +47,59 @@ fn is_last_slow_sample(recording: Recording, i: Int) -> Bool {
 pub fn find_in_readings(recording: Recording) -> Finding {
   hertz = recording.line_hertz else return :unclear(:no_frequency)
   cycle = 1e6 / hertz
-  var waves = recording.analogs
-    .filter(analog => analog.unit is :volts | :amperes)
-    .map(analog => Waveform(analog, recording.times, cycle))
+  waves = waves_of(recording, cycle)
+  finding = first_stage(recording, waves, cycle)
+
+  // A supply that's off its frequency differs from one cycle to the next, which hides a small
+  // change. So look again by its own cycle.
+  own_cycle = cycle / (1.0 + (drift(waves) else return finding))
+  tuned_waves = waves_of(recording, own_cycle)
+  tuned = first_stage(recording, tuned_waves, own_cycle)
+  :found(onset) = finding else return tuned
+
+  // What was found stands if that's the same beginning. Seen a little sooner, a fault that grows
+  // can pass for two.
+  beginning: Onset? = match tuned {
+    :found(own) => own
+    :unclear(:two_faults) => soonest(search(recording, tuned_waves, own_cycle, keen: true))
+    :unclear(_) => none
+  }
+
+  is_same = beginning is some(own)
+    and onset.earliest <= own.likeliest <= onset.latest
+    and not onset.follows(own, cycle)
+  if is_same { finding } else { tuned }
+}
+
+fn waves_of(recording: Recording, cycle: F64) -> List<Waveform> {
+  var waves = List<Waveform>()
+  for analog in recording.analogs {
+    if analog.unit is :volts | :amperes { waves.push(Waveform(analog, recording.times, cycle)) }
+  }
 
   // Beside the supply's AC, a DC channel is a trip coil's or a battery's. Alone, it may be RMS.
   if waves.any(wave => wave.is_ac()) { waves.retain(wave => wave.is_ac()) }
+  waves
+}
+
+// How far the supply is above the line frequency, as a share of that. There's none if it's too
+// small to hide a change or to be sure of, or so large that the line frequency must be wrong.
+fn drift(waves: [Waveform]) -> F64? {
+  drifts = waves.flat_map(wave => wave.drifts()).sorted_by(each => each)
+  middle = try drifts.get(drifts.size / 2)
+  spread = drifts[drifts.size * 3 / 4] - drifts[drifts.size / 4]
+  if max(0.0015, spread) < middle.abs() < 0.05 { middle } else { none }
+}
+
+fn first_stage(recording: Recording, waves: [Waveform], cycle: F64) -> Finding {
   finding = first_beginning(recording, waves, cycle)
+  :found(onset) = finding else return finding
 
-  // What was found is only a later stage, if something began too near the start to be placed.
-  if finding is :found(onset) and waves.any(wave => wave.changed_early(before: onset.earliest)) {
-    return :unclear(:blurred)
-  }
-
-  finding
+  // What was found is only a later stage, if something began too near the start to be placed, or
+  // was taken for noise.
+  is_later = waves.any(wave => wave.changed_early(before: onset.earliest))
+    or stages.has_earlier(waves, onset, cycle)
+  if is_later { :unclear(:blurred) } else { finding }
 }
 
 fn first_beginning(recording: Recording, waves: [Waveform], cycle: F64) -> Finding {
@@ -73,10 +113,12 @@ fn first_beginning(recording: Recording, waves: [Waveform], cycle: F64) -> Findi
   if soonest(onsets) is some(first) and first.latest < missed.latest { return finding }
   second_look = judge(recording, waves, retried, cycle)
 
-  // A beginning that was found stands, unless it now turns out to be the second of two.
+  // A beginning that was found stands, unless it now turns out to be the second of two, or its
+  // margin starts after a change that's clear.
   :found(onset) = finding else return second_look
   is_second = onset.follows(missed, cycle) and second_look is :unclear(:two_faults | :later_sag)
-  if is_second { second_look } else { finding }
+  is_late = missed.latest < onset.earliest and second_look is :found(_)
+  if is_second or is_late { second_look } else { finding }
 }
 
 // Finds each channel's first change. For a cycle after the rate changes, a harmonic is sampled at

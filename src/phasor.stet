@@ -11,6 +11,11 @@ pub fn Phasor.distance(self, other: Phasor) -> F64 {
   (@sine - other.sine).hypot(@cosine - other.cosine)
 }
 
+// The angle by which this is ahead of another wave, within half a cycle either way.
+pub fn Phasor.lead_over(self, other: Phasor) -> F64 {
+  (@cosine * other.sine - @sine * other.cosine).atan2(@sine * other.sine + @cosine * other.cosine)
+}
+
 // How far `next` is from being the next phase of a healthy supply, which is as large and a third of
 // a cycle later. That's given as a share of the larger wave.
 pub fn Phasor.imbalance(self, next: Phasor) -> F64 {

@@ -272,7 +272,57 @@ pub fn Waveform.changed_early(self, before: Int) -> Bool {
   }))
 }
 
-fn Waveform.settled_noise(self) -> F64 { max(@resolution, @settled_change()) }
+// A wave's size over its readings from one time until another, and how much the first of them
+// differs from a cycle before.
+pub data Stretch { from: Int, until: Int, size: F64, first_change: F64? }
+
+// Returns overlapping stretches of about a third of a cycle, up to a number of cycles after `at`.
+// Even at four samples a cycle, a sag of one cycle holds two that have no reading in common.
+pub fn Waveform.stretches(self, at: Int, until: F64) -> List<Stretch> {
+  is_ac = @is_ac()
+  var found = List<Stretch>()
+  for first in 0..@reading_after(at, until) {
+    from = @times[first] + @skew
+    is_due = not (found.last() is some(latest) and F64(from - latest.from) < @cycle / 16.0)
+    if @values[first] is none or not is_due { continue }
+    var fit = Fit(), readings = List<F64>(), last = first
+    for i in first..@reading_after(from, 1.0) {
+      if @cycles_between(first, i) > 0.33 and fit.phasor() is not none { break }
+      value = @values[i] else continue
+      fit.add(tau * @cycles_between(first, i), value)
+      readings.push(value.abs())
+      last = i
+    }
+
+    wave = fit.phasor() else continue
+    size = if is_ac { wave.peak() } else { readings.sum() / F64(readings.size) }
+    found.push(Stretch { from, until: @times[last] + @skew, size, first_change: @change(first) })
+  }
+
+  found
+}
+
+pub fn Waveform.first_phasor(self) -> Phasor? { @phasor_after(try @first_reading(), 0.0) }
+
+// How far the wave gains on the line frequency, as a share of it, in each cycle that keeps its
+// size. A long recording is tried in only about fifty places.
+pub fn Waveform.drifts(self) -> List<F64> {
+  step = max(0.5, @cycles_between(0, @times.size - 1) / 50.0)
+  var drifts = List<F64>(), last = 0
+  for i, time in @times {
+    if i > 0 and @cycles_between(last, i) < step { continue }
+    last = i
+    (some(first), some(next)) = (@phasor_after(time, 0.0), @phasor_after(time, 1.0)) else continue
+    keeps_size = (next.peak() - first.peak()).abs() < 0.05 * first.peak()
+    if keeps_size and first.peak() > clear_over_noise * @resolution {
+      drifts.push(next.lead_over(first) / tau)
+    }
+  }
+
+  drifts
+}
+
+pub fn Waveform.settled_noise(self) -> F64 { max(@resolution, @settled_change()) }
 
 // The change that a quarter of the whole recording stays under, which a disturbance hardly raises.
 fn Waveform.settled_change(self) -> F64 {
