@@ -1,5 +1,4 @@
 // Draws faults that begin or end at a known time, and checks that neither is taken for the other.
-import arrays
 import math { tau }
 import random
 import ./circuit { Circuit, Witness }
@@ -420,8 +419,8 @@ fn with_second_set(edit rng: random.Rng, relay: Relay, second: [Wave]) -> Record
   other = Relay { ..relay, currents: [], voltages, seed: rng.next() }
   [first_set, second_set] = [relay, other].map(each => {
     channels = if rng.chance(0.3) { three_phases + [neutral] } else { three_phases }
-    gains = List.filled_by(3, _ => between(edit rng, 0.98, 1.02))
-    rewired(each, channels.map(shares => arrays.map([0, 1, 2], p => shares[p] * gains[p])))
+    [a, b, c] = List.filled_by(3, _ => between(edit rng, 0.98, 1.02)) else panic("there are three")
+    rewired(each, channels.map(shares => [shares[0] * a, shares[1] * b, shares[2] * c]))
   }) else panic("there are two")
 
   var analogs = first_set.analogs + second_set.analogs
@@ -484,6 +483,7 @@ fn any_beginning_on_two_sets(edit rng: random.Rng) -> (Relay, Recording) {
   (relay, with_second_set(edit rng, relay, second))
 }
 
+// A long search can find phases of two sets that match by chance, which is a limit in README.md.
 test "a fault's end is an opening, whatever a second set of voltages does" (seed: u64) {
   var rng = random.new(seed)
   for _ in 0..draws { expect is_called_an_opening(any_end_on_two_sets(edit rng)) }
