@@ -1351,7 +1351,7 @@ test "the first to open isn't known if none opened" with scenarios {
   })
 }
 
-fn rename_channel(file: Str, from: Str, to: Str) {
+fn replace_in(file: Str, from: Str, to: Str) {
   write_file(file, (read_file(file) else "").replace(from, to))
 }
 
@@ -1359,13 +1359,13 @@ test "the first to open may be a channel that's named as a breaker" with scenari
   scenarios.run(main, autostart: false, () => {
     add_january("incomer", 20, last_to_open())
     add_january("pumps", 13, faulted(100.0, 70_000))
-    rename_channel("pumps.cfg", "52A", "IN3")
+    replace_in("pumps.cfg", "52A", "IN3")
     expect_first(
       "incomer.cfg pumps.cfg --closed pumps:IN3",
       "pumps:IN3, 70.500 ms after the fault began",
     )
     add_relay("a", "10:00:00.000000", 24, 60)
-    rename_channel("a.cfg", "52A", "IN2")
+    replace_in("a.cfg", "52A", "IN2")
     expect_first("a.cfg --open IN3", "a:IN3, 91.250 ms after the fault began")
   })
 }
@@ -1439,7 +1439,7 @@ test "the first to open is spelled as in the table, whatever its name holds" wit
       ("\u{202e}\t1", "\u{fffd}\u{fffd}1"),
       ("  é\u{a0}", "  é\u{a0}"),
     )
-    rename_channel("b.cfg", "52A", "52A {written}x")
+    replace_in("b.cfg", "52A", "52A {written}x")
     expect run_command("b.cfg -o o").stdout.contains("  1      b:52A {shown}x     41.250")
     expect_first("b.cfg", "b:52A {shown}x, 41.250 ms after the fault began")
   })
@@ -1609,5 +1609,216 @@ test "a sag that spreads isn't aligned on its second stage" with scenarios {
     by_hand = "--fault feeder=2026-12-04T03:20:20,1 --fault bus=2026-12-04T03:20:20,5"
     expect run_command("feeder.cfg bus.cfg -o all.csv {by_hand}").stdout
       .contains("  bus: by the fault's time, within 5.000 ms\n")
+  })
+}
+
+test "each unaligned recording is given its own reason" with scenarios {
+  scenarios.run(main, autostart: false, () => {
+    steady: List<Wave> = [three_phase.load(100.0, 1_000_000)]
+    add_january("fan", 29, Relay { ..faulted(100.0, 90_000), currents: steady })
+    add_january("hoist", 22, Relay { ..faulted(200.0, 80_000), samples: 87, opens: 12_000 })
+    add_january("feeder", 25, faulted(200.0, 80_000))
+    replace_in("feeder.cfg", "\n50\n", "\n\n")
+    add_january("incomer", 20, last_to_open())
+    expect run_command("fan.cfg hoist.cfg feeder.cfg incomer.cfg -o all.csv") == reported("""
+      Clocks:
+        Recording  Relay       Fault by its own clock      Correction (s)
+        fan        St fan      not clear                        unaligned
+        hoist      St hoist    not clear                        unaligned
+        feeder     St feeder   not clear                        unaligned
+        incomer    St incomer  2027-01-04T06:41:19.999912       reference
+
+      Unaligned, and left on their own clocks:
+        fan: no clear, lasting change follows two steady cycles of volts or amperes
+        hoist: it ends within a cycle of the disturbance
+        feeder: its description gives no line frequency
+
+      Breaker openings, in ms after the fault began:
+        Order  Breaker      Seen open  Earliest   Latest
+        1      incomer:52A    100.313    99.375  101.416
+
+      Breaker openings in fan (unaligned), with no known order against other recordings:
+        Order  Breaker  Seen open, by its own clock
+        1      fan:52A  2027-01-04T06:41:29.090600
+
+      Breaker openings in hoist (unaligned), with no known order against other recordings:
+        Order  Breaker    Seen open, by its own clock
+        1      hoist:52A  2027-01-04T06:41:22.012600
+
+      Breaker openings in feeder (unaligned), with no known order against other recordings:
+        Order  Breaker     Seen open, by its own clock
+        1      feeder:52A  2027-01-04T06:41:25.080600
+
+      """)
+  })
+}
+
+// Rewrites each row of a sample file, given its line and its fields.
+fn edit_rows(file: Str, change: fn(Int, edit List<Text>)) {
+  var rows = ""
+  for at, row in (read_file(file) else "").lines() {
+    var fields = row.split(',').map(field => "{field}")
+    change(at + 1, edit fields)
+    rows += fields.join(",") + "\n"
+  }
+
+  write_file(file, rows)
+}
+
+test "a reclose, a repeated name and a trip signal each have their place in the report"
+    with scenarios {
+  scenarios.run(main, autostart: false, () => {
+    add_january("feeder", 25, faulted(200.0, 80_000))
+    others = "2,52A,,,0\n3,TRIP,,,0\n4,CB OPEN CMD,,,0\n5,BKR2 OPEN,,,0"
+    replace_in("feeder.cfg", "4,3A,1D", "8,3A,5D")
+    replace_in("feeder.cfg", "\n50\n", "\n{others}\n50\n")
+    edit_rows("feeder.dat", (line, edit fields) => {
+      if 171 < line <= 191 { fields[5] = "1" }
+      for is_on in [line <= 191, line > 111, line > 121, false] {
+        fields.push(if is_on { "1" } else { "0" })
+      }
+    })
+
+    expect run_command("feeder.cfg -o all.csv --first") == reported("""
+      First to open: feeder:52A, 80.500 ms after the fault began
+
+      Clocks:
+        Recording  Relay      Fault by its own clock      Correction (s)
+        feeder     St feeder  2027-01-04T06:41:25.000100       reference
+
+      Breaker openings, in ms after the fault began:
+        Order  Breaker                 Seen open  Earliest   Latest
+        1      feeder:52A                 80.500    79.000   82.087
+        2-3    feeder:52A (opening 2)    120.500   119.000  122.087
+        2-3    feeder:52A #2             120.500   119.000  122.087
+        No known order: feeder:52A (opening 2) and feeder:52A #2
+
+      Stayed closed:
+        feeder:BKR2 OPEN
+
+      Changed, but not taken for a breaker (name one with --closed or --open):
+        feeder:TRIP
+        feeder:CB OPEN CMD
+
+      """)
+  })
+}
+
+test "--open names a breaker, in a relay that records secondary amperes" with scenarios {
+  scenarios.run(main, autostart: false, () => {
+    add_january("incomer", 20, last_to_open())
+
+    // A count is 0.4 primary amperes.
+    counts: List<Wave> = [three_phase.load(250.0, 70_000), surge(10_000.0, 0, 70_000)]
+    add_january("pumps", 13, Relay { ..faulted(100.0, 70_000), currents: counts })
+    replace_in("pumps.cfg", ",A,1,", ",A,0.005,")
+    replace_in("pumps.cfg", "600,5,P", "400,5,S")
+    replace_in("pumps.cfg", "52A", "IN3")
+    edit_rows("pumps.dat", (_, edit fields) => {
+      fields[5] = if fields[5] == "1" { "0" } else { "1" }
+    })
+
+    expect run_command("incomer.cfg pumps.cfg -o all.csv --open pumps:IN3") == reported("""
+      Clocks:
+        Recording  Relay       Fault by its own clock      Correction (s)
+        incomer    St incomer  2027-01-04T06:41:19.999912       reference
+        pumps      St pumps    2027-01-04T06:41:13.000100       +6.999812
+
+      Breaker openings, in ms after the fault began:
+        Order  Breaker      Seen open  Earliest   Latest
+        1      pumps:IN3       70.500    69.000   72.059
+        2      incomer:52A    100.313    99.375  101.416
+
+      """)
+  })
+}
+
+test "a fault that spreads at 49.8 Hz is aligned on its first stage" with scenarios {
+  scenarios.run(main, autostart: false, () => {
+    relay = Relay { frequency_error: -0.2, angle: 0.0, lead: 100_000, samples: 300 }
+    steady = Wave { peak: 200.0, lag: 0.5, until: 120_000 }
+    currents: List<Wave> = [
+      steady,
+      Wave { ..steady, peak: 800.0, from: 0, phases: [0] },
+      Wave { ..steady, peak: 1800.0, from: 60_000, phases: [1] },
+    ]
+    voltages: List<Wave> = [
+      Wave { peak: 9000.0 },
+      Wave { peak: -1800.0, from: 0, phases: [0] },
+      Wave { peak: -4500.0, from: 60_000, phases: [1] },
+    ]
+    add_record_in("2027-01-04T06:41", "feeder", 20, Relay { ..relay, currents, opens: 120_000 })
+    add_record_in("2027-01-04T06:41", "bus", 23, Relay { ..relay, voltages, opens: 150_000 })
+    expect run_command("feeder.cfg bus.cfg -o all.csv --first") == reported("""
+      First to open: feeder:52A, 120.500 ms after the fault began
+
+      Clocks:
+        Recording  Relay      Fault by its own clock      Correction (s)
+        feeder     St feeder  2027-01-04T06:41:19.999500       reference
+        bus        St bus     2027-01-04T06:41:23.000500       -3.001000
+
+      Breaker openings, in ms after the fault began:
+        Order  Breaker     Seen open  Earliest   Latest
+        1      feeder:52A    120.500   119.000  122.390
+        2      bus:52A       149.500   147.000  153.341
+
+      """)
+  })
+}
+
+test "a relay with two sets of voltages is aligned on a sag in just one" with scenarios {
+  scenarios.run(main, autostart: false, () => {
+    steady = Relay { angle: 2.6, samples: 200, voltages: [Wave { peak: 9000.0 }], opens: 110_000 }
+    voltages = steady.voltages + [Wave { peak: -4500.0, from: 0 }]
+    add_january("incomer", 20, last_to_open())
+    add_two_sets("buses", steady, Relay { ..steady, voltages })
+    replace_in("buses.cfg", "06:41:19", "06:41:15")
+    expect run_command("incomer.cfg buses.cfg -o all.csv --first") == reported("""
+      First to open: incomer:52A, 100.313 ms after the fault began
+
+      Clocks:
+        Recording  Relay       Fault by its own clock      Correction (s)
+        incomer    St incomer  2027-01-04T06:41:19.999912       reference
+        buses      St buses    2027-01-04T06:41:16.000100       +3.999812
+
+      Breaker openings, in ms after the fault began:
+        Order  Breaker      Seen open  Earliest   Latest
+        1      incomer:52A    100.313    99.375  101.416
+        2      buses:52A      110.500   109.000  112.244
+
+      """)
+  })
+}
+
+test "a binary record is refused, and nothing is written" with scenarios {
+  scenarios.run(main, autostart: false, () => {
+    add_january("feeder", 25, faulted(200.0, 80_000))
+    replace_in("feeder.cfg", "ASCII", "BINARY")
+    before = read_file("feeder.dat")
+    expect run_command("feeder.cfg -o all.csv") == refused(
+      "feeder.cfg: line 12: the samples aren't comma-separated: export the record as ASCII COMTRADE"
+    )
+    expect read_file("all.csv") is none and read_file("feeder.dat") == before
+  })
+}
+
+test "a sample file that has lost its last row is refused, and nothing is written" with scenarios {
+  scenarios.run(main, autostart: false, () => {
+    add_january("feeder", 25, faulted(200.0, 80_000))
+    replace_in("feeder.dat", "200,199000,0,0,0,0\n", "")
+    before = read_file("feeder.dat")
+    expect run_command("feeder.cfg -o all.csv")
+      == refused("feeder.dat: line 199: the description promises 200 samples, but there are 199")
+    expect read_file("all.csv") is none and read_file("feeder.dat") == before
+  })
+}
+
+test "a recording's own sample file is refused as the output" with scenarios {
+  scenarios.run(main, autostart: false, () => {
+    add_january("feeder", 25, faulted(200.0, 80_000))
+    before = read_file("feeder.dat")
+    expect run_command("feeder.cfg -o feeder.dat")
+      == refused("won't write to feeder.dat, which may be a relay's own file")
+    expect read_file("feeder.dat") == before
   })
 }
