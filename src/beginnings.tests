@@ -4,7 +4,8 @@ import random
 import ./breakers
 import ./circuit { Circuit, Witness }
 import ./contacts { Choices }
-import ./disturbance { Doubt, Finding }
+import ./disturbance
+import ./finding { Doubt, Finding }
 import ./three_phase { Relay, Wave, load, sag, supply, surge }
 import ./timeline { Source }
 

@@ -1,8 +1,7 @@
 import ./clock { Instant }
-import ./disturbance { Finding }
+import ./finding { Finding, Onset }
 import ./recording { Recording, Status }
 import ./timeline { Source }
-import ./waveform { Onset }
 
 fn source(name: Str, times: [Instant], values: [F64?], states: [Bool], fault: Int?) -> Source {
   finding: Finding = if fault is some(at) {

@@ -1,23 +1,12 @@
 // Decides whether a recording shows a fault begin, clearly enough to set a clock by. A wrong answer
 // would shift every event in the recording, so any doubt leaves it unaligned.
 import ./description { Unit }
+import ./finding { Finding, Onset }
 import ./phasor { Phasor }
 import ./recording { Recording }
 import ./stages
 import ./voltage_sets
-import ./waveform { Onset, Pair, Waveform }
-
-pub table Doubt | reason: Str {
-  no_frequency  | "its description gives no line frequency"
-  no_change     | "no clear, lasting change follows two steady cycles of volts or amperes"
-  blurred       | "its samples don't show when the disturbance began"
-  cut_short     | "it ends within a cycle of the disturbance"
-  not_a_fault   | "its first change looks like a breaker opening, not a fault beginning"
-  two_faults    | "a much larger disturbance follows the first, and either could be the fault"
-  later_sag     | "a voltage sag follows the first disturbance, and either could be the fault"
-}
-
-pub type Finding = found(Onset) | unclear(Doubt)
+import ./waveform { Pair, Waveform }
 
 pub fn find(recording: Recording) -> Finding {
   finding = find_in_readings(recording)

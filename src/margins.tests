@@ -3,7 +3,8 @@
 import math { tau }
 import random
 import ./circuit { Circuit, Fault, Witness }
-import ./disturbance { Finding }
+import ./disturbance
+import ./finding { Finding }
 
 const witnesses = 4  // for each fault
 

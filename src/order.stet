@@ -1,6 +1,6 @@
 // Finds when breakers opened, and decides which openings are known to have come before which.
 import ./clock { Leeway, Tie }
-import ./waveform { Onset }
+import ./finding { Onset }
 
 // The breaker was closed at the sample at `last_closed`, and open at the next, at `first_open`.
 // These and the onset are on the clock of the recording with that number, which has no onset if

@@ -1,6 +1,7 @@
 // Looks for a first stage that the search for an onset took for noise. This goes by each wave's
 // size alone, which hardly depends on the supply's frequency or on where the samples fall.
-import ./waveform { Onset, Stretch, Waveform }
+import ./finding { Onset }
+import ./waveform { Stretch, Waveform }
 
 // Whether a voltage had fallen by a tenth before `onset`, or a current had doubled.
 pub fn has_earlier(waves: [Waveform], onset: Onset, cycle: F64) -> Bool {

@@ -1,8 +1,7 @@
 // Puts several recordings on one clock: that of the first one that's aligned.
 import ./clock { Instant, Leeway, Tie }
-import ./disturbance { Finding }
+import ./finding { Finding, Onset }
 import ./recording { Recording }
-import ./waveform { Onset }
 
 // What the user said of a recording, which overrules what was found in it.
 pub type Placement = as_found | by_fault(at: Instant, within: Leeway) | by_clock(Tie) | unaligned

@@ -1,3 +1,4 @@
+import ./disturbance
 import ./synthetic { Plan, Step }
 
 fn source(plan: Plan) -> Source {

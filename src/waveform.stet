@@ -1,8 +1,9 @@
 // Compares one channel with itself a cycle earlier. A steady load repeats every cycle, whatever its
 // harmonics, so what's left of the difference is the disturbance.
 import math { tau }
-import ./clock { Instant, Leeway }
+import ./clock { Instant }
 import ./description { Unit }
+import ./finding { Onset }
 import ./phasor { Fit, Phasor }
 import ./recording { Analog }
 
@@ -11,25 +12,6 @@ const clear_share = 0.1
 const clear_over_noise = 10.0
 
 pub const idle_counts = 7.0  // This many or fewer are taken for noise.
-
-// A disturbance began no sooner than `earliest` and no later than `latest`.
-pub data Onset { earliest: Int, likeliest: Int, latest: Int } where earliest <= likeliest <= latest
-
-pub fn Onset.width(self) -> Int { @latest - @earliest }
-
-pub fn Onset.widened(self, by: Leeway) -> Onset {
-  Onset { earliest: @earliest - by, likeliest: @likeliest, latest: @latest + by }
-}
-
-pub fn Onset.overlaps(self, other: Onset) -> Bool {
-  @earliest <= other.latest and other.earliest <= @latest
-}
-
-// Whether this may have begun half a cycle or more after `first`. At a slow rate the margin alone
-// is that wide, so the channel must also have stayed quiet for a quarter of a cycle.
-pub fn Onset.follows(self, first: Onset, cycle: F64) -> Bool {
-  F64(@likeliest - first.earliest) >= 0.5 * cycle and F64(@likeliest - first.latest) > 0.25 * cycle
-}
 
 // A reading or a wave's size, and what it was in an earlier cycle.
 pub data Pair { now: F64, before: F64 }
