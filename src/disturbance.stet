@@ -1,7 +1,9 @@
 // Decides whether a recording shows a fault begin, clearly enough to set a clock by. A wrong answer
 // would shift every event in the recording, so any doubt leaves it unaligned.
 import ./description { Unit }
+import ./direct
 import ./finding { Finding, Onset }
+import ./frequency
 import ./phasor { Phasor }
 import ./recording { Recording }
 import ./stages
@@ -41,7 +43,7 @@ pub fn find_in_readings(recording: Recording) -> Finding {
 
   // A supply that's off its frequency differs from one cycle to the next, which hides a small
   // change. So look again by its own cycle.
-  own_cycle = cycle / (1.0 + (drift(waves) else return finding))
+  own_cycle = frequency.own_cycle(waves, cycle) else return finding
   tuned_waves = waves_of(recording, own_cycle)
   tuned = first_stage(recording, tuned_waves, own_cycle)
   :found(onset) = finding else return tuned
@@ -67,17 +69,8 @@ fn waves_of(recording: Recording, cycle: F64) -> List<Waveform> {
   }
 
   // Beside the supply's AC, a DC channel is a trip coil's or a battery's. Alone, it may be RMS.
-  if waves.any(wave => wave.is_ac()) { waves.retain(wave => wave.is_ac()) }
+  if waves.any(wave => direct.is_ac(wave)) { waves.retain(wave => direct.is_ac(wave)) }
   waves
-}
-
-// How far the supply is above the line frequency, as a share of that. There's none if it's too
-// small to hide a change or to be sure of, or so large that the line frequency must be wrong.
-fn drift(waves: [Waveform]) -> F64? {
-  drifts = waves.flat_map(wave => wave.drifts()).sorted_by(each => each)
-  middle = try drifts.get(drifts.size / 2)
-  spread = drifts[drifts.size * 3 / 4] - drifts[drifts.size / 4]
-  if max(0.0015, spread) < middle.abs() < 0.05 { middle } else { none }
 }
 
 fn first_stage(recording: Recording, waves: [Waveform], cycle: F64) -> Finding {

@@ -3,28 +3,35 @@
 import math { tau }
 import ./clock { Instant }
 import ./description { Unit }
+import ./direct
 import ./finding { Onset }
 import ./phasor { Fit, Phasor }
 import ./recording { Analog }
 
 // A change is clear if it's this share of the steady peak, and also this many times the noise.
 const clear_share = 0.1
-const clear_over_noise = 10.0
+pub const clear_over_noise = 10.0
 
 pub const idle_counts = 7.0  // This many or fewer are taken for noise.
+
+// Noise alone stays within this many times its settled difference, or about nine standard
+// deviations.
+pub const noise_peak_over_settled = 20.0
 
 // A reading or a wave's size, and what it was in an earlier cycle.
 pub data Pair { now: F64, before: F64 }
 
+pub fn Pair.difference(self) -> F64 { (@now - @before).abs() }
+
 pub type Waveform {
   pub readonly unit: Unit,
-  times: [Instant],
-  values: [F64?],
+  pub readonly times: [Instant],  // without the skew
+  pub readonly values: [F64?],
   cycle: F64,  // in microseconds
   skew: Int,
   pub readonly resolution: F64,
   steady_peak: F64,
-  pairs: List<Pair?>,
+  pub readonly pairs: List<Pair?>,
 }
 
 pub fn Waveform.new(analog: Analog, times: [Instant], cycle: F64) -> Waveform {
@@ -75,7 +82,7 @@ fn pair_at(values: [F64?], times: [Instant], i: Int, earlier: Int, cycle: F64) -
 
 fn Waveform.change(self, i: Int) -> F64? {
   pair = try (try @pairs.get(i))
-  (pair.now - pair.before).abs()
+  pair.difference()
 }
 
 // The median change around sample `i`, which a stray reading can't raise.
@@ -86,7 +93,7 @@ fn Waveform.typical_change(self, i: Int) -> F64? {
   around[2]
 }
 
-fn Waveform.cycles_between(self, from: Int, to: Int) -> F64 {
+pub fn Waveform.cycles_between(self, from: Int, to: Int) -> F64 {
   F64(@times[to] - @times[from]) / @cycle
 }
 
@@ -154,10 +161,10 @@ fn Waveform.is_only_noise(self, i: Int) -> Bool {
 
   peak = @peak_after(start, 0.0, F64.infinity())
   peak < 10.0 * @peak_after(@times[i] + @skew, -F64.infinity(), 0.0)
-    and peak < 20.0 * @settled_noise()
+    and peak < noise_peak_over_settled * @settled_noise()
 }
 
-fn Waveform.first_reading(self) -> Int? {
+pub fn Waveform.first_reading(self) -> Int? {
   @times[try @values.find_where(value => value is not none)] + @skew
 }
 
@@ -261,7 +268,7 @@ pub data Stretch { from: Int, until: Int, size: F64, first_change: F64? }
 // Returns overlapping stretches of about a third of a cycle, up to a number of cycles after `at`.
 // Even at four samples a cycle, a sag of one cycle holds two that have no reading in common.
 pub fn Waveform.stretches(self, at: Int, until: F64) -> List<Stretch> {
-  is_ac = @is_ac()
+  is_ac = direct.is_ac(self)
   var found = List<Stretch>()
   for first in 0..@reading_after(at, until) {
     from = @times[first] + @skew
@@ -286,84 +293,13 @@ pub fn Waveform.stretches(self, at: Int, until: F64) -> List<Stretch> {
 
 pub fn Waveform.first_phasor(self) -> Phasor? { @phasor_after(try @first_reading(), 0.0) }
 
-// How far the wave gains on the line frequency, as a share of it, in each cycle that keeps its
-// size. A long recording is tried in only about fifty places.
-pub fn Waveform.drifts(self) -> List<F64> {
-  step = max(0.5, @cycles_between(0, @times.size - 1) / 50.0)
-  var drifts = List<F64>(), last = 0
-  for i, time in @times {
-    if i > 0 and @cycles_between(last, i) < step { continue }
-    last = i
-    (some(first), some(next)) = (@phasor_after(time, 0.0), @phasor_after(time, 1.0)) else continue
-    keeps_size = (next.peak() - first.peak()).abs() < 0.05 * first.peak()
-    if keeps_size and first.peak() > clear_over_noise * @resolution {
-      drifts.push(next.lead_over(first) / tau)
-    }
-  }
+pub fn Waveform.settled_noise(self) -> F64 { max(@resolution, @settled_difference()) }
 
-  drifts
-}
-
-pub fn Waveform.settled_noise(self) -> F64 { max(@resolution, @settled_change()) }
-
-// The change that a quarter of the whole recording stays under, which a disturbance hardly raises.
-fn Waveform.settled_change(self) -> F64 {
-  var changes = @pairs.filter_map(pair => pair.map(each => (each.now - each.before).abs()))
+// The difference that a quarter of the recording stays under, which a disturbance hardly raises.
+pub fn Waveform.settled_difference(self) -> F64 {
+  var changes = @pairs.filter_map(pair => pair.map(each => each.difference()))
   changes.sort_by(change => change)
   changes.get(changes.size / 4) else 0.0
-}
-
-// Whether the readings go to both sides of zero, by more than noise. If they don't, the channel is
-// DC, as a trip coil's, a battery's or an idle one is.
-pub fn Waveform.is_ac(self) -> Bool { [1.0, -1.0].all(side => @swings_to(side)) }
-
-// `side` is 1 for above zero, or -1 for below. Noise is measured, and not taken as a share of the
-// peak, since a load may be tiny beside a fault that's offset to the other side.
-fn Waveform.swings_to(self, side: F64) -> Bool {
-  furthest = @furthest_on(side)
-  furthest > idle_counts * @resolution
-    and not @holds_level_on(-side)
-    and (@repeats_on(side) or furthest > @noise_reach())
-}
-
-// How far noise alone may go from zero. A disturbance that fills the recording raises its settled
-// change, but not the readings of the first two cycles.
-fn Waveform.noise_reach(self) -> F64 {
-  start = @first_reading() else return 0.0
-  min(20.0 * @settled_change(), clear_over_noise * @peak_after(start, 0.0, 2.0))
-}
-
-fn Waveform.furthest_on(self, side: F64) -> F64 {
-  @values.filter_map(value => side * try value).max() else 0.0
-}
-
-// Whether the channel stays above half its peak for a whole cycle, which no wave does, and hardly
-// crosses zero. Beside such a level, a little hum and one stray reading are noise too.
-fn Waveform.holds_level_on(self, side: F64) -> Bool {
-  peak = @furthest_on(side)
-  var crossings = 0, since: Int? = none, has_held = false
-  for i, value in @values {
-    reading = side * (value else continue)
-    if reading < -0.05 * peak {
-      crossings += 1
-    } else if reading > 0.5 * peak {
-      start = since else i
-      since = start
-      has_held = has_held or @cycles_between(start, i) >= 1.0
-    } else {
-      since = none
-    }
-  }
-
-  has_held and crossings <= 1
-}
-
-// Whether the bulk of the readings on one side are much as they were a cycle before, which noise
-// isn't.
-fn Waveform.repeats_on(self, side: F64) -> Bool {
-  pairs = @pairs.filter_map(pair => pair).filter(pair => side * pair.now > 0.0)
-  repeated = pairs.filter(pair => (pair.now - pair.before).abs() < 0.5 * pair.now.abs())
-  repeated.sum(pair => pair.now.abs()) > 0.5 * pairs.sum(pair => pair.now.abs())
 }
 
 // Returns the pairs from one number of cycles after `at` until another.
