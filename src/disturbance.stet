@@ -79,9 +79,7 @@ fn first_stage(recording: Recording, waves: [Waveform], cycle: F64) -> Finding {
 
   // What was found is only a later stage, if something began too near the start to be placed, or
   // was taken for noise.
-  is_later = waves.any(wave => wave.changed_early(before: onset.earliest))
-    or stages.has_earlier(waves, onset, cycle)
-  if is_later { :unclear(:blurred) } else { finding }
+  if stages.has_earlier(waves, onset) { :unclear(:blurred) } else { finding }
 }
 
 fn first_beginning(recording: Recording, waves: [Waveform], cycle: F64) -> Finding {

@@ -3,7 +3,6 @@
 import math { tau }
 import ./clock { Instant }
 import ./description { Unit }
-import ./direct
 import ./finding { Onset }
 import ./phasor { Fit, Phasor }
 import ./recording { Analog }
@@ -27,7 +26,7 @@ pub type Waveform {
   pub readonly unit: Unit,
   pub readonly times: [Instant],  // without the skew
   pub readonly values: [F64?],
-  cycle: F64,  // in microseconds
+  pub readonly cycle: F64,  // in microseconds
   skew: Int,
   pub readonly resolution: F64,
   steady_peak: F64,
@@ -80,7 +79,8 @@ fn pair_at(values: [F64?], times: [Instant], i: Int, earlier: Int, cycle: F64) -
   Pair { now: try values[i], before: before / gap.sin() }
 }
 
-fn Waveform.change(self, i: Int) -> F64? {
+// How far sample `i` is from what the channel read a cycle before.
+pub fn Waveform.difference(self, i: Int) -> F64? {
   pair = try (try @pairs.get(i))
   pair.difference()
 }
@@ -88,7 +88,7 @@ fn Waveform.change(self, i: Int) -> F64? {
 // The median change around sample `i`, which a stray reading can't raise.
 fn Waveform.typical_change(self, i: Int) -> F64? {
   var around = [0.0; 5]
-  for k in 0..5 { around[k] = @change(i + k - 2) else try @change(i) }
+  for k in 0..5 { around[k] = @difference(i + k - 2) else try @difference(i) }
   around.sort_by(change => change)
   around[2]
 }
@@ -123,7 +123,7 @@ pub fn Waveform.onset(
       time = @times[measured] + @skew
       if earlier is some(known) and time >= known.earliest {
         if F64(time - known.latest) < 0.5 * @cycle
-            and @change(measured) is some(change)
+            and @difference(measured) is some(change)
             and change <= slight {
           nudge = max(nudge, change)
         }
@@ -137,7 +137,7 @@ pub fn Waveform.onset(
     clear = max(slight, max(clear_over_noise * noise, 3.0 * nudge))
     quiet = max(clear / 8.0, max(3.0 * noise, 2.0 * nudge))
     if @cycles_between(first, measured) >= 0.5
-        and @change(i) is some(change)
+        and @difference(i) is some(change)
         and change > clear
         and not (passed is some(start) and F64(@times[i] + @skew - start.latest) < 0.25 * @cycle)
         and not @is_stray(i, quiet, by_time)
@@ -169,7 +169,7 @@ pub fn Waveform.first_reading(self) -> Int? {
 }
 
 fn Waveform.is_quiet(self, i: Int, level: F64) -> Bool {
-  @change(i) is some(change) and change <= level
+  @difference(i) is some(change) and change <= level
 }
 
 // Whether the channel is quiet again straight after sample `i`. At a slow rate the next sample may
@@ -206,7 +206,7 @@ fn Waveform.is_echo(self, i: Int, quiet: F64, clear: F64) -> Bool {
 fn Waveform.lasts(self, from: Int, level: F64, by_time: Bool) -> Bool {
   var above = 0, cycles_above = 0.0, i = from
   while i < @times.size and @cycles_between(from, i) < 1.0 {
-    if @change(i) is some(change) and change > level {
+    if @difference(i) is some(change) and change > level {
       above += 1
       cycles_above += @cycles_between(i - 1, i)
     }
@@ -244,54 +244,6 @@ fn Waveform.trace_back(self, clear: Int, quiet: F64, growth: F64) -> Onset? {
     latest: @times[clear] + @skew,
   }
 }
-
-// The search for an onset takes a change in the first two cycles for noise. This says whether the
-// wave doubled in that time, or a voltage fell by a fifth, and did so `before` a given time. It
-// takes two half cycles running, since a stray reading can do that to one.
-pub fn Waveform.changed_early(self, before: Int) -> Bool {
-  start = @first_reading() else return false
-
-  // A margin may reach back further, but no onset is found without a quiet cycle and a quarter.
-  last_half = max(F64(before - start) / @cycle, 1.25) - 0.5
-  first = @phasor_after(start, 0.0)?.peak() else return false
-  [0.5, 1.0, 1.5, 2.0].any(from => [from, from + 0.5].all(half => {
-    size = @phasor_after(start, min(half, last_half))?.peak() else return false
-    (size > 2.0 * first or (@unit is :volts and size < 0.8 * first))
-      and (size - first).abs() > clear_over_noise * @settled_noise()
-  }))
-}
-
-// A wave's size over its readings from one time until another, and how much the first of them
-// differs from a cycle before.
-pub data Stretch { from: Int, until: Int, size: F64, first_change: F64? }
-
-// Returns overlapping stretches of about a third of a cycle, up to a number of cycles after `at`.
-// Even at four samples a cycle, a sag of one cycle holds two that have no reading in common.
-pub fn Waveform.stretches(self, at: Int, until: F64) -> List<Stretch> {
-  is_ac = direct.is_ac(self)
-  var found = List<Stretch>()
-  for first in 0..@reading_after(at, until) {
-    from = @times[first] + @skew
-    is_due = not (found.last() is some(latest) and F64(from - latest.from) < @cycle / 16.0)
-    if @values[first] is none or not is_due { continue }
-    var fit = Fit(), readings = List<F64>(), last = first
-    for i in first..@reading_after(from, 1.0) {
-      if @cycles_between(first, i) > 0.33 and fit.phasor() is not none { break }
-      value = @values[i] else continue
-      fit.add(tau * @cycles_between(first, i), value)
-      readings.push(value.abs())
-      last = i
-    }
-
-    wave = fit.phasor() else continue
-    size = if is_ac { wave.peak() } else { readings.sum() / F64(readings.size) }
-    found.push(Stretch { from, until: @times[last] + @skew, size, first_change: @change(first) })
-  }
-
-  found
-}
-
-pub fn Waveform.first_phasor(self) -> Phasor? { @phasor_after(try @first_reading(), 0.0) }
 
 pub fn Waveform.settled_noise(self) -> F64 { max(@resolution, @settled_difference()) }
 
@@ -336,6 +288,10 @@ pub fn Waveform.past_next_reading(self, at: Int, cycles: F64) -> F64 {
   min(F64(next + @skew + 1 - at) / @cycle, cycles + 1.0 / 3.0)
 }
 
-fn Waveform.reading_after(self, at: Int, cycles: F64) -> Int {
+// When sample `i` was read, which is later than the sample's time by the channel's skew.
+pub fn Waveform.time_of(self, i: Int) -> Int { @times[i] + @skew }
+
+// Returns the first sample that was read at least a number of cycles after `at`.
+pub fn Waveform.reading_after(self, at: Int, cycles: F64) -> Int {
   @times.partition_point(time => F64(time + @skew - at) < cycles * @cycle)
 }
