@@ -3,6 +3,7 @@
 import ./description { Unit }
 import ./direct
 import ./finding { Finding, Onset }
+import ./first_change { Look }
 import ./frequency
 import ./phasor { Phasor }
 import ./recording { Recording }
@@ -52,7 +53,7 @@ pub fn find_in_readings(recording: Recording) -> Finding {
   // can pass for two.
   beginning: Onset? = match tuned {
     :found(own) => own
-    :unclear(:two_faults) => soonest(search(recording, tuned_waves, own_cycle, keen: true))
+    :unclear(:two_faults) => soonest(search(recording, tuned_waves, own_cycle, Look.keen))
     :unclear(_) => none
   }
 
@@ -83,12 +84,12 @@ fn first_stage(recording: Recording, waves: [Waveform], cycle: F64) -> Finding {
 }
 
 fn first_beginning(recording: Recording, waves: [Waveform], cycle: F64) -> Finding {
-  onsets = search(recording, waves, cycle, keen: false)
+  onsets = search(recording, waves, cycle, Look.plain)
   finding = judge(recording, waves, onsets, cycle)
   if finding is not (:found(_) | :unclear(:no_change | :not_a_fault)) { return finding }
 
   // A keener search may find a beginning that was missed. It never moves one that wasn't.
-  retried = search(recording, waves, cycle, keen: true)
+  retried = search(recording, waves, cycle, Look.keen)
   missed = soonest(retried) else return finding
   if soonest(onsets) is some(first) and first.latest < missed.latest { return finding }
   second_look = judge(recording, waves, retried, cycle)
@@ -103,10 +104,14 @@ fn first_beginning(recording: Recording, waves: [Waveform], cycle: F64) -> Findi
 
 // Finds each channel's first change. For a cycle after the rate changes, a harmonic is sampled at
 // new angles and can pass for one, so that counts only if some wave really changed.
-fn search(recording: Recording, waves: [Waveform], cycle: F64, keen: Bool) -> List<Onset?> {
+fn search(recording: Recording, waves: [Waveform], cycle: F64, look: Look) -> List<Onset?> {
   var passed: Onset? = none
   loop {
-    onsets = waves.map(wave => wave.onset(keen: keen, passed: passed))
+    onsets = waves.map(wave => {
+      from = if passed is some(start) { wave.reading_after(start.latest, 0.25) } else { 0 }
+      first_change.find(wave, look, from)
+    })
+
     first = soonest(onsets) else return onsets
     if not (follows_new_rate(recording, first.latest, cycle) and is_steady(waves, first.latest)) {
       return onsets
@@ -400,7 +405,12 @@ fn has_larger_sequel(waves: [Waveform], onsets: [Onset?], first: Onset, cycle: F
 
 // A fault on another feeder draws no current here, and shows only as a sag.
 fn has_later_sag(waves: [Waveform], first: Onset, cycle: F64) -> Bool {
-  onsets = waves.map(wave => if wave.unit is :volts { wave.onset(earlier: first) } else { none })
+  onsets = waves.map(wave => if wave.unit is :volts {
+    first_change.find_sequel(wave, first)
+  } else {
+    none
+  })
+
   second = soonest(onsets) else return false
   at = second.latest
   if F64(at - first.latest) < 0.5 * cycle and not second.follows(first, cycle) { return false }

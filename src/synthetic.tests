@@ -77,3 +77,19 @@ pub fn Plan.recording(self) -> Recording {
     statuses: [],
   }
 }
+
+// Covers four samples a cycle, rates that don't divide a cycle, and a change of rate near the
+// fault.
+pub fn any_plan(edit rng: random.Rng) -> Plan {
+  line_hertz = [50.0, 60.0][rng.below(2)]
+  rates = [4.0 * line_hertz, 8.0 * line_hertz, 600.0, 1000.0, 1920.0, 4800.0]
+  first = rates[rng.below(6)]
+  Plan {
+    rates: [(first, rng.between(50_000, 110_000)), (max(first, rates[rng.below(6)]), 160_000)],
+    line_hertz,
+    frequency_error: 0.2 * rng.float() - 0.1,
+    angle: tau * rng.float(),
+    noise: 0.004 * rng.float(),
+    seed: rng.next(),
+  }
+}
