@@ -1,11 +1,11 @@
 // Decides whether a recording shows a fault begin, clearly enough to set a clock by. A wrong answer
 // would shift every event in the recording, so any doubt leaves it unaligned.
+import ./change { Change, Half, all_changes, change_in, sizes, sizes_of_readings }
 import ./description { Unit }
 import ./direct
 import ./finding { Finding, Onset }
 import ./first_change { Look }
 import ./frequency
-import ./phasor { Phasor }
 import ./recording { Recording }
 import ./stages
 import ./voltage_sets
@@ -138,7 +138,7 @@ fn follows_new_rate(recording: Recording, at: Int, cycle: F64) -> Bool {
 fn is_steady(waves: [Waveform], at: Int) -> Bool {
   all_changes(waves, :amperes, at, :first).all(each => each.is_slight())
     and are_steady(all_changes(waves, :volts, at, :first))
-    and grouped(waves, at).sets.all(set => {
+    and voltage_sets.group(waves, at).sets.all(set => {
       set.size < 3 or are_steady(set.filter_map(i => change_in(waves[i], at, :first)))
     })
 }
@@ -168,22 +168,11 @@ fn soonest(onsets: [Onset?]) -> Onset? {
   onsets.filter_map(each => each).min_by(each => (each.latest, each.width()))
 }
 
-// A channel's wave after a disturbance, and before it. These are fitted to the readings, because
-// the mean square of a few readings depends on where in the cycle they fall.
-data Change { now: Phasor, before: Phasor }
-
-// A half cycle, and the one that it's compared with, in cycles after a disturbance became clear.
-// The half cycle just before that isn't used, since the disturbance may have begun in it.
-table Half | now: F64 | before: F64 {
-  first    | 0.0      | -1.0
-  second   | 0.5      | -1.5
-}
-
 // A relay that triggers late records only the end of a fault, and one downstream may notice only
 // that its supply was cut. Neither is the moment that the other relays saw.
 fn is_fault(waves: [Waveform], onsets: [Onset?], at: Int, cycle: F64) -> Bool {
   has_changed = onsets.map(onset => onset is some(own) and F64(own.latest - at) <= cycle)
-  grouping = grouped(waves, at)
+  grouping = voltage_sets.group(waves, at)
   sets = grouping.sets.map(channels => judged(channels, waves, has_changed, at))
   loose = grouping.loose.map(i => judged([i], waves, has_changed, at))
 
@@ -197,7 +186,7 @@ fn is_fault(waves: [Waveform], onsets: [Onset?], at: Int, cycle: F64) -> Bool {
   sagging = sizes_of(sets, :sags)
   if sets.any(set => set.recovers and set.is_sizeable_beside(sagging)) { return false }
   if rest.recovers and sagging.is_empty() { return false }
-  if rises(sizes(all_changes(waves, :amperes, at, :first))) { return true }
+  if sizes(all_changes(waves, :amperes, at, :first)).rise() { return true }
 
   // Beside a set that's cut, one or two small voltages may be only neutrals.
   cut = sizes_of(sets + loose, :cut)
@@ -215,33 +204,6 @@ fn is_fault(waves: [Waveform], onsets: [Onset?], at: Int, cycle: F64) -> Bool {
   }
 }
 
-// Positions among the waves: of each bus's voltages or each side's of a transformer, and of any
-// that are in no set and aren't neutrals. `loose_match` if one of those balances another voltage.
-data Grouping { sets: List<List<Int>>, loose: List<Int> = [], loose_match: Bool = false }
-
-fn grouped(waves: [Waveform], at: Int) -> Grouping {
-  var all = List<Int>(), live = List<Int>(), changes = List<Change>()
-  for i, wave in waves {
-    if wave.unit is not :volts { continue }
-    all.push(i)
-    changes.push(change_in(wave, at, :second) else continue)
-    live.push(i)
-  }
-
-  (now, before) = (changes.map(each => each.now), changes.map(each => each.before))
-  sets = voltage_sets.find(before, now)
-  if live.size <= 3 or sets.is_empty() { return Grouping { sets: [all] } }
-  var grouping = Grouping { sets: sets.map(set => set.map(i => live[i])) }
-  for i, change in changes {
-    if sets.any(set => set.has(i)) { continue }
-    matches = change.before.is_phase(before) or change.now.is_phase(now)
-    if matches or not change.is_neutral(changes) { grouping.loose.push(live[i]) }
-    if matches { grouping.loose_match = true }
-  }
-
-  grouping
-}
-
 // What some voltages show when they're taken as one supply's. `before` is their size together.
 data VoltageSet { channels: List<Int>, before: F64, recovers: Bool, course: Course }
 
@@ -250,7 +212,7 @@ type Course = sags | cut | neither
 fn judged(channels: [Int], waves: [Waveform], has_changed: [Bool], at: Int) -> VoltageSet {
   own = channels.map(i => waves[i])
   changed = channels.filter(i => has_changed[i]).map(i => waves[i])
-  currents_stop = stops(sizes(all_changes(waves, :amperes, at, :second)))
+  currents_stop = sizes(all_changes(waves, :amperes, at, :second)).stop()
   VoltageSet {
     channels,
     before: voltage_after(own, at, -1.0) else 0.0,
@@ -275,14 +237,14 @@ fn still_live(sets: [VoltageSet]) -> List<Int> {
 fn course_of(waves: [Waveform], changed: [Waveform], currents_stop: Bool, at: Int) -> Course {
   // By the second half cycle, all of a breaker's poles have opened.
   voltages = all_changes(waves, :volts, at, :second)
-  if currents_stop or stops(sizes(voltages)) {
+  if currents_stop or sizes(voltages).stop() {
     return if is_close_fault(waves, at) { :sags } else { :cut }
   }
 
   if runs_down(waves, at) { return :cut }
 
   // At a slow rate, only the load's current may show clearly when a sag began.
-  if size_now(sizes(voltages)) < 0.9 * size_before(sizes(voltages)) { return :sags }
+  if sizes(voltages).now < 0.9 * sizes(voltages).before { return :sags }
   if loses_balance(voltages) { return :sags }
   one_falls = Half.all.any(half => {
     all = all_changes(waves, :volts, at, half)
@@ -296,7 +258,7 @@ fn course_of(waves: [Waveform], changed: [Waveform], currents_stop: Bool, at: In
 // cut leaves none, or one that runs down.
 fn is_close_fault(waves: [Waveform], at: Int) -> Bool {
   voltages = sizes(all_changes(waves, :volts, at, :second))
-  (left, before) = (size_now(voltages), size_before(voltages))
+  (left, before) = (voltages.now, voltages.before)
   0.01 * before < left < 0.15 * before
     and voltage_after(waves, at, 1.0) is some(next)
     and next > 0.9 * left
@@ -334,16 +296,10 @@ fn voltage_recovers(voltages: [Change]) -> Bool {
 
   // A voltage that rises from nothing may be a neutral's, unless it then balances another.
   phases = voltages.filter(each => not each.is_neutral(voltages))
-  was_live = size_before(sizes(phases)) > 0.1 * size_now(sizes(phases))
+  was_live = sizes(phases).before > 0.1 * sizes(phases).now
   (was_live or phases.any(a => phases.any(b => a.now.balances(b.now))))
-    and rises(sizes(phases))
+    and sizes(phases).rise()
     and not phases.any(each => each.falls())
-}
-
-// A neutral's voltage rises as a fault begins, and falls as it ends.
-fn Change.is_neutral(self, voltages: [Change]) -> Bool {
-  @now.is_neutral(voltages.map(each => each.now))
-    or @before.is_neutral(voltages.map(each => each.before))
 }
 
 // A fault can also balance a pair by chance, such as a phase and a line voltage, so the pairs vote.
@@ -421,7 +377,7 @@ fn has_later_sag(waves: [Waveform], first: Onset, cycle: F64) -> Bool {
   }
 
   is_cut = current_is_cut(waves, first, at) and voltage_dies(changed, at)
-  not is_cut and changed.any(wave => falls(wave.pairs_after(at, 0.0, 1.0)))
+  not is_cut and changed.any(wave => sizes_of_readings(wave.pairs_after(at, 0.0, 1.0)).fall())
 }
 
 // Whether most of the current stops at `at`, or already had. A voltage that collapses while it goes
@@ -436,7 +392,7 @@ fn current_is_cut(waves: [Waveform], first: Onset, at: Int) -> Bool {
 fn voltage_dies(waves: [Waveform], at: Int) -> Bool {
   left = peak(waves, :volts, at, 0.5, 1.25)  // Half a cycle may hold just one reading, near zero.
   left < 0.1 * peak(waves, :volts, at, -1.0, 0.0)
-    or (falls(all_pairs(waves, :volts, at, 1.0, 1.75))
+    or (sizes_of_readings(all_pairs(waves, :volts, at, 1.0, 1.75)).fall()
       and peak(waves, :volts, at, 1.75, F64.infinity()) < left)
 }
 
@@ -448,37 +404,3 @@ fn peak(waves: [Waveform], unit: Unit, at: Int, from: F64, until: F64) -> F64 {
 fn all_pairs(waves: [Waveform], unit: Unit, at: Int, from: F64, until: F64) -> List<Pair> {
   waves.flat_map(wave => if wave.unit == unit { wave.pairs_after(at, from, until) } else { [] })
 }
-
-fn all_changes(waves: [Waveform], unit: Unit, at: Int, half: Half) -> List<Change> {
-  waves.filter_map(wave => if wave.unit == unit { change_in(wave, at, half) } else { none })
-}
-
-// The few counts of noise on an idle channel can seem to rise or stop, so it has no change.
-fn change_in(wave: Waveform, at: Int, half: Half) -> Change? {
-  now = try wave.phasor_after(at, half.now)
-  before = try wave.phasor_after(at, half.before)
-  if max(now.peak(), before.peak()) <= waveform.idle_counts * wave.resolution { return none }
-  Change { now, before }
-}
-
-fn sizes(changes: [Change]) -> List<Pair> {
-  changes.map(change => Pair { now: change.now.peak(), before: change.before.peak() })
-}
-
-// This is safely under the tenth that makes a change clear.
-fn Change.is_slight(self) -> Bool { @now.distance(@before) < 0.08 * @before.peak() }
-
-fn Change.rises(self) -> Bool { rises(sizes([self])) }
-
-fn Change.falls(self) -> Bool { falls(sizes([self])) }
-
-// These compare root-mean-square values with the earlier ones.
-fn rises(pairs: [Pair]) -> Bool { size_now(pairs) > 1.05 * size_before(pairs) }
-
-fn falls(pairs: [Pair]) -> Bool { size_now(pairs) < 0.95 * size_before(pairs) }
-
-fn stops(pairs: [Pair]) -> Bool { size_now(pairs) < 0.1 * size_before(pairs) }
-
-fn size_now(pairs: [Pair]) -> F64 { pairs.sum(pair => pair.now * pair.now).sqrt() }
-
-fn size_before(pairs: [Pair]) -> F64 { pairs.sum(pair => pair.before * pair.before).sqrt() }

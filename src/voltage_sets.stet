@@ -1,10 +1,41 @@
 // Sorts a relay's voltages into sets, such as two buses' or a transformer's two sides'. Files
 // seldom say which is which, but a set's phases balance each other before a change, or after it.
+import ./change { Change, change_in, negligible }
 import ./phasor { Phasor }
+import ./waveform { Waveform }
+
+// Positions among the waves: of each bus's voltages or each side's of a transformer, and of any
+// that are in no set and aren't neutrals. `loose_match` if one of those balances another voltage.
+pub data Grouping { sets: List<List<Int>>, loose: List<Int> = [], loose_match: Bool = false }
+
+// Groups the voltages by the change at `at`. If there are only three, or none balance, they're all
+// taken as one set.
+pub fn group(waves: [Waveform], at: Int) -> Grouping {
+  var all = List<Int>(), live = List<Int>(), changes = List<Change>()
+  for i, wave in waves {
+    if wave.unit is not :volts { continue }
+    all.push(i)
+    changes.push(change_in(wave, at, :second) else continue)
+    live.push(i)
+  }
+
+  (now, before) = (changes.map(each => each.now), changes.map(each => each.before))
+  sets = balanced_sets(before, now)
+  if live.size <= 3 or sets.is_empty() { return Grouping { sets: [all] } }
+  var grouping = Grouping { sets: sets.map(set => set.map(i => live[i])) }
+  for i, change in changes {
+    if sets.any(set => set.has(i)) { continue }
+    matches = change.before.is_phase(before) or change.now.is_phase(now)
+    if matches or not change.is_neutral(changes) { grouping.loose.push(live[i]) }
+    if matches { grouping.loose_match = true }
+  }
+
+  grouping
+}
 
 // Returns the positions of each set's three phases, or failing that its two. Some voltages may be
 // in no set.
-pub fn find(before: [Phasor], now: [Phasor]) -> List<List<Int>> {
+fn balanced_sets(before: [Phasor], now: [Phasor]) -> List<List<Int>> {
   require before.size == now.size
 
   // A fault can balance phases of different sets by chance, so the healthier moment goes first.
@@ -27,7 +58,7 @@ pub fn find(before: [Phasor], now: [Phasor]) -> List<List<Int>> {
 fn health(waves: [Phasor], otherwise: [Phasor]) -> Int {
   var count = 0
   for i, wave in waves {
-    if wave.is_phase(waves) or wave.peak() < 0.1 * otherwise[i].peak() { count += 1 }
+    if wave.is_phase(waves) or wave.peak() < negligible * otherwise[i].peak() { count += 1 }
   }
 
   count
@@ -67,6 +98,7 @@ fn misfit(first: Int, next: Int, waves: [Phasor], otherwise: [Phasor]) -> F64? {
   (a, b) = (otherwise[first], otherwise[next])
 
   // Two phases that sag together still balance, and so may a third voltage, but only by chance.
-  if a.balances(b) and waves[first].peak() < 0.8 * a.peak() { return none }
+  has_sagged = waves[first].peak() < 0.8 * a.peak()
+  if has_sagged and a.balances(b) { return none }
   a.imbalance(b) * max(a.peak(), b.peak()) / waves[first].peak()
 }

@@ -14,7 +14,7 @@ pub const idle_counts = 7.0  // This many or fewer are taken for noise.
 // deviations.
 pub const noise_peak_over_settled = 20.0
 
-// A reading or a wave's size, and what it was in an earlier cycle.
+// A reading, and what the channel read a cycle before it.
 pub data Pair { now: F64, before: F64 }
 
 pub fn Pair.difference(self) -> F64 { (@now - @before).abs() }
@@ -78,9 +78,9 @@ pub fn Waveform.settled_noise(self) -> F64 { max(@resolution, @settled_differenc
 
 // The difference that a quarter of the recording stays under, which a disturbance hardly raises.
 pub fn Waveform.settled_difference(self) -> F64 {
-  var changes = @pairs.filter_map(pair => pair.map(each => each.difference()))
-  changes.sort_by(change => change)
-  changes.get(changes.size / 4) else 0.0
+  var differences = @pairs.filter_map(pair => pair.map(each => each.difference()))
+  differences.sort_by(each => each)
+  differences.get(differences.size / 4) else 0.0
 }
 
 // Returns the pairs from one number of cycles after `at` until another.
