@@ -1,15 +1,16 @@
 // Decides whether a recording shows a fault begin, clearly enough to set a clock by. A wrong answer
 // would shift every event in the recording, so any doubt leaves it unaligned.
-import ./change { Change, Half, all_changes, change_in, sizes, sizes_of_readings }
+import ./change { Change, all_changes, change_in, sizes_of_readings }
 import ./description { Unit }
 import ./direct
+import ./ends
 import ./finding { Finding, Onset }
 import ./first_change { Look }
 import ./frequency
 import ./recording { Recording }
 import ./stages
 import ./voltage_sets
-import ./waveform { Pair, Waveform }
+import ./waveform { Pair, Waveform, largest_peak }
 
 pub fn find(recording: Recording) -> Finding {
   finding = find_in_readings(recording)
@@ -158,7 +159,7 @@ fn judge(recording: Recording, waves: [Waveform], onsets: [Onset?], cycle: F64) 
 
   if F64(onset.width()) > 2.0 * cycle { return :unclear(:blurred) }
   if F64(recording.end() - onset.latest) < cycle { return :unclear(:cut_short) }
-  if not is_fault(waves, onsets, onset.latest, cycle) { return :unclear(:not_a_fault) }
+  if not ends.is_beginning(waves, onsets, onset.latest, cycle) { return :unclear(:not_a_fault) }
   if has_larger_sequel(waves, onsets, onset, cycle) { return :unclear(:two_faults) }
   if has_later_sag(waves, onset, cycle) { return :unclear(:later_sag) }
   :found(onset)
@@ -166,168 +167,6 @@ fn judge(recording: Recording, waves: [Waveform], onsets: [Onset?], cycle: F64) 
 
 fn soonest(onsets: [Onset?]) -> Onset? {
   onsets.filter_map(each => each).min_by(each => (each.latest, each.width()))
-}
-
-// A relay that triggers late records only the end of a fault, and one downstream may notice only
-// that its supply was cut. Neither is the moment that the other relays saw.
-fn is_fault(waves: [Waveform], onsets: [Onset?], at: Int, cycle: F64) -> Bool {
-  has_changed = onsets.map(onset => onset is some(own) and F64(own.latest - at) <= cycle)
-  grouping = voltage_sets.group(waves, at)
-  sets = grouping.sets.map(channels => judged(channels, waves, has_changed, at))
-  loose = grouping.loose.map(i => judged([i], waves, has_changed, at))
-
-  // Loose voltages say little one by one, so they're judged together, with any phases they match.
-  var together = still_live(loose)
-  if grouping.loose_match and not together.is_empty() { together += still_live(sets) }
-  rest = judged(together, waves, has_changed, at)
-
-  // One set's recovery shows a fault's end. But a dead cable's voltage also rises if it's closed
-  // onto a fault, so that gives way to a far larger set's sag, and a loose voltage's rise to any.
-  sagging = sizes_of(sets, :sags)
-  if sets.any(set => set.recovers and set.is_sizeable_beside(sagging)) { return false }
-  if rest.recovers and sagging.is_empty() { return false }
-  if sizes(all_changes(waves, :amperes, at, :first)).rise() { return true }
-
-  // Beside a set that's cut, one or two small voltages may be only neutrals.
-  cut = sizes_of(sets + loose, :cut)
-  for set in sets + [rest] {
-    if set.course is :sags and (set.channels.size >= 3 or set.is_sizeable_beside(cut)) {
-      return true
-    }
-  }
-
-  cut.is_empty() and any i, wave in waves {
-    wave.unit is :amperes
-      and has_changed[i]
-      and change_in(wave, at, :second) is some(change)
-      and change.rises()
-  }
-}
-
-// What some voltages show when they're taken as one supply's. `before` is their size together.
-data VoltageSet { channels: List<Int>, before: F64, recovers: Bool, course: Course }
-
-type Course = sags | cut | neither
-
-fn judged(channels: [Int], waves: [Waveform], has_changed: [Bool], at: Int) -> VoltageSet {
-  own = channels.map(i => waves[i])
-  changed = channels.filter(i => has_changed[i]).map(i => waves[i])
-  currents_stop = sizes(all_changes(waves, :amperes, at, :second)).stop()
-  VoltageSet {
-    channels,
-    before: voltage_after(own, at, -1.0) else 0.0,
-    recovers: Half.all.any(half => voltage_recovers(all_changes(own, :volts, at, half))),
-    course: course_of(own, changed, currents_stop, at),
-  }
-}
-
-fn VoltageSet.is_sizeable_beside(self, others: [F64]) -> Bool {
-  others.all(size => @before >= 0.1 * size)
-}
-
-fn sizes_of(sets: [VoltageSet], course: Course) -> List<F64> {
-  sets.filter(set => set.course == course).map(set => set.before)
-}
-
-fn still_live(sets: [VoltageSet]) -> List<Int> {
-  sets.filter(set => set.course is not :cut).flat_map(set => set.channels)
-}
-
-// `changed` are those of a set's `waves` in which the change is clear.
-fn course_of(waves: [Waveform], changed: [Waveform], currents_stop: Bool, at: Int) -> Course {
-  // By the second half cycle, all of a breaker's poles have opened.
-  voltages = all_changes(waves, :volts, at, :second)
-  if currents_stop or sizes(voltages).stop() {
-    return if is_close_fault(waves, at) { :sags } else { :cut }
-  }
-
-  if runs_down(waves, at) { return :cut }
-
-  // At a slow rate, only the load's current may show clearly when a sag began.
-  if sizes(voltages).now < 0.9 * sizes(voltages).before { return :sags }
-  if loses_balance(voltages) { return :sags }
-  one_falls = Half.all.any(half => {
-    all = all_changes(waves, :volts, at, half)
-    all_changes(changed, :volts, at, half).any(each => each.falls() and not each.is_neutral(all))
-  })
-
-  if one_falls { :sags } else { :neither }
-}
-
-// A close fault leaves a small, steady voltage, which comes back when it's cleared. A supply that's
-// cut leaves none, or one that runs down.
-fn is_close_fault(waves: [Waveform], at: Int) -> Bool {
-  voltages = sizes(all_changes(waves, :volts, at, :second))
-  (left, before) = (voltages.now, voltages.before)
-  0.01 * before < left < 0.15 * before
-    and voltage_after(waves, at, 1.0) is some(next)
-    and next > 0.9 * left
-    and peak(waves, :volts, at, 1.0, F64.infinity()) > 0.5 * peak(waves, :volts, at, -1.0, 0.0)
-}
-
-// Motors hold up a supply that's been cut, so it falls smoothly from the first moment until it's
-// gone. A sag holds its level for a cycle, even if the supply is cut after that.
-fn runs_down(waves: [Waveform], at: Int) -> Bool {
-  before = voltage_after(waves, at, -1.0) else return false
-  var halves = List<F64>()
-  while voltage_after(waves, at, 0.5 * F64(halves.size)) is some(size) {
-    if halves.size >= 2 and size >= 0.96 * halves[halves.size - 2] { return false }
-    halves.push(size)
-    if size < min(0.1 * before, 0.5 * halves[0]) { break }
-  }
-
-  halves.size >= 2
-    and halves[1] < 0.99 * halves[0]
-    and every i in 1..min(halves.size, 4) { halves[i] > 0.1 * halves[i - 1] }
-}
-
-// The size of all the voltages together, over the half cycle from a number of cycles after `at`.
-fn voltage_after(waves: [Waveform], at: Int, from: F64) -> F64? {
-  phasors =
-    waves.filter_map(wave => if wave.unit is :volts { wave.phasor_after(at, from) } else { none })
-  if phasors.is_empty() { none } else { phasors.sum(each => each.peak().powi(2)).sqrt() }
-}
-
-// When a fault is cleared, the load's current rises with the voltage. And when an earth fault is
-// cleared from a mine's resistance-earthed supply, two phases fall back to the level of the third.
-fn voltage_recovers(voltages: [Change]) -> Bool {
-  if regains_balance(voltages) { return true }
-  if loses_balance(voltages) { return false }
-
-  // A voltage that rises from nothing may be a neutral's, unless it then balances another.
-  phases = voltages.filter(each => not each.is_neutral(voltages))
-  was_live = sizes(phases).before > 0.1 * sizes(phases).now
-  (was_live or phases.any(a => phases.any(b => a.now.balances(b.now))))
-    and sizes(phases).rise()
-    and not phases.any(each => each.falls())
-}
-
-// A fault can also balance a pair by chance, such as a phase and a line voltage, so the pairs vote.
-// If one phase is wired backwards they may tie, and then the sizes alone decide.
-fn regains_balance(voltages: [Change]) -> Bool {
-  (gained, lost) = (rebalanced_pairs(voltages), rebalanced_pairs(undone(voltages)))
-  now = balanced_count(voltages.map(each => each.now.peak()))
-  before = balanced_count(voltages.map(each => each.before.peak()))
-  (gained > 0 or voltages.any(each => each.rises())) and (gained, now) > (lost, before)
-}
-
-fn loses_balance(voltages: [Change]) -> Bool { regains_balance(undone(voltages)) }
-
-fn undone(changes: [Change]) -> List<Change> {
-  changes.map(change => Change { now: change.before, before: change.now })
-}
-
-// A sag may even out a supply that was a little unequal, so it takes more if neither voltage rises.
-fn rebalanced_pairs(voltages: [Change]) -> Int {
-  voltages.sum(a => voltages.count(b => {
-    gain = a.before.imbalance(b.before) - a.now.imbalance(b.now)
-    a.now.balances(b.now) and gain > (if a.rises() or b.rises() { 0.03 } else { 0.15 })
-  }))
-}
-
-// Counts the sizes that match two others, as those of three healthy phases do.
-fn balanced_count(all: [F64]) -> Int {
-  all.count(size => all.count(other => (other - size).abs() < 0.1 * size) >= 3)
 }
 
 // The first disturbance may be a motor starting or a leak to earth, which other relays didn't see.
@@ -383,22 +222,19 @@ fn has_later_sag(waves: [Waveform], first: Onset, cycle: F64) -> Bool {
 // Whether most of the current stops at `at`, or already had. A voltage that collapses while it goes
 // on flowing shows a close fault.
 fn current_is_cut(waves: [Waveform], first: Onset, at: Int) -> Bool {
-  left = peak(waves, :amperes, at, 0.75, 1.5)  // By then, all of a breaker's poles have opened.
-  left <= peak(waves, :amperes, at, -1.0, 0.0) / 3.0
-    or left <= 0.1 * peak(waves, :amperes, first.latest, -1.0, 0.5)
+  // By then, all of a breaker's poles have opened.
+  left = largest_peak(waves, :amperes, at, 0.75, 1.5)
+  left <= largest_peak(waves, :amperes, at, -1.0, 0.0) / 3.0
+    or left <= 0.1 * largest_peak(waves, :amperes, first.latest, -1.0, 0.5)
 }
 
 // A voltage that's cut off stops, or else keeps falling for good, while motors run down.
 fn voltage_dies(waves: [Waveform], at: Int) -> Bool {
-  left = peak(waves, :volts, at, 0.5, 1.25)  // Half a cycle may hold just one reading, near zero.
-  left < 0.1 * peak(waves, :volts, at, -1.0, 0.0)
+  // Half a cycle may hold just one reading, near zero.
+  left = largest_peak(waves, :volts, at, 0.5, 1.25)
+  left < 0.1 * largest_peak(waves, :volts, at, -1.0, 0.0)
     or (sizes_of_readings(all_pairs(waves, :volts, at, 1.0, 1.75)).fall()
-      and peak(waves, :volts, at, 1.75, F64.infinity()) < left)
-}
-
-fn peak(waves: [Waveform], unit: Unit, at: Int, from: F64, until: F64) -> F64 {
-  peaks = waves.map(wave => if wave.unit == unit { wave.peak_after(at, from, until) } else { 0.0 })
-  peaks.max() else 0.0
+      and largest_peak(waves, :volts, at, 1.75, F64.infinity()) < left)
 }
 
 fn all_pairs(waves: [Waveform], unit: Unit, at: Int, from: F64, until: F64) -> List<Pair> {

@@ -124,3 +124,9 @@ pub fn Waveform.time_of(self, i: Int) -> Int { @times[i] + @skew }
 pub fn Waveform.reading_after(self, at: Int, cycles: F64) -> Int {
   @times.partition_point(time => F64(time + @skew - at) < cycles * @cycle)
 }
+
+// Returns the largest `peak_after` of the waves in one unit.
+pub fn largest_peak(waves: [Waveform], unit: Unit, at: Int, from: F64, until: F64) -> F64 {
+  peaks = waves.map(wave => if wave.unit == unit { wave.peak_after(at, from, until) } else { 0.0 })
+  peaks.max() else 0.0
+}
