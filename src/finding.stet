@@ -32,3 +32,8 @@ pub fn Onset.overlaps(self, other: Onset) -> Bool {
 pub fn Onset.follows(self, first: Onset, cycle: F64) -> Bool {
   F64(@likeliest - first.earliest) >= 0.5 * cycle and F64(@likeliest - first.latest) > 0.25 * cycle
 }
+
+// Returns the onset that's clear first, or the narrowest of those that are clear together.
+pub fn soonest(onsets: [Onset?]) -> Onset? {
+  onsets.filter_map(each => each).min_by(each => (each.latest, each.width()))
+}
