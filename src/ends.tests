@@ -161,7 +161,8 @@ fn is_aligned_truly(recording: Recording) -> Bool {
 // A slow relay that speeds up near the fault may be left unaligned for that alone, as margins.tests
 // checks. Its readings still have to place the fault.
 fn is_placed_truly(recording: Recording) -> Bool {
-  disturbance.find_in_readings(recording) is :found(onset) and onset.earliest <= 0 <= onset.latest
+  disturbance.find_ignoring_speed_up(recording) is :found(onset)
+    and onset.earliest <= 0 <= onset.latest
 }
 
 // With so few samples, the margin can be over two cycles, which is a reason of its own.
@@ -170,7 +171,8 @@ fn is_slow(relay: Relay) -> Bool {
 }
 
 fn is_too_slow_to_place(relay: Relay, channels: [Wiring]) -> Bool {
-  is_slow(relay) and disturbance.find_in_readings(rewired(relay, channels)) == :unclear(:blurred)
+  is_slow(relay)
+    and disturbance.find_ignoring_speed_up(rewired(relay, channels)) == :unclear(:blurred)
 }
 
 test "a fault's beginning is aligned, and never called an opening" (seed: u64) {
@@ -266,7 +268,8 @@ test "a change of rate isn't a disturbance, though it changes how a harmonic is 
   relay = Relay { angle: tau * F64(each(0..6)) / 18.0, rate: 400.0, new_rate }
   beginning = Relay { ..relay, voltages: distorted + earth_fault(0.9, 0, 80_000) }
   end = Relay { ..relay, voltages: distorted + earth_fault(0.9, -300_000, 0) }
-  expect disturbance.find_in_readings(rewired(beginning, three_phases + [neutral])) is :found(_)
+  expect disturbance.find_ignoring_speed_up(rewired(beginning, three_phases + [neutral]))
+    is :found(_)
   expect is_called_an_opening(rewired(end, three_phases + [neutral]))
 }
 
@@ -369,7 +372,7 @@ test "a sag is aligned, though the supply is then cut and runs down" (seed: u64)
     var relay = Relay { ..any_relay(edit rng), voltages: [supply()] + fault.voltages }
     relay.lead -= from
     (left, share) = (rng.float(), between(edit rng, 0.3, 0.94))
-    found = disturbance.find_in_readings(running_down(relay, left, share))
+    found = disturbance.find_ignoring_speed_up(running_down(relay, left, share))
     if found == :unclear(:blurred) and is_slow(relay) { continue }
     expect found is :found(onset) and onset.earliest <= from <= onset.latest
   }
@@ -498,7 +501,10 @@ test "a sag's beginning is aligned, whatever a second set of voltages does" (see
   var rng = random.new(seed)
   for _ in 0..draws {
     (relay, recording) = any_beginning_on_two_sets(edit rng)
-    if is_slow(relay) and disturbance.find_in_readings(recording) == :unclear(:blurred) { continue }
+    if is_slow(relay) and disturbance.find_ignoring_speed_up(recording) == :unclear(:blurred) {
+      continue
+    }
+
     expect is_placed_truly(recording)
   }
 }

@@ -19,6 +19,8 @@ pub data Onset { earliest: Int, likeliest: Int, latest: Int } where earliest <= 
 
 pub fn Onset.width(self) -> Int { @latest - @earliest }
 
+pub fn Onset.holds(self, at: Int) -> Bool { @earliest <= at <= @latest }
+
 pub fn Onset.widened(self, by: Leeway) -> Onset {
   Onset { earliest: @earliest - by, likeliest: @likeliest, latest: @latest + by }
 }

@@ -194,7 +194,7 @@ test "a change of rate unaligns just the margins that span a slow relay's speedi
     last_slow = recording.times.first_where(at => at >= change) else panic("it goes on")
     if last_slow == change { continue }  // Rounding decides which rate follows that sample.
 
-    var expected = disturbance.find_in_readings(recording)
+    var expected = disturbance.find_ignoring_speed_up(recording)
     if expected is :found(onset)
         and from < 12.0
         and to > from + 0.05
