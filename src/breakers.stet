@@ -26,12 +26,18 @@ pub fn survey(timeline: Timeline, choices: Choices) -> Survey {
   }
 
   var found = Survey { events: all_events(timeline, choices) }
-  for track in timeline.tracks {
+  for number, track in timeline.tracks {
+    invariant found.may_miss_a_trip == any earlier in timeline.tracks[..number] {
+      has_open_breaker(earlier, choices) and not earlier.began_before_fault()
+    }
+
+    var began_open = false
     for status in track.recording.statuses {
       name = "{track.name}:{status.name}"
       if choices.contact(track.name, status.name) is some(contact) {
         if status.states[0] != contact.closed_state {
           found.open_at_start.push(name)
+          began_open = true
         } else if status.states.all(state => state == contact.closed_state) {
           found.stayed_closed.push(name)
         }
@@ -39,14 +45,9 @@ pub fn survey(timeline: Timeline, choices: Choices) -> Survey {
         found.other_changes.push(name)
       }
     }
-  }
 
-  found.may_miss_a_trip = timeline.tracks.any(track => {
-    not track.began_before_fault() and track.recording.statuses.any(status => {
-      choices.contact(track.name, status.name) is some(contact)
-        and status.states[0] != contact.closed_state
-    })
-  })
+    if began_open and not track.began_before_fault() { found.may_miss_a_trip = true }
+  }
 
   found
 }

@@ -29,7 +29,7 @@ pub fn parse(described: Description, file: [u8]) -> Recording {
 
   (offsets, after_pauses) = match described.timing {
     :rates(rates) => {
-      if first_after_pause(rates, columns.stamps, described.micros_per_tick) is some(at) {
+      if first_pause_by_rates(rates, columns.stamps, described.micros_per_tick) is some(at) {
         fail Damaged {
           line: at + 1,
           problem: "the timestamp shows a pause that the sample rate doesn't",
@@ -40,7 +40,10 @@ pub fn parse(described: Description, file: [u8]) -> Recording {
     }
     :timestamps => {
       ticks = all_stamps(columns.stamps)
-      (ticks.map(tick => (tick - ticks[0]) * described.micros_per_tick), after_long_gaps(ticks))
+      (
+        ticks.map(tick => (tick - ticks[0]) * described.micros_per_tick),
+        pauses_by_neighbours(ticks),
+      )
     }
   }
 
@@ -141,9 +144,24 @@ fn resolution_of(values: [F64?], scale: F64) -> F64 {
   smallest
 }
 
+// Whether a gap is a pause, beside the `usual` one. Both are in ticks, and rounding may add one.
+fn is_pause(gap: F64, usual: F64) -> Bool { gap > 1.5 * usual + 1.0 }
+
+// Finds the samples that follow a pause, where there's no rate to say how long a gap should be.
+fn pauses_by_neighbours(ticks: [F64]) -> Set<Int> {
+  gaps = List.filled_by(max(ticks.size - 1, 0), i => ticks[i + 1] - ticks[i])
+  var found = Set<Int>()
+  for i, gap in gaps {
+    longer = [i - 1, i + 1].filter_map(beside => gaps.get(beside)).max() else continue
+    if is_pause(gap, longer) { found.add(i + 1) }
+  }
+
+  found
+}
+
 // Finds a sample whose timestamp is well past its rate's gap, where the gap before it was right.
 // The rates would time that sample, and all those after it, too soon.
-fn first_after_pause(rates: [Rate], stamps: [F64?], micros_per_tick: F64) -> Int? {
+fn first_pause_by_rates(rates: [Rate], stamps: [F64?], micros_per_tick: F64) -> Int? {
   var due = List<F64>()  // the gap of each sample's rate, in ticks
   for rate in rates {
     due.grow_to(rate.last_sample, 1e6 / rate.hertz / micros_per_tick)
@@ -155,7 +173,7 @@ fn first_after_pause(rates: [Rate], stamps: [F64?], micros_per_tick: F64) -> Int
 
   for i in 2..due.size {
     if ticks_before(stamps, i) is some(gap)
-        and gap > 1.5 * max(due[i - 1], due[i]) + 1.0
+        and is_pause(gap, max(due[i - 1], due[i]))
         and due[i - 2..i + 1].any(either => is_near(stamps, i - 1, either)) {
       return i
     }
@@ -216,18 +234,6 @@ fn all_stamps(stamps: [F64?]) -> List<F64> {
   }
 
   ticks
-}
-
-// Finds the samples that follow a pause, where there's no rate to say how long a gap should be.
-fn after_long_gaps(ticks: [F64]) -> Set<Int> {
-  gaps = List.filled_by(max(ticks.size - 1, 0), i => ticks[i + 1] - ticks[i])
-  var found = Set<Int>()
-  for i, gap in gaps {
-    longer = [i - 1, i + 1].filter_map(beside => gaps.get(beside)).max() else continue
-    if gap > 1.5 * longer + 1.0 { found.add(i + 1) }
-  }
-
-  found
 }
 
 fn sample_times(start: Instant, offsets: [F64]) -> List<Instant> {
