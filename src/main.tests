@@ -5,7 +5,6 @@ import server/scenarios {
 }
 import time
 import ./clock
-import ./recording { Recording }
 import ./three_phase { NewRate, Relay, Wave, battery, earth_fault, sag, supply, surge, trip_coil }
 
 // A relay that takes 8 samples a cycle. Its current jumps at sample `fault`, if there is one, and
@@ -38,8 +37,28 @@ fn add_relay(name: Str, start: Str, fault: Int?, opens: Int) {
   write_file("{name}.dat", rows)
 }
 
+// Runs a scene on a simulated machine that has the command, and an empty disk.
+fn on_machine(scene: fn()) { scenarios.run(main, autostart: false, scene) }
+
+fn saved(file: Str) -> Text { read_file(file) else "" }
+
+fn replace_in(file: Str, from: Str, to: Str) { write_file(file, saved(file).replace(from, to)) }
+
+// Rewrites each row of a sample file, given its line and its fields.
+fn edit_rows(file: Str, change: fn(Int, edit List<Text>)) {
+  var rows = ""
+  for at, row in saved(file).lines() {
+    var fields = row.split(',').map(field => "{field}")
+    change(at + 1, edit fields)
+    rows += fields.join(",") + "\n"
+  }
+
+  write_file(file, rows)
+}
+
+// The disk has the recordings a and b, which show the fault, and c, which doesn't.
 fn with_relays(scene: fn()) {
-  scenarios.run(main, autostart: false, () => {
+  on_machine(() => {
     add_relay("a", "10:00:00.000000", 24, 60)
     add_relay("b", "10:00:07.000000", 32, 48)
     add_relay("c", "10:00:00.010000", none, 40)
@@ -54,7 +73,7 @@ fn refused(message: Str) -> CommandResult {
 test "three relays are joined in one record" with scenarios {
   with_relays(() => {
     expect run_command("a.cfg b.cfg c.cfg -o all.csv").exit_code == 0
-    record = read_file("all.csv") else ""
+    record = saved("all.csv")
     lines = record.lines()
     expect lines.size == 1 + 8 + 64 + 4
     expect lines[0]
@@ -68,10 +87,10 @@ test "three relays are joined in one record" with scenarios {
 
 test "files with the same name are told apart, and may be in capitals" with scenarios {
   with_relays(() => {
-    write_file("x/a.CFG", read_file("b.cfg") else "")
-    write_file("x/a.DAT", read_file("b.dat") else "")
+    write_file("x/a.CFG", saved("b.cfg"))
+    write_file("x/a.DAT", saved("b.dat"))
     expect run_command("a.cfg x/a.CFG -o all.csv").exit_code == 0
-    expect (read_file("all.csv") else "").contains("a.cfg:IN3,x/a.CFG:IA [A]")
+    expect saved("all.csv").contains("a.cfg:IN3,x/a.CFG:IA [A]")
   })
 }
 
@@ -79,7 +98,7 @@ test "a byte-order mark at the start of either file changes nothing" with scenar
   with_relays(() => {
     plain = run_command("a.cfg -o all.csv")
     file = each("a.cfg", "a.dat")
-    write_file(file, "\u{feff}" + (read_file(file) else ""))
+    write_file(file, "\u{feff}" + saved(file))
     expect run_command("a.cfg -o all.csv") == plain
   })
 }
@@ -134,7 +153,7 @@ test "a link to any other file is written through" with scenarios {
   with_relays(() => {
     link("latest", "all.csv")
     expect run_command("a.cfg -o latest").exit_code == 0
-    expect (read_file("all.csv") else "").starts_with("seconds,clock,")
+    expect saved("all.csv").starts_with("seconds,clock,")
   })
 }
 
@@ -213,10 +232,8 @@ test "a mistyped channel is refused" with scenarios {
 
 test "a channel's name can't control the terminal" with scenarios {
   with_relays(() => {
-    write_file(
-      "c.cfg",
-      (read_file("c.cfg") else "").replace("IN3", "\u{1b}[2J").replace("Pit", "\u{1b}"),
-    )
+    replace_in("c.cfg", "IN3", "\u{1b}[2J")
+    replace_in("c.cfg", "Pit", "\u{1b}")
     printed = run_command("c.cfg -o o").stdout
     expect printed.contains("c:\u{fffd}[2J") and not printed.contains("\u{1b}")
   })
@@ -224,27 +241,21 @@ test "a channel's name can't control the terminal" with scenarios {
 
 test "nor can it in a table of openings, and nor can a file's name" with scenarios {
   with_relays(() => {
-    write_file("\u{1b}.cfg", (read_file("c.cfg") else "").replace("IN3", "52B\u{1b}"))
-    write_file("\u{1b}.dat", read_file("c.dat") else "")
+    replace_in("c.cfg", "IN3", "52B\u{1b}")
+    for kind in ["cfg", "dat"] { write_file("\u{1b}.{kind}", saved("c.{kind}")) }
     printed = run_command("\u{1b}.cfg -o o").stdout
     expect printed.contains("No known order: \u{fffd}:52A and \u{fffd}:52B\u{fffd}")
     expect not printed.contains("\u{1b}")
   })
 }
 
-// Saves the files of a relay whose clock puts the fault at 03:20 and `second`.
-fn add_record(name: Str, second: Int, relay: Relay) {
-  add_record_in("2026-12-04T03:20", name, second, relay)
-}
+// Saves the files of a relay whose clock puts the fault at 06:41 and `second`. It may `also` have
+// the analog channels of another, as a second set.
+fn add_record(name: Str, second: Int, relay: Relay, also: Relay? = none) {
+  minute = time.parse("2027-01-04T06:41:00Z") else panic("it's a time")
+  var record = Relay { ..relay, fault: minute.micros() + second * clock.second }.recording()
+  if also is some(other) { record.analogs += other.recording().analogs }
 
-fn add_record_in(minute: Str, name: Str, second: Int, relay: Relay) {
-  began = time.parse("{minute}:00Z") else panic("it's a time")
-  record = Relay { ..relay, fault: began.micros() + second * clock.second }.recording()
-  save_record(name, relay, record)
-}
-
-// `relay` gives the rates.
-fn save_record(name: Str, relay: Relay, record: Recording) {
   var cfg = "St,{name},1999\n{record.analogs.size + 1},{record.analogs.size}A,1D\n"
   for i, analog in record.analogs {
     unit = if analog.unit is :volts { "V" } else { "A" }
@@ -293,7 +304,7 @@ fn leaking_feeder(since: Int) -> Relay {
 }
 
 test "an earth fault that becomes a phase fault is left unaligned" with scenarios {
-  scenarios.run(main, autostart: false, () => {
+  on_machine(() => {
     gap = each(20_000, 60_000)
     add_record("feeder", 15, Relay {
       ..leaking_feeder(-gap),
@@ -306,7 +317,7 @@ test "an earth fault that becomes a phase fault is left unaligned" with scenario
       Clocks:
         Recording  Relay       Fault by its own clock      Correction (s)
         feeder     St feeder   not clear                        unaligned
-        incomer    St incomer  2026-12-04T03:20:10.000100       reference
+        incomer    St incomer  2027-01-04T06:41:10.000100       reference
 
       Unaligned, and left on their own clocks:
         feeder: a much larger disturbance follows the first, and either could be the fault
@@ -317,14 +328,14 @@ test "an earth fault that becomes a phase fault is left unaligned" with scenario
 
       Breaker openings in feeder (unaligned), with no known order against other recordings:
         Order  Breaker     Seen open, by its own clock
-        1      feeder:52A  2026-12-04T03:20:15.080600
+        1      feeder:52A  2027-01-04T06:41:15.080600
 
       """)
   })
 }
 
 test "the relays that saw only the second stage are aligned with each other" with scenarios {
-  scenarios.run(main, autostart: false, () => {
+  on_machine(() => {
     add_record("incomer", 10, Relay {
       ..incomer([short_circuit()]),
       line_hertz: 60.0,
@@ -351,9 +362,9 @@ test "the relays that saw only the second stage are aligned with each other" wit
     expect run_command("incomer.cfg feeder.cfg pumps.cfg -o all.csv") == reported("""
       Clocks:
         Recording  Relay       Fault by its own clock      Correction (s)
-        incomer    St incomer  2026-12-04T03:20:09.999912       reference
+        incomer    St incomer  2027-01-04T06:41:09.999912       reference
         feeder     St feeder   not clear                        unaligned
-        pumps      St pumps    2026-12-04T03:20:02.999738       +7.000174
+        pumps      St pumps    2027-01-04T06:41:02.999738       +7.000174
 
       Unaligned, and left on their own clocks:
         feeder: a much larger disturbance follows the first, and either could be the fault
@@ -365,22 +376,22 @@ test "the relays that saw only the second stage are aligned with each other" wit
 
       Breaker openings in feeder (unaligned), with no known order against other recordings:
         Order  Breaker     Seen open, by its own clock
-        1      feeder:52A  2026-12-04T03:20:15.080433
+        1      feeder:52A  2027-01-04T06:41:15.080433
 
       """)
   })
 }
 
 test "a voltage that a breaker cuts isn't a second beginning" with scenarios {
-  scenarios.run(main, autostart: false, () => {
+  on_machine(() => {
     voltages: List<Wave> = [Wave { ..supply(), until: 80_000 }]
     add_record("feeder", 15, Relay { ..feeder([short_circuit()]), voltages })
     add_record("incomer", 10, incomer([short_circuit()]))
     expect run_command("feeder.cfg incomer.cfg -o all.csv") == reported("""
       Clocks:
         Recording  Relay       Fault by its own clock      Correction (s)
-        feeder     St feeder   2026-12-04T03:20:15.000100       reference
-        incomer    St incomer  2026-12-04T03:20:10.000100       +5.000000
+        feeder     St feeder   2027-01-04T06:41:15.000100       reference
+        incomer    St incomer  2027-01-04T06:41:10.000100       +5.000000
 
       Breaker openings, in ms after the fault began:
         Order  Breaker      Seen open  Earliest  Latest
@@ -392,7 +403,7 @@ test "a voltage that a breaker cuts isn't a second beginning" with scenarios {
 }
 
 test "a fault that spreads from two phases to three stays aligned" with scenarios {
-  scenarios.run(main, autostart: false, () => {
+  on_machine(() => {
     fault = short_circuit().spreading(20_000)
     near = [supply()] + sag(0.4, 0, 80_000).spreading(20_000)
     far = [supply()] + sag(0.3, 0, 80_000).spreading(20_000)
@@ -401,8 +412,8 @@ test "a fault that spreads from two phases to three stays aligned" with scenario
     expect run_command("feeder.cfg incomer.cfg -o all.csv") == reported("""
       Clocks:
         Recording  Relay       Fault by its own clock      Correction (s)
-        feeder     St feeder   2026-12-04T03:20:15.000100       reference
-        incomer    St incomer  2026-12-04T03:20:10.000100       +5.000000
+        feeder     St feeder   2027-01-04T06:41:15.000100       reference
+        incomer    St incomer  2027-01-04T06:41:10.000100       +5.000000
 
       Breaker openings, in ms after the fault began:
         Order  Breaker      Seen open  Earliest  Latest
@@ -414,15 +425,15 @@ test "a fault that spreads from two phases to three stays aligned" with scenario
 }
 
 test "a fault that starts at once stays aligned at four samples a cycle" with scenarios {
-  scenarios.run(main, autostart: false, () => {
+  on_machine(() => {
     slow = Relay { ..feeder([short_circuit()]), phases: 1, rate: 200.0, samples: 44 }
     add_record("feeder", 15, Relay { ..slow, angle: short_circuit().lag })
     add_record("incomer", 10, incomer([short_circuit()]))
     expect run_command("feeder.cfg incomer.cfg -o all.csv") == reported("""
       Clocks:
         Recording  Relay       Fault by its own clock      Correction (s)
-        feeder     St feeder   2026-12-04T03:20:15.002100       reference
-        incomer    St incomer  2026-12-04T03:20:10.000100       +5.002000
+        feeder     St feeder   2027-01-04T06:41:15.002100       reference
+        incomer    St incomer  2027-01-04T06:41:10.000100       +5.002000
 
       Breaker openings, in ms after the fault began:
         Order  Breaker      Seen open  Earliest  Latest
@@ -435,7 +446,7 @@ test "a fault that starts at once stays aligned at four samples a cycle" with sc
 }
 
 test "a motor that starts before a fault elsewhere is left unaligned" with scenarios {
-  scenarios.run(main, autostart: false, () => {
+  on_machine(() => {
     add_record("feeder", 15, feeder([short_circuit()]))
     add_record("pumps", 3, Relay {
       lead: 170_400,
@@ -448,7 +459,7 @@ test "a motor that starts before a fault elsewhere is left unaligned" with scena
     expect run_command("feeder.cfg pumps.cfg -o all.csv") == reported("""
       Clocks:
         Recording  Relay      Fault by its own clock      Correction (s)
-        feeder     St feeder  2026-12-04T03:20:15.000100       reference
+        feeder     St feeder  2027-01-04T06:41:15.000100       reference
         pumps      St pumps   not clear                        unaligned
 
       Unaligned, and left on their own clocks:
@@ -460,7 +471,7 @@ test "a motor that starts before a fault elsewhere is left unaligned" with scena
 
       Breaker openings in pumps (unaligned), with no known order against other recordings:
         Order  Breaker    Seen open, by its own clock
-        1      pumps:52A  2026-12-04T03:20:03.060600
+        1      pumps:52A  2027-01-04T06:41:03.060600
 
       """)
   })
@@ -478,14 +489,14 @@ fn earthed_feeder() -> Relay {
 }
 
 test "the end of an earth fault is left unaligned" with scenarios {
-  scenarios.run(main, autostart: false, () => {
+  on_machine(() => {
     voltages = [supply()] + earth_fault(0.9, 0, 300_000)
     add_record("feeder", 45, earthed_feeder())
     add_record("pumps", 33, Relay { ..sixty_hertz(960, 228_558, 330_000), voltages })
     expect run_command("feeder.cfg pumps.cfg -o all.csv") == reported("""
       Clocks:
         Recording  Relay      Fault by its own clock      Correction (s)
-        feeder     St feeder  2026-12-04T03:20:44.999912       reference
+        feeder     St feeder  2027-01-04T06:41:44.999912       reference
         pumps      St pumps   not clear                        unaligned
 
       Unaligned, and left on their own clocks:
@@ -497,14 +508,14 @@ test "the end of an earth fault is left unaligned" with scenarios {
 
       Breaker openings in pumps (unaligned), with no known order against other recordings:
         Order  Breaker    Seen open, by its own clock
-        1      pumps:52A  2026-12-04T03:20:33.330641
+        1      pumps:52A  2027-01-04T06:41:33.330641
 
       """)
   })
 }
 
 test "the end of an earth fault doesn't set the clock, though it's named first" with scenarios {
-  scenarios.run(main, autostart: false, () => {
+  on_machine(() => {
     add_record("feeder", 45, earthed_feeder())
     add_record("pumps", 33, Relay {
       ..sixty_hertz(480, 225_433, 330_000),
@@ -516,7 +527,7 @@ test "the end of an earth fault doesn't set the clock, though it's named first" 
       Clocks:
         Recording  Relay      Fault by its own clock      Correction (s)
         pumps      St pumps   not clear                        unaligned
-        feeder     St feeder  2026-12-04T03:20:44.999912       reference
+        feeder     St feeder  2027-01-04T06:41:44.999912       reference
 
       Unaligned, and left on their own clocks:
         pumps: its first change looks like a breaker opening, not a fault beginning
@@ -527,22 +538,22 @@ test "the end of an earth fault doesn't set the clock, though it's named first" 
 
       Breaker openings in pumps (unaligned), with no known order against other recordings:
         Order  Breaker    Seen open, by its own clock
-        1      pumps:52A  2026-12-04T03:20:33.331683
+        1      pumps:52A  2027-01-04T06:41:33.331683
 
       """)
   })
 }
 
 test "the beginning of an earth fault is aligned by its voltages" with scenarios {
-  scenarios.run(main, autostart: false, () => {
+  on_machine(() => {
     voltages = [supply()] + earth_fault(0.9, 0, 300_000)
     add_record("feeder", 45, earthed_feeder())
     add_record("pumps", 33, Relay { ..sixty_hertz(960, -70_400, 330_000), samples: 403, voltages })
     expect run_command("feeder.cfg pumps.cfg -o all.csv") == reported("""
       Clocks:
         Recording  Relay      Fault by its own clock      Correction (s)
-        feeder     St feeder  2026-12-04T03:20:44.999912       reference
-        pumps      St pumps   2026-12-04T03:20:32.999912      +12.000000
+        feeder     St feeder  2027-01-04T06:41:44.999912       reference
+        pumps      St pumps   2027-01-04T06:41:32.999912      +12.000000
 
       Breaker openings, in ms after the fault began:
         Order  Breaker     Seen open  Earliest   Latest
@@ -561,14 +572,14 @@ fn fast_incomer() -> Relay {
 fn deep_sag() -> List<Wave> { [supply(), sag(0.7, 0, 80_000)] }
 
 test "the end of a three-phase sag is left unaligned" with scenarios {
-  scenarios.run(main, autostart: false, () => {
+  on_machine(() => {
     add_record("incomer", 40, fast_incomer())
     add_record("pumps", 33, Relay { ..sixty_hertz(960, 10_400, 110_000), voltages: deep_sag() })
     expect run_command("pumps.cfg incomer.cfg -o all.csv") == reported("""
       Clocks:
         Recording  Relay       Fault by its own clock      Correction (s)
         pumps      St pumps    not clear                        unaligned
-        incomer    St incomer  2026-12-04T03:20:40.000173       reference
+        incomer    St incomer  2027-01-04T06:41:40.000173       reference
 
       Unaligned, and left on their own clocks:
         pumps: its first change looks like a breaker opening, not a fault beginning
@@ -579,14 +590,14 @@ test "the end of a three-phase sag is left unaligned" with scenarios {
 
       Breaker openings in pumps (unaligned), with no known order against other recordings:
         Order  Breaker    Seen open, by its own clock
-        1      pumps:52A  2026-12-04T03:20:33.110400
+        1      pumps:52A  2027-01-04T06:41:33.110400
 
       """)
   })
 }
 
 test "a three-phase fault isn't called a breaker opening" with scenarios {
-  scenarios.run(main, autostart: false, () => {
+  on_machine(() => {
     add_record("incomer", 40, fast_incomer())
     add_record("feeder", 45, Relay {
       ..sixty_hertz(960, -72_483, 80_000),
@@ -597,8 +608,8 @@ test "a three-phase fault isn't called a breaker opening" with scenarios {
     expect run_command("feeder.cfg incomer.cfg -o all.csv") == reported("""
       Clocks:
         Recording  Relay       Fault by its own clock      Correction (s)
-        feeder     St feeder   2026-12-04T03:20:44.999913       reference
-        incomer    St incomer  2026-12-04T03:20:40.000173       +4.999740
+        feeder     St feeder   2027-01-04T06:41:44.999913       reference
+        incomer    St incomer  2027-01-04T06:41:40.000173       +4.999740
 
       Breaker openings, in ms after the fault began:
         Order  Breaker      Seen open  Earliest   Latest
@@ -610,16 +621,16 @@ test "a three-phase fault isn't called a breaker opening" with scenarios {
 }
 
 test "slow relays that see only the sag are aligned" with scenarios {
-  scenarios.run(main, autostart: false, () => {
+  on_machine(() => {
     add_record("incomer", 40, fast_incomer())
     add_record("pumps", 33, Relay { ..sixty_hertz(240, -78_733, 60_000), voltages: deep_sag() })
     add_record("fan", 49, Relay { ..sixty_hertz(720, -77_344, 115_000), voltages: deep_sag() })
     expect run_command("incomer.cfg pumps.cfg fan.cfg -o all.csv") == reported("""
       Clocks:
         Recording  Relay       Fault by its own clock      Correction (s)
-        incomer    St incomer  2026-12-04T03:20:40.000173       reference
-        pumps      St pumps    2026-12-04T03:20:32.998350       +7.001823
-        fan        St fan      2026-12-04T03:20:48.999739       -8.999566
+        incomer    St incomer  2027-01-04T06:41:40.000173       reference
+        pumps      St pumps    2027-01-04T06:41:32.998350       +7.001823
+        fan        St fan      2027-01-04T06:41:48.999739       -8.999566
 
       Breaker openings, in ms after the fault began:
         Order  Breaker      Seen open  Earliest   Latest
@@ -632,7 +643,7 @@ test "slow relays that see only the sag are aligned" with scenarios {
 }
 
 test "a fault is aligned though the rate changes just after it begins" with scenarios {
-  scenarios.run(main, autostart: false, () => {
+  on_machine(() => {
     add_record("feeder", 40, Relay {
       ..feeder([short_circuit()]),
       voltages: [supply(), sag(0.4, 0, 80_000)],
@@ -644,7 +655,7 @@ test "a fault is aligned though the rate changes just after it begins" with scen
     expect run_command("feeder.cfg -o all.csv") == reported("""
       Clocks:
         Recording  Relay      Fault by its own clock      Correction (s)
-        feeder     St feeder  2026-12-04T03:20:40.002100       reference
+        feeder     St feeder  2027-01-04T06:41:40.002100       reference
 
       Breaker openings, in ms after the fault began:
         Order  Breaker     Seen open  Earliest  Latest
@@ -660,10 +671,11 @@ fn carrying(amperes: F64, opens: Int, rate: Size = 1000) -> Relay {
   Relay { angle: 2.6, rate: F64(rate), samples: rate / 5, currents, opens }
 }
 
-fn second_to_open() -> Relay { carrying(600.0, 100_000, rate: 1600) }
+// Its breaker opens after the feeders' have.
+fn backup_incomer() -> Relay { carrying(600.0, 100_000, rate: 1600) }
 
 test "a late recording isn't aligned on its trip coil's current" with scenarios {
-  scenarios.run(main, autostart: false, () => {
+  on_machine(() => {
     add_record("incomer", 20, Relay {
       ..carrying(600.0, 250_000),
       lead: -120_400,
@@ -676,7 +688,7 @@ test "a late recording isn't aligned on its trip coil's current" with scenarios 
       Clocks:
         Recording  Relay       Fault by its own clock      Correction (s)
         incomer    St incomer  not clear                        unaligned
-        feeder     St feeder   2026-12-04T03:20:25.000100       reference
+        feeder     St feeder   2027-01-04T06:41:25.000100       reference
 
       Unaligned, and left on their own clocks:
         incomer: its first change looks like a breaker opening, not a fault beginning
@@ -687,22 +699,22 @@ test "a late recording isn't aligned on its trip coil's current" with scenarios 
 
       Breaker openings in incomer (unaligned), with no known order against other recordings:
         Order  Breaker      Seen open, by its own clock
-        1      incomer:52A  2026-12-04T03:20:20.250400
+        1      incomer:52A  2027-01-04T06:41:20.250400
 
       """)
   })
 }
 
 test "a battery's dip isn't a later sag, and stays in the combined record" with scenarios {
-  scenarios.run(main, autostart: false, () => {
+  on_machine(() => {
     dip = battery(110.0, 88.0, 30_000, 85_000)
     add_record("feeder", 25, Relay { ..carrying(200.0, 80_000), direct: [dip] })
-    add_record("incomer", 20, second_to_open())
+    add_record("incomer", 20, backup_incomer())
     expect run_command("feeder.cfg incomer.cfg -o all.csv") == reported("""
       Clocks:
         Recording  Relay       Fault by its own clock      Correction (s)
-        feeder     St feeder   2026-12-04T03:20:25.000100       reference
-        incomer    St incomer  2026-12-04T03:20:19.999912       +5.000188
+        feeder     St feeder   2027-01-04T06:41:25.000100       reference
+        incomer    St incomer  2027-01-04T06:41:19.999912       +5.000188
 
       Breaker openings, in ms after the fault began:
         Order  Breaker      Seen open  Earliest   Latest
@@ -711,14 +723,14 @@ test "a battery's dip isn't a later sag, and stays in the combined record" with 
 
       """)
 
-    rows = (read_file("all.csv") else "").lines().map(line => line.split(',').map(cell => "{cell}"))
+    rows = saved("all.csv").lines().map(line => line.split(',').map(cell => "{cell}"))
     expect rows[0][5] == "feeder:VDC [V]"
     expect rows.any(row => row[5] == "110") and rows.any(row => row[5] == "88")
   })
 }
 
 test "a trip coil's current isn't a larger disturbance after a leak" with scenarios {
-  scenarios.run(main, autostart: false, () => {
+  on_machine(() => {
     add_record("feeder", 25, Relay {
       angle: 2.6,
       samples: 200,
@@ -729,7 +741,7 @@ test "a trip coil's current isn't a larger disturbance after a leak" with scenar
     expect run_command("feeder.cfg -o all.csv") == reported("""
       Clocks:
         Recording  Relay      Fault by its own clock      Correction (s)
-        feeder     St feeder  2026-12-04T03:20:25.000100       reference
+        feeder     St feeder  2027-01-04T06:41:25.000100       reference
 
       Breaker openings, in ms after the fault began:
         Order  Breaker     Seen open  Earliest  Latest
@@ -740,14 +752,14 @@ test "a trip coil's current isn't a larger disturbance after a leak" with scenar
 }
 
 test "a recording that has only RMS values is aligned by them" with scenarios {
-  scenarios.run(main, autostart: false, () => {
+  on_machine(() => {
     add_record("feeder", 25, Relay { ..carrying(200.0, 80_000, rate: 800), is_rms: true })
-    add_record("incomer", 20, second_to_open())
+    add_record("incomer", 20, backup_incomer())
     expect run_command("feeder.cfg incomer.cfg -o all.csv") == reported("""
       Clocks:
         Recording  Relay       Fault by its own clock      Correction (s)
-        feeder     St feeder   2026-12-04T03:20:25.000225       reference
-        incomer    St incomer  2026-12-04T03:20:19.999912       +5.000313
+        feeder     St feeder   2027-01-04T06:41:25.000225       reference
+        incomer    St incomer  2027-01-04T06:41:19.999912       +5.000313
 
       Breaker openings, in ms after the fault began:
         Order  Breaker      Seen open  Earliest   Latest
@@ -760,25 +772,27 @@ test "a recording that has only RMS values is aligned by them" with scenarios {
 
 // Rewrites the timestamps of a sample file, given each one's line and value.
 fn restamp(name: Str, stamp: fn(Int, Int) -> Text) {
-  var rows = ""
-  for at, row in (read_file("{name}.dat") else "").lines() {
-    var fields = row.split(',').map(field => "{field}")
-    fields[1] = stamp(at + 1, fields[1].to_int() else panic("it has a timestamp"))
-    rows += fields.join(",") + "\n"
-  }
-
-  write_file("{name}.dat", rows)
+  edit_rows("{name}.dat", (line, edit fields) => {
+    fields[1] = stamp(line, fields[1].to_int() else panic("it has a timestamp"))
+  })
 }
+
+// The feeder's relay stops for this long before line 121.
+fn pause_feeder(micros: Int) {
+  restamp("feeder", (line, at) => "{if line >= 121 { at + micros } else { at }}")
+}
+
+fn remove_feeder_rate() { replace_in("feeder.cfg", "\n1\n1000,200\n", "\n0\n0,200\n") }
 
 // The feeder's relay pauses for two cycles before line 121, so its breaker opens at 120 ms.
 fn add_paused_records() {
-  add_record("incomer", 20, second_to_open())
+  add_record("incomer", 20, backup_incomer())
   add_record("feeder", 25, carrying(200.0, 80_000))
-  restamp("feeder", (line, at) => "{if line >= 121 { at + 40_000 } else { at }}")
+  pause_feeder(40_000)
 }
 
 test "a pause that the rate doesn't show is refused, and nothing is written" with scenarios {
-  scenarios.run(main, autostart: false, () => {
+  on_machine(() => {
     add_paused_records()
     expect run_command("incomer.cfg feeder.cfg -o all.csv")
       == refused("feeder.dat: line 121: the timestamp shows a pause that the sample rate doesn't")
@@ -787,8 +801,8 @@ test "a pause that the rate doesn't show is refused, and nothing is written" wit
 }
 
 test "the rates time samples whose timestamps are zero, wrong or coarse" with scenarios {
-  scenarios.run(main, autostart: false, () => {
-    add_record("incomer", 20, second_to_open())
+  on_machine(() => {
+    add_record("incomer", 20, backup_incomer())
     restamp("incomer", (_, _) => "0")
     add_record("feeder", 25, carrying(200.0, 80_000))
     restamp("feeder", (_, at) => "{2 * at}")
@@ -805,9 +819,9 @@ test "the rates time samples whose timestamps are zero, wrong or coarse" with sc
     expect run_command("incomer.cfg feeder.cfg pumps.cfg -o all.csv") == reported("""
       Clocks:
         Recording  Relay       Fault by its own clock      Correction (s)
-        incomer    St incomer  2026-12-04T03:20:19.999912       reference
-        feeder     St feeder   2026-12-04T03:20:25.000100       -5.000188
-        pumps      St pumps    2026-12-04T03:20:12.999912       +7.000000
+        incomer    St incomer  2027-01-04T06:41:19.999912       reference
+        feeder     St feeder   2027-01-04T06:41:25.000100       -5.000188
+        pumps      St pumps    2027-01-04T06:41:12.999912       +7.000000
 
       Breaker openings, in ms after the fault began:
         Order  Breaker      Seen open  Earliest   Latest
@@ -821,15 +835,10 @@ test "the rates time samples whose timestamps are zero, wrong or coarse" with sc
 
 test "a refused file can be timed by its rates or its timestamps, as README.md says"
     with scenarios {
-  scenarios.run(main, autostart: false, () => {
+  on_machine(() => {
     add_paused_records()
     by_rates = each(true, false)
-    if by_rates {
-      restamp("feeder", (_, _) => "")
-    } else {
-      described = read_file("feeder.cfg") else ""
-      write_file("feeder.cfg", described.replace("\n1\n1000,200\n", "\n0\n0,200\n"))
-    }
+    if by_rates { restamp("feeder", (_, _) => "") } else { remove_feeder_rate() }
 
     row = if by_rates { "1      feeder:52A      80.500" } else { "2      feeder:52A     120.500" }
     expect run_command("incomer.cfg feeder.cfg -o all.csv").stdout.contains(row)
@@ -850,14 +859,14 @@ fn quickening_pumps(lead: Int, fifth_harmonic: F64) -> Relay {
 }
 
 test "a harmonic isn't taken for the fault as a slow relay speeds up" with scenarios {
-  scenarios.run(main, autostart: false, () => {
+  on_machine(() => {
     add_record("pumps", 13, quickening_pumps(96_800, 0.05))
     add_record("feeder", 25, carrying(200.0, 66_000, rate: 1600))
     expect run_command("pumps.cfg feeder.cfg -o all.csv") == reported("""
       Clocks:
         Recording  Relay      Fault by its own clock      Correction (s)
         pumps      St pumps   not clear                        unaligned
-        feeder     St feeder  2026-12-04T03:20:24.999912       reference
+        feeder     St feeder  2027-01-04T06:41:24.999912       reference
 
       Unaligned, and left on their own clocks:
         pumps: its samples don't show when the disturbance began
@@ -868,14 +877,14 @@ test "a harmonic isn't taken for the fault as a slow relay speeds up" with scena
 
       Breaker openings in pumps (unaligned), with no known order against other recordings:
         Order  Breaker    Seen open, by its own clock
-        1      pumps:52A  2026-12-04T03:20:13.062575
+        1      pumps:52A  2027-01-04T06:41:13.062575
 
       """)
   })
 }
 
 test "a fault as the rate rises is unaligned, but one that comes later isn't" with scenarios {
-  scenarios.run(main, autostart: false, () => {
+  on_machine(() => {
     add_record("pumps", 13, quickening_pumps(85_200, 0.0))
     add_record("feeder", 25, Relay {
       ..carrying(200.0, 80_000, rate: 200),
@@ -888,7 +897,7 @@ test "a fault as the rate rises is unaligned, but one that comes later isn't" wi
       Clocks:
         Recording  Relay      Fault by its own clock      Correction (s)
         pumps      St pumps   not clear                        unaligned
-        feeder     St feeder  2026-12-04T03:20:24.999762       reference
+        feeder     St feeder  2027-01-04T06:41:24.999762       reference
 
       Unaligned, and left on their own clocks:
         pumps: its samples don't show when the disturbance began
@@ -899,7 +908,7 @@ test "a fault as the rate rises is unaligned, but one that comes later isn't" wi
 
       Breaker openings in pumps (unaligned), with no known order against other recordings:
         Order  Breaker    Seen open, by its own clock
-        1      pumps:52A  2026-12-04T03:20:13.062300
+        1      pumps:52A  2027-01-04T06:41:13.062300
 
       """)
   })
@@ -929,7 +938,7 @@ test "a recording that's asked to keeps its own clock, and the next one sets the
           1      a:52A    2026-03-02T10:00:00.150000
 
         """)
-    record = read_file("all.csv") else ""
+    record = saved("all.csv")
     expect record.contains(",a (unaligned):IN3,b:IA [A],")
     expect record.lines()[1] == "-7.078750,2026-03-02T10:00:00.000000,100,1,0,,,,,,"
   })
@@ -959,31 +968,14 @@ test "a recording that shares its file's name is placed by its path" with scenar
   })
 }
 
-// The relays below saw a fault at 06:41 and `second`, each by its own clock.
-fn add_january(name: Str, second: Int, relay: Relay) {
-  add_record_in("2027-01-04T06:41", name, second, Relay { ..relay, angle: 2.6 })
-}
-
-fn faulted(amperes: F64, opens: Int) -> Relay {
-  Relay {
-    currents: [three_phase.load(amperes, opens), surge(4000.0, 0, opens)],
-    samples: 200,
-    opens,
-  }
-}
-
-fn last_to_open() -> Relay {
-  Relay { ..faulted(600.0, 100_000), rate: 1600.0, samples: 320 }
-}
-
 fn flashed_over() -> Relay {
-  Relay { ..leaking_feeder(-20_000), lead: 90_400, samples: 200 }
+  Relay { ..leaking_feeder(-20_000), angle: 2.6, lead: 90_400, samples: 200 }
 }
 
 test "a leak that flashes over is aligned on the time that's given" with scenarios {
-  scenarios.run(main, autostart: false, () => {
-    add_january("feeder", 25, flashed_over())
-    add_january("incomer", 20, last_to_open())
+  on_machine(() => {
+    add_record("feeder", 25, flashed_over())
+    add_record("incomer", 20, backup_incomer())
     expect run_command(
       "feeder.cfg incomer.cfg -o all.csv --fault feeder=2027-01-04T06:41:25.0001,1"
     )
@@ -1002,24 +994,25 @@ test "a leak that flashes over is aligned on the time that's given" with scenari
           2      incomer:52A    100.313    99.375  101.416
 
         """)
-    record = read_file("all.csv") else ""
+    record = saved("all.csv")
     expect not record.contains("unaligned")
     expect record.contains("\n0.000500,2027-01-04T06:41:25.000600,671,654,-1325,")
   })
 }
 
 test "the time that's given stands, but the report says if the samples disagree" with scenarios {
-  scenarios.run(main, autostart: false, () => {
+  on_machine(() => {
     closed_early = Wave { ..three_phase.load(200.0, 90_000), from: -30_000 }
-    add_january("incomer", 20, last_to_open())
-    add_january("pumps", 13, Relay {
+    add_record("incomer", 20, backup_incomer())
+    add_record("pumps", 13, Relay {
+      angle: 2.6,
       currents: [closed_early],
       lead: 90_400,
       samples: 200,
       opens: 90_000,
     })
 
-    add_january("feeder", 25, faulted(200.0, 80_000))
+    add_record("feeder", 25, carrying(200.0, 80_000))
     expect run_command(
       "incomer.cfg pumps.cfg feeder.cfg -o all.csv "
         + "--fault pumps=2027-01-04T06:41:13,2.5 --fault feeder=2027-01-04T06:41:25.00135,0.75"
@@ -1046,8 +1039,8 @@ test "the time that's given stands, but the report says if the samples disagree"
 }
 
 test "the samples disagree only if the margins share no moment" with scenarios {
-  scenarios.run(main, autostart: false, () => {
-    add_january("feeder", 25, faulted(200.0, 80_000))  // Its margin is from 24.998513 to 25.000600.
+  on_machine(() => {
+    add_record("feeder", 25, carrying(200.0, 80_000))  // Its margin is from 24.998513 to 25.000600.
     (seconds, agrees) =
       each(("24.997512", false), ("24.997513", true), ("25.0016", true), ("25.001601", false))
     printed = run_command("feeder.cfg -o o --fault feeder=2027-01-04T06:41:{seconds},1").stdout
@@ -1062,8 +1055,8 @@ test "the samples disagree only if the margins share no moment" with scenarios {
 }
 
 test "a fault's time may be up to 60 s outside its recording" with scenarios {
-  scenarios.run(main, autostart: false, () => {
-    add_january("feeder", 25, faulted(200.0, 80_000))
+  on_machine(() => {
+    add_record("feeder", 25, carrying(200.0, 80_000))
     (near, far) = each(("40:24.9296", "40:24.929599"), ("42:25.1286", "42:25.128601"))
     expect run_command("feeder.cfg -o all.csv --fault feeder=2027-01-04T06:{far},1") == refused(
       "the fault's time is over 60 s outside feeder, "
@@ -1091,7 +1084,7 @@ test "a malformed --fault is named" with scenarios {
 
 // Its recording begins 20.7 ms into the fault.
 fn triggered_late() -> Relay {
-  Relay { ..faulted(600.0, 100_200), rate: 1600.0, lead: -20_700, samples: 192 }
+  Relay { ..carrying(600.0, 100_200, rate: 1600), lead: -20_700, samples: 192 }
 }
 
 // It has no current to show, and records from 70.1 ms after the fault.
@@ -1101,10 +1094,10 @@ fn idle(opens: Int) -> Relay {
 
 test "a relay that triggered late is aligned by another's clock, and can set the rest"
     with scenarios {
-  scenarios.run(main, autostart: false, () => {
-    add_january("incomer", 25, triggered_late())
-    add_january("pumps", 13, faulted(100.0, 90_000))
-    add_january("feeder", 25, faulted(200.0, 80_000))
+  on_machine(() => {
+    add_record("incomer", 25, triggered_late())
+    add_record("pumps", 13, carrying(100.0, 90_000))
+    add_record("feeder", 25, carrying(200.0, 80_000))
     expect run_command("incomer.cfg pumps.cfg feeder.cfg -o all.csv --clock incomer=feeder,0.5")
       == reported("""
         Clocks:
@@ -1127,12 +1120,12 @@ test "a relay that triggered late is aligned by another's clock, and can set the
 }
 
 test "tied relays can have an order though their times since the fault overlap" with scenarios {
-  scenarios.run(main, autostart: false, () => {
+  on_machine(() => {
     voltages: List<Wave> = [supply(), sag(0.4, 0, 80_000)]
-    add_january("incomer", 20, last_to_open())
-    add_january("pumps", 13, Relay { voltages, rate: 200.0, samples: 40 })
-    add_january("fan", 13, idle(86_000))
-    add_january("hoist", 13, idle(88_000))
+    add_record("incomer", 20, backup_incomer())
+    add_record("pumps", 13, Relay { angle: 2.6, voltages, rate: 200.0, samples: 40 })
+    add_record("fan", 13, idle(86_000))
+    add_record("hoist", 13, idle(88_000))
     expect run_command(
       "incomer.cfg pumps.cfg fan.cfg hoist.cfg -o all.csv "
         + "--clock fan=pumps,0.5 --clock hoist=pumps,0.501"
@@ -1162,11 +1155,11 @@ test "tied relays can have an order though their times since the fault overlap" 
 }
 
 test "a relay that's tied to an unaligned one shares its table" with scenarios {
-  scenarios.run(main, autostart: false, () => {
-    add_january("pumps", 13, faulted(100.0, 90_000))
-    add_january("incomer", 25, triggered_late())
-    add_january("feeder", 25, flashed_over())
-    add_january("fan", 29, faulted(100.0, 70_000))
+  on_machine(() => {
+    add_record("pumps", 13, carrying(100.0, 90_000))
+    add_record("incomer", 25, triggered_late())
+    add_record("feeder", 25, flashed_over())
+    add_record("fan", 29, carrying(100.0, 70_000))
     expect run_command(
       "pumps.cfg incomer.cfg feeder.cfg fan.cfg -o all.csv "
         + "--clock incomer=feeder,1 --unaligned pumps"
@@ -1251,10 +1244,10 @@ test "openings that are seen at the same moment are in command-line order" with 
 }
 
 test "nothing can be tied to a recording that's tied" with scenarios {
-  scenarios.run(main, autostart: false, () => {
-    add_january("feeder", 25, faulted(200.0, 80_000))
-    add_january("incomer", 20, last_to_open())
-    add_january("fan", 13, idle(86_000))
+  on_machine(() => {
+    add_record("feeder", 25, carrying(200.0, 80_000))
+    add_record("incomer", 20, backup_incomer())
+    add_record("fan", 13, idle(86_000))
     ties = each(
       "fan=incomer,1 --clock incomer=feeder,1",
       "incomer=feeder,1 --clock fan=incomer,1",
@@ -1309,10 +1302,10 @@ fn expect_first(arguments: Str, named: Str) {
 }
 
 test "the first to open is named, though the later ones have no order" with scenarios {
-  scenarios.run(main, autostart: false, () => {
-    add_january("incomer", 20, last_to_open())
-    add_january("feeder", 25, faulted(200.0, 80_000))
-    add_january("pumps", 13, faulted(100.0, 100_000))
+  on_machine(() => {
+    add_record("incomer", 20, backup_incomer())
+    add_record("feeder", 25, carrying(200.0, 80_000))
+    add_record("pumps", 13, carrying(100.0, 100_000))
     expect run_command("incomer.cfg feeder.cfg pumps.cfg -o all.csv --first") == reported("""
       First to open: feeder:52A, 80.500 ms after the fault began
 
@@ -1334,9 +1327,9 @@ test "the first to open is named, though the later ones have no order" with scen
 }
 
 test "the first to open is timed by its own clock if it's unaligned" with scenarios {
-  scenarios.run(main, autostart: false, () => {
-    add_january("feeder", 25, flashed_over())
-    add_january("incomer", 25, triggered_late())
+  on_machine(() => {
+    add_record("feeder", 25, flashed_over())
+    add_record("incomer", 25, triggered_late())
     expect_first(
       each("feeder.cfg", "incomer.cfg feeder.cfg --clock incomer=feeder,1"),
       "feeder:52A, at 2027-01-04T06:41:25.080600 by its own clock",
@@ -1345,20 +1338,16 @@ test "the first to open is timed by its own clock if it's unaligned" with scenar
 }
 
 test "the first to open isn't known if none opened" with scenarios {
-  scenarios.run(main, autostart: false, () => {
-    add_january("incomer", 20, faulted(600.0, 1_000_000))
+  on_machine(() => {
+    add_record("incomer", 20, carrying(600.0, 1_000_000))
     expect_first("incomer.cfg", "not known")
   })
 }
 
-fn replace_in(file: Str, from: Str, to: Str) {
-  write_file(file, (read_file(file) else "").replace(from, to))
-}
-
 test "the first to open may be a channel that's named as a breaker" with scenarios {
-  scenarios.run(main, autostart: false, () => {
-    add_january("incomer", 20, last_to_open())
-    add_january("pumps", 13, faulted(100.0, 70_000))
+  on_machine(() => {
+    add_record("incomer", 20, backup_incomer())
+    add_record("pumps", 13, carrying(100.0, 70_000))
     replace_in("pumps.cfg", "52A", "IN3")
     expect_first(
       "incomer.cfg pumps.cfg --closed pumps:IN3",
@@ -1371,15 +1360,15 @@ test "the first to open may be a channel that's named as a breaker" with scenari
 }
 
 test "the first to open may be placed by hand, even before the fault" with scenarios {
-  scenarios.run(main, autostart: false, () => {
-    add_january("incomer", 20, last_to_open())
-    add_january("feeder", 25, flashed_over())
+  on_machine(() => {
+    add_record("incomer", 20, backup_incomer())
+    add_record("feeder", 25, flashed_over())
     expect_first(
       "incomer.cfg feeder.cfg --fault feeder=2027-01-04T06:41:25.0001,1",
       "feeder:52A, 80.500 ms after the fault began",
     )
-    add_january("feeder", 25, faulted(200.0, 80_000))
-    add_january("fan", 25, Relay { ..idle(-12_000), lead: 30_400 })
+    add_record("feeder", 25, carrying(200.0, 80_000))
+    add_record("fan", 25, Relay { ..idle(-12_000), lead: 30_400 })
     expect_first(
       "feeder.cfg fan.cfg --clock fan=feeder,0.5",
       "fan:52A, -11.500 ms after the fault began",
@@ -1456,16 +1445,15 @@ test "a run that's refused names no first, and --first takes no value" with scen
 }
 
 test "a relay's cells are empty for a pause in its timestamps" with scenarios {
-  scenarios.run(main, autostart: false, () => {
-    add_january("incomer", 20, last_to_open())
-    add_january("feeder", 25, faulted(200.0, 60_000))
-    restamp("feeder", (line, at) => "{if line >= 121 { at + 20_000 } else { at }}")
-    described = read_file("feeder.cfg") else ""
-    write_file("feeder.cfg", described.replace("\n1\n1000,200\n", "\n0\n0,200\n"))
+  on_machine(() => {
+    add_record("incomer", 20, backup_incomer())
+    add_record("feeder", 25, carrying(200.0, 60_000))
+    pause_feeder(20_000)
+    remove_feeder_rate()
     expect run_command("incomer.cfg feeder.cfg -o all.csv --first").stdout
       .starts_with("First to open: feeder:52A, 80.500 ms after the fault began\n")
 
-    rows = (read_file("all.csv") else "").lines()[1..].map(line => line.split(',').list())
+    rows = saved("all.csv").lines()[1..].map(line => line.split(',').list())
     for row in rows {
       seconds = row[0].to_float() else panic("it's a time")
       if not 0.0 <= seconds <= 0.1 { continue }
@@ -1477,9 +1465,9 @@ test "a relay's cells are empty for a pause in its timestamps" with scenarios {
 
 test "the first to open isn't known if a breaker may have tripped before its recording began"
     with scenarios {
-  scenarios.run(main, autostart: false, () => {
-    add_january("incomer", 20, last_to_open())
-    add_january("feeder", 20, Relay { ..idle(40_000), lead: -60_000 })
+  on_machine(() => {
+    add_record("incomer", 20, backup_incomer())
+    add_record("feeder", 20, Relay { ..idle(40_000), lead: -60_000 })
     expect_first(
       "incomer.cfg feeder.cfg"
         + each(" --clock feeder=incomer,1", " --fault feeder=2027-01-04T06:41:20,1", ""),
@@ -1489,10 +1477,10 @@ test "the first to open isn't known if a breaker may have tripped before its rec
 }
 
 test "a breaker that was open by the start of its margin doesn't count" with scenarios {
-  scenarios.run(main, autostart: false, () => {
-    add_january("incomer", 20, last_to_open())
-    add_january("spare", 20, Relay { ..idle(-1_000_000), lead: 2000 })
-    add_january("tie", 13, Relay { ..faulted(100.0, 80_000), opens: -1_000_000 })
+  on_machine(() => {
+    add_record("incomer", 20, backup_incomer())
+    add_record("spare", 20, Relay { ..idle(-1_000_000), lead: 2000 })
+    add_record("tie", 13, Relay { ..carrying(100.0, 80_000), opens: -1_000_000 })
     named = "incomer:52A, 100.313 ms after the fault began"
 
     // The incomer's own margin starts 1.191 ms before the fault.
@@ -1510,51 +1498,42 @@ test "a breaker that was open by the start of its margin doesn't count" with sce
 
 test "a breaker that began open counts, though it then closes and opens" with scenarios {
   with_relays(() => {
-    write_file("c.dat", (read_file("c.dat") else "").replace("1,0,100,1,0", "1,0,100,0,0"))
+    replace_in("c.dat", "1,0,100,1,0", "1,0,100,0,0")
     expect_first("c.cfg", "not known")
   })
 }
 
 // Rewrites a relay's three voltages, which come after its three currents, as kilovolts.
 fn write_as_decimals(name: Str) {
-  write_file("{name}.cfg", (read_file("{name}.cfg") else "").replace(",V,1,", ",kV,1,"))
-  var rows = ""
-  for row in (read_file("{name}.dat") else "").lines() {
-    var fields = row.split(',').map(field => "{field}")
+  replace_in("{name}.cfg", ",V,1,", ",kV,1,")
+  edit_rows("{name}.dat", (_, edit fields) => {
     for i in 5..8 {
       fields[i] = ((fields[i].to_float() else panic("it's a reading")) / 1000.0).to_fixed(3)
     }
-
-    rows += fields.join(",") + "\n"
-  }
-
-  write_file("{name}.dat", rows)
+  })
 }
 
 test "a slow relay's sag is judged the same if its readings are decimals" with scenarios {
-  scenarios.run(main, autostart: false, () => {
+  on_machine(() => {
     (from, until, named) = each((-300_000, 0, "not known"), (0, 300_000, "incomer:52A"))
     currents: List<Wave> = [Wave { peak: 200.0 }, Wave { peak: -60.0, from, until }]
     voltages: List<Wave> = [Wave { peak: 2700.0 }, Wave { peak: -810.0, from, until }]
-    add_january("incomer", 20, last_to_open())
-    add_january("slow", 20, Relay { rate: 200.0, samples: 44, currents, voltages, opens: 130_000 })
+    add_record("incomer", 20, backup_incomer())
+    add_record("slow", 20, Relay {
+      angle: 2.6,
+      rate: 200.0,
+      samples: 44,
+      currents,
+      voltages,
+      opens: 130_000,
+    })
+
     whole = run_command("incomer.cfg slow.cfg -o whole.csv --first")
     expect whole.stdout.starts_with("First to open: {named}")
     write_as_decimals("slow")
     expect run_command("incomer.cfg slow.cfg -o decimals.csv --first") == whole
     expect read_file("decimals.csv") == read_file("whole.csv")
   })
-}
-
-// Saves a relay with the channels of both, and the first one's breaker.
-fn add_two_sets(name: Str, first: Relay, second: Relay) {
-  [a, b] = [first, second].map(relay => Relay { ..relay, fault: january_fault() }.recording())
-    else panic("there are two")
-  save_record(name, first, Recording { ..a, analogs: a.analogs + b.analogs })
-}
-
-fn january_fault() -> clock.Instant {
-  (time.parse("2027-01-04T06:41:20Z") else panic("it's a time")).micros()
 }
 
 // Three voltages that change from one peak to another at 100 ms, when the incomer clears the fault.
@@ -1568,15 +1547,15 @@ fn stepping(before: F64, after: F64) -> Relay {
 
 test "a relay with two sets of voltages isn't aligned on a fault's end, or on a cut"
     with scenarios {
-  scenarios.run(main, autostart: false, () => {
+  on_machine(() => {
     low_side = Relay { ..stepping(450.0, 900.0), currents: stepping(200.0, 400.0).voltages }
     (first, second) = each(
       (stepping(4500.0, 9000.0), stepping(4500.0, 0.0)),
       (low_side, stepping(8730.0, 9000.0)),
       (stepping(9000.0, 9000.0), stepping(9000.0, 0.0)),
     )
-    add_january("incomer", 20, last_to_open())
-    add_two_sets("both", first, second)
+    add_record("incomer", 20, backup_incomer())
+    add_record("both", 20, first, also: second)
     report = run_command("incomer.cfg both.cfg -o all.csv --first").stdout
     expect report.starts_with("First to open: not known\n")
     expect report.contains("  both: its first change looks like a breaker opening, not a fault")
@@ -1593,7 +1572,7 @@ fn spreading_sag(first: F64, second: F64) -> List<Wave> {
 }
 
 test "a sag that spreads isn't aligned on its second stage" with scenarios {
-  scenarios.run(main, autostart: false, () => {
+  on_machine(() => {
     bus = each(
       Relay {
         frequency_error: -0.2,
@@ -1603,23 +1582,23 @@ test "a sag that spreads isn't aligned on its second stage" with scenarios {
       },
       Relay { rate: 200.0, angle: 0.2, samples: 60, voltages: spreading_sag(0.3, 0.3) },
     )
-    add_record("feeder", 20, Relay { ..faulted(200.0, 120_000), samples: 270 })
+    add_record("feeder", 20, Relay { ..carrying(200.0, 120_000), angle: 1.0, samples: 270 })
     add_record("bus", 20, Relay { ..bus, lead: 100_000, opens: 150_000 })
     expect not run_command("feeder.cfg bus.cfg -o all.csv --first").stdout.contains("open: bus")
-    by_hand = "--fault feeder=2026-12-04T03:20:20,1 --fault bus=2026-12-04T03:20:20,5"
+    by_hand = "--fault feeder=2027-01-04T06:41:20,1 --fault bus=2027-01-04T06:41:20,5"
     expect run_command("feeder.cfg bus.cfg -o all.csv {by_hand}").stdout
       .contains("  bus: by the fault's time, within 5.000 ms\n")
   })
 }
 
 test "each unaligned recording is given its own reason" with scenarios {
-  scenarios.run(main, autostart: false, () => {
+  on_machine(() => {
     steady: List<Wave> = [three_phase.load(100.0, 1_000_000)]
-    add_january("fan", 29, Relay { ..faulted(100.0, 90_000), currents: steady })
-    add_january("hoist", 22, Relay { ..faulted(200.0, 80_000), samples: 87, opens: 12_000 })
-    add_january("feeder", 25, faulted(200.0, 80_000))
+    add_record("fan", 29, Relay { ..carrying(100.0, 90_000), currents: steady })
+    add_record("hoist", 22, Relay { ..carrying(200.0, 80_000), samples: 87, opens: 12_000 })
+    add_record("feeder", 25, carrying(200.0, 80_000))
     replace_in("feeder.cfg", "\n50\n", "\n\n")
-    add_january("incomer", 20, last_to_open())
+    add_record("incomer", 20, backup_incomer())
     expect run_command("fan.cfg hoist.cfg feeder.cfg incomer.cfg -o all.csv") == reported("""
       Clocks:
         Recording  Relay       Fault by its own clock      Correction (s)
@@ -1653,22 +1632,10 @@ test "each unaligned recording is given its own reason" with scenarios {
   })
 }
 
-// Rewrites each row of a sample file, given its line and its fields.
-fn edit_rows(file: Str, change: fn(Int, edit List<Text>)) {
-  var rows = ""
-  for at, row in (read_file(file) else "").lines() {
-    var fields = row.split(',').map(field => "{field}")
-    change(at + 1, edit fields)
-    rows += fields.join(",") + "\n"
-  }
-
-  write_file(file, rows)
-}
-
 test "a reclose, a repeated name and a trip signal each have their place in the report"
     with scenarios {
-  scenarios.run(main, autostart: false, () => {
-    add_january("feeder", 25, faulted(200.0, 80_000))
+  on_machine(() => {
+    add_record("feeder", 25, carrying(200.0, 80_000))
     others = "2,52A,,,0\n3,TRIP,,,0\n4,CB OPEN CMD,,,0\n5,BKR2 OPEN,,,0"
     replace_in("feeder.cfg", "4,3A,1D", "8,3A,5D")
     replace_in("feeder.cfg", "\n50\n", "\n{others}\n50\n")
@@ -1705,12 +1672,12 @@ test "a reclose, a repeated name and a trip signal each have their place in the 
 }
 
 test "--open names a breaker, in a relay that records secondary amperes" with scenarios {
-  scenarios.run(main, autostart: false, () => {
-    add_january("incomer", 20, last_to_open())
+  on_machine(() => {
+    add_record("incomer", 20, backup_incomer())
 
     // A count is 0.4 primary amperes.
     counts: List<Wave> = [three_phase.load(250.0, 70_000), surge(10_000.0, 0, 70_000)]
-    add_january("pumps", 13, Relay { ..faulted(100.0, 70_000), currents: counts })
+    add_record("pumps", 13, Relay { ..carrying(100.0, 70_000), currents: counts })
     replace_in("pumps.cfg", ",A,1,", ",A,0.005,")
     replace_in("pumps.cfg", "600,5,P", "400,5,S")
     replace_in("pumps.cfg", "52A", "IN3")
@@ -1734,7 +1701,7 @@ test "--open names a breaker, in a relay that records secondary amperes" with sc
 }
 
 test "a fault that spreads at 49.8 Hz is aligned on its first stage" with scenarios {
-  scenarios.run(main, autostart: false, () => {
+  on_machine(() => {
     relay = Relay { frequency_error: -0.2, angle: 0.0, lead: 100_000, samples: 300 }
     steady = Wave { peak: 200.0, lag: 0.5, until: 120_000 }
     currents: List<Wave> = [
@@ -1747,8 +1714,8 @@ test "a fault that spreads at 49.8 Hz is aligned on its first stage" with scenar
       Wave { peak: -1800.0, from: 0, phases: [0] },
       Wave { peak: -4500.0, from: 60_000, phases: [1] },
     ]
-    add_record_in("2027-01-04T06:41", "feeder", 20, Relay { ..relay, currents, opens: 120_000 })
-    add_record_in("2027-01-04T06:41", "bus", 23, Relay { ..relay, voltages, opens: 150_000 })
+    add_record("feeder", 20, Relay { ..relay, currents, opens: 120_000 })
+    add_record("bus", 23, Relay { ..relay, voltages, opens: 150_000 })
     expect run_command("feeder.cfg bus.cfg -o all.csv --first") == reported("""
       First to open: feeder:52A, 120.500 ms after the fault began
 
@@ -1767,12 +1734,11 @@ test "a fault that spreads at 49.8 Hz is aligned on its first stage" with scenar
 }
 
 test "a relay with two sets of voltages is aligned on a sag in just one" with scenarios {
-  scenarios.run(main, autostart: false, () => {
+  on_machine(() => {
     steady = Relay { angle: 2.6, samples: 200, voltages: [Wave { peak: 9000.0 }], opens: 110_000 }
     voltages = steady.voltages + [Wave { peak: -4500.0, from: 0 }]
-    add_january("incomer", 20, last_to_open())
-    add_two_sets("buses", steady, Relay { ..steady, voltages })
-    replace_in("buses.cfg", "06:41:19", "06:41:15")
+    add_record("incomer", 20, backup_incomer())
+    add_record("buses", 16, steady, also: Relay { ..steady, voltages })
     expect run_command("incomer.cfg buses.cfg -o all.csv --first") == reported("""
       First to open: incomer:52A, 100.313 ms after the fault began
 
@@ -1791,8 +1757,8 @@ test "a relay with two sets of voltages is aligned on a sag in just one" with sc
 }
 
 test "a binary record is refused, and nothing is written" with scenarios {
-  scenarios.run(main, autostart: false, () => {
-    add_january("feeder", 25, faulted(200.0, 80_000))
+  on_machine(() => {
+    add_record("feeder", 25, carrying(200.0, 80_000))
     replace_in("feeder.cfg", "ASCII", "BINARY")
     before = read_file("feeder.dat")
     expect run_command("feeder.cfg -o all.csv") == refused(
@@ -1803,8 +1769,8 @@ test "a binary record is refused, and nothing is written" with scenarios {
 }
 
 test "a sample file that has lost its last row is refused, and nothing is written" with scenarios {
-  scenarios.run(main, autostart: false, () => {
-    add_january("feeder", 25, faulted(200.0, 80_000))
+  on_machine(() => {
+    add_record("feeder", 25, carrying(200.0, 80_000))
     replace_in("feeder.dat", "200,199000,0,0,0,0\n", "")
     before = read_file("feeder.dat")
     expect run_command("feeder.cfg -o all.csv")
@@ -1814,8 +1780,8 @@ test "a sample file that has lost its last row is refused, and nothing is writte
 }
 
 test "a recording's own sample file is refused as the output" with scenarios {
-  scenarios.run(main, autostart: false, () => {
-    add_january("feeder", 25, faulted(200.0, 80_000))
+  on_machine(() => {
+    add_record("feeder", 25, carrying(200.0, 80_000))
     before = read_file("feeder.dat")
     expect run_command("feeder.cfg -o feeder.dat")
       == refused("won't write to feeder.dat, which may be a relay's own file")
