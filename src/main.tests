@@ -3,71 +3,13 @@ import file_details
 import server/scenarios {
   CommandResult, check_all_or_nothing, check_concurrent, read_file, run_command, write_file,
 }
-import time
-import ./clock
 import ./three_phase { NewRate, Relay, Wave, battery, earth_fault, sag, supply, surge, trip_coil }
-
-// A relay that takes 8 samples a cycle. Its current jumps at sample `fault`, if there is one, and
-// its breaker opens at sample `opens`. Samples are counted from 0.
-fn add_relay(name: Str, start: Str, fault: Int?, opens: Int) {
-  write_file(
-    "{name}.cfg",
-    """
-      Pit,R1,1999
-      3,1A,2D
-      1,IA,A,,A,0.01,0,0,-32767,32767,100,1,S
-      1,52A,,,1
-      2,IN3,,,0
-      50
-      1
-      400,64
-      02/03/2026,{start}
-      02/03/2026,{start}
-      ASCII
-      1
-      """,
-  )
-  var rows = ""
-  for i in 0..64 {
-    size = if fault is some(at) and i >= at { 10 } else { 1 }
-    raw = size * [100, 241, 241, 100, -100, -241, -241, -100][i % 8]
-    rows += "{i + 1},{i * 2500},{raw},{if i < opens { "1,0" } else { "0,1" }}\n"
-  }
-
-  write_file("{name}.dat", rows)
+import ./command/machine {
+  add_record, add_relay, edit_rows, on_machine, refused, replace_in, reported, saved, with_relays,
 }
-
-// Runs a scene on a simulated machine that has the command, and an empty disk.
-fn on_machine(scene: fn()) { scenarios.run(main, autostart: false, scene) }
-
-fn saved(file: Str) -> Text { read_file(file) else "" }
-
-fn replace_in(file: Str, from: Str, to: Str) { write_file(file, saved(file).replace(from, to)) }
-
-// Rewrites each row of a sample file, given its line and its fields.
-fn edit_rows(file: Str, change: fn(Int, edit List<Text>)) {
-  var rows = ""
-  for at, row in saved(file).lines() {
-    var fields = row.split(',').map(field => "{field}")
-    change(at + 1, edit fields)
-    rows += fields.join(",") + "\n"
-  }
-
-  write_file(file, rows)
-}
-
-// The disk has the recordings a and b, which show the fault, and c, which doesn't.
-fn with_relays(scene: fn()) {
-  on_machine(() => {
-    add_relay("a", "10:00:00.000000", 24, 60)
-    add_relay("b", "10:00:07.000000", 32, 48)
-    add_relay("c", "10:00:00.010000", none, 40)
-    scene()
-  })
-}
-
-fn refused(message: Str) -> CommandResult {
-  CommandResult { exit_code: 1, stderr: "faultalign: {message}\n" }
+import ./command/relays {
+  backup_incomer, carrying, feeder, flashed_over, idle, incomer, leaking_feeder, short_circuit,
+  triggered_late,
 }
 
 test "three relays are joined in one record" with scenarios {
@@ -247,60 +189,6 @@ test "nor can it in a table of openings, and nor can a file's name" with scenari
     expect printed.contains("No known order: \u{fffd}:52A and \u{fffd}:52B\u{fffd}")
     expect not printed.contains("\u{1b}")
   })
-}
-
-// Saves the files of a relay whose clock puts the fault at 06:41 and `second`. It may `also` have
-// the analog channels of another, as a second set.
-fn add_record(name: Str, second: Int, relay: Relay, also: Relay? = none) {
-  minute = time.parse("2027-01-04T06:41:00Z") else panic("it's a time")
-  var record = Relay { ..relay, fault: minute.micros() + second * clock.second }.recording()
-  if also is some(other) { record.analogs += other.recording().analogs }
-
-  var cfg = "St,{name},1999\n{record.analogs.size + 1},{record.analogs.size}A,1D\n"
-  for i, analog in record.analogs {
-    unit = if analog.unit is :volts { "V" } else { "A" }
-    cfg += "{i + 1},{analog.name},,,{unit},{analog.resolution},0,0,-99998,99998,600,5,P\n"
-  }
-
-  first = clock.format(record.start())
-  start = "{first[8..10]}/{first[5..7]}/{first[..4]},{first[11..]}"
-  cfg += "1,52A,,,0\n{relay.line_hertz}\n"
-  cfg += if relay.new_rate is some(next) {
-    "2\n{relay.rate},{next.after}\n{next.rate},{relay.samples}\n"
-  } else {
-    "1\n{relay.rate},{relay.samples}\n"
-  }
-
-  write_file("{name}.cfg", cfg + "{start}\n{start}\nASCII\n1\n")
-
-  var rows = ""
-  for i, at in record.times {
-    counts = record.analogs.map(analog => {
-      "{((analog.values[i] else panic("none is missed")) / analog.resolution).round()}"
-    })
-
-    state = if record.statuses[0].states[i] { 1 } else { 0 }
-    rows += "{i + 1},{at - record.start()},{counts.join(",")},{state}\n"
-  }
-
-  write_file("{name}.dat", rows)
-}
-
-fn reported(stdout: Str) -> CommandResult { CommandResult { stdout } }
-
-// The feeder's breaker clears a fault after 80 ms, and the incomer's opens 10 ms later.
-fn short_circuit() -> Wave { surge(4000.0, 0, 80_000) }
-
-fn feeder(fault: List<Wave>) -> Relay {
-  Relay { currents: [three_phase.load(200.0, 80_000)] + fault }
-}
-
-fn incomer(fault: List<Wave>) -> Relay {
-  Relay { currents: [three_phase.load(600.0, 90_000)] + fault, opens: 90_000 }
-}
-
-fn leaking_feeder(since: Int) -> Relay {
-  Relay { ..feeder([short_circuit()]), earth: [surge(10.0, since, 80_000, x_over_r: 0.1)] }
 }
 
 test "an earth fault that becomes a phase fault is left unaligned" with scenarios {
@@ -665,15 +553,6 @@ test "a fault is aligned though the rate changes just after it begins" with scen
   })
 }
 
-// A relay that carries a load and the fault's current, until its own breaker opens.
-fn carrying(amperes: F64, opens: Int, rate: Size = 1000) -> Relay {
-  currents: List<Wave> = [three_phase.load(amperes, opens), surge(4000.0, 0, opens)]
-  Relay { angle: 2.6, rate: F64(rate), samples: rate / 5, currents, opens }
-}
-
-// Its breaker opens after the feeders' have.
-fn backup_incomer() -> Relay { carrying(600.0, 100_000, rate: 1600) }
-
 test "a late recording isn't aligned on its trip coil's current" with scenarios {
   on_machine(() => {
     add_record("incomer", 20, Relay {
@@ -782,8 +661,6 @@ fn pause_feeder(micros: Int) {
   restamp("feeder", (line, at) => "{if line >= 121 { at + micros } else { at }}")
 }
 
-fn remove_feeder_rate() { replace_in("feeder.cfg", "\n1\n1000,200\n", "\n0\n0,200\n") }
-
 // The feeder's relay pauses for two cycles before line 121, so its breaker opens at 120 ms.
 fn add_paused_records() {
   add_record("incomer", 20, backup_incomer())
@@ -832,6 +709,8 @@ test "the rates time samples whose timestamps are zero, wrong or coarse" with sc
       """)
   })
 }
+
+fn remove_feeder_rate() { replace_in("feeder.cfg", "\n1\n1000,200\n", "\n0\n0,200\n") }
 
 test "a refused file can be timed by its rates or its timestamps, as README.md says"
     with scenarios {
@@ -968,10 +847,6 @@ test "a recording that shares its file's name is placed by its path" with scenar
   })
 }
 
-fn flashed_over() -> Relay {
-  Relay { ..leaking_feeder(-20_000), angle: 2.6, lead: 90_400, samples: 200 }
-}
-
 test "a leak that flashes over is aligned on the time that's given" with scenarios {
   on_machine(() => {
     add_record("feeder", 25, flashed_over())
@@ -1080,16 +955,6 @@ test "a malformed --fault is named" with scenarios {
     ran = run_command("a.cfg -o o --fault {value}")
     expect ran.exit_code == 2 and ran.stderr.contains("--fault") and read_file("o") is none
   })
-}
-
-// Its recording begins 20.7 ms into the fault.
-fn triggered_late() -> Relay {
-  Relay { ..carrying(600.0, 100_200, rate: 1600), lead: -20_700, samples: 192 }
-}
-
-// It has no current to show, and records from 70.1 ms after the fault.
-fn idle(opens: Int) -> Relay {
-  Relay { currents: [three_phase.load(0.0, 0)], phases: 1, lead: -70_100, samples: 40, opens }
 }
 
 test "a relay that triggered late is aligned by another's clock, and can set the rest"
@@ -1292,15 +1157,6 @@ test "a name may hold the options' own punctuation, and can't control the termin
   })
 }
 
-// Checks that --first adds this line and a blank one, and changes nothing else.
-fn expect_first(arguments: Str, named: Str) {
-  plain = run_command("{arguments} -o plain.csv")
-  expect plain.exit_code == 0
-  expect run_command("--first {arguments} -o all.csv")
-    == reported("First to open: {named}\n\n{plain.stdout}")
-  expect read_file("all.csv") == read_file("plain.csv")
-}
-
 test "the first to open is named, though the later ones have no order" with scenarios {
   on_machine(() => {
     add_record("incomer", 20, backup_incomer())
@@ -1324,6 +1180,15 @@ test "the first to open is named, though the later ones have no order" with scen
 
       """)
   })
+}
+
+// Checks that --first adds this line and a blank one, and changes nothing else.
+fn expect_first(arguments: Str, named: Str) {
+  plain = run_command("{arguments} -o plain.csv")
+  expect plain.exit_code == 0
+  expect run_command("--first {arguments} -o all.csv")
+    == reported("First to open: {named}\n\n{plain.stdout}")
+  expect read_file("all.csv") == read_file("plain.csv")
 }
 
 test "the first to open is timed by its own clock if it's unaligned" with scenarios {
