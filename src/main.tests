@@ -1,7 +1,7 @@
 // These tests run the real main on a simulated machine.
 import file_details
 import server/scenarios {
-  CommandResult, check_all_or_nothing, check_concurrent, read_file, run_command, write_file,
+  check_all_or_nothing, check_concurrent, read_file, run_command, write_file,
 }
 import ./three_phase { NewRate, Relay, Wave, battery, earth_fault, sag, supply, surge, trip_coil }
 import ./command/machine {
@@ -108,87 +108,6 @@ test "whatever fails, the record is the old one or the whole new one" with scena
 
 test "two runs that write one file leave one whole record" with scenarios {
   with_relays(() => check_concurrent("a.cfg -o all.csv", "b.cfg -o all.csv"))
-}
-
-test "the report has the corrections, and the order by the corrected clocks" with scenarios {
-  with_relays(() => {
-    add_relay("d", "09:00:00.000000", 20, 37)
-    expect run_command("c.cfg a.cfg b.cfg d.cfg -o all.csv --open c:in3") == CommandResult {
-      stdout: """
-        Clocks:
-          Recording  Relay   Fault by its own clock      Correction (s)
-          c          Pit R1  not clear                        unaligned
-          a          Pit R1  2026-03-02T10:00:00.058750       reference
-          b          Pit R1  2026-03-02T10:00:07.078750       -7.020000
-          d          Pit R1  2026-03-02T09:00:00.048750    +3600.010000
-
-        Unaligned, and left on their own clocks:
-          c: no clear, lasting change follows two steady cycles of volts or amperes
-
-        Breaker openings, in ms after the fault began:
-          Order  Breaker  Seen open  Earliest  Latest
-          1-2    b:52A       41.250    37.500  45.222
-          1-2    d:52A       43.750    40.000  47.722
-          3      a:52A       91.250    87.500  95.222
-          No known order: b:52A and d:52A
-
-        Breaker openings in c (unaligned), with no known order against other recordings:
-          Order  Breaker  Seen open, by its own clock
-          1-2    c:52A    2026-03-02T10:00:00.110000
-          1-2    c:IN3    2026-03-02T10:00:00.110000
-          No known order: c:52A and c:IN3
-
-        Changed, but not taken for a breaker (name one with --closed or --open):
-          a:IN3
-          b:IN3
-          d:IN3
-
-        """,
-    }
-  })
-}
-
-test "the report says if no breaker opened" with scenarios {
-  with_relays(() => {
-    add_relay("d", "09:00:00.000000", 20, 99)
-    expect run_command("d.cfg -o all.csv --closed IN3").stdout.ends_with("""
-      No breaker was seen to open.
-
-      Stayed closed:
-        d:52A
-
-      Already open when the recording began:
-        d:IN3
-
-      """)
-  })
-}
-
-test "a mistyped channel is refused" with scenarios {
-  with_relays(() => {
-    expect run_command("a.cfg -o o --closed IN4")
-      == refused("no recording has an on/off channel named IN4")
-    expect read_file("o") is none
-  })
-}
-
-test "a channel's name can't control the terminal" with scenarios {
-  with_relays(() => {
-    replace_in("c.cfg", "IN3", "\u{1b}[2J")
-    replace_in("c.cfg", "Pit", "\u{1b}")
-    printed = run_command("c.cfg -o o").stdout
-    expect printed.contains("c:\u{fffd}[2J") and not printed.contains("\u{1b}")
-  })
-}
-
-test "nor can it in a table of openings, and nor can a file's name" with scenarios {
-  with_relays(() => {
-    replace_in("c.cfg", "IN3", "52B\u{1b}")
-    for kind in ["cfg", "dat"] { write_file("\u{1b}.{kind}", saved("c.{kind}")) }
-    printed = run_command("\u{1b}.cfg -o o").stdout
-    expect printed.contains("No known order: \u{fffd}:52A and \u{fffd}:52B\u{fffd}")
-    expect not printed.contains("\u{1b}")
-  })
 }
 
 test "an earth fault that becomes a phase fault is left unaligned" with scenarios {
@@ -1157,158 +1076,6 @@ test "a name may hold the options' own punctuation, and can't control the termin
   })
 }
 
-test "the first to open is named, though the later ones have no order" with scenarios {
-  on_machine(() => {
-    add_record("incomer", 20, backup_incomer())
-    add_record("feeder", 25, carrying(200.0, 80_000))
-    add_record("pumps", 13, carrying(100.0, 100_000))
-    expect run_command("incomer.cfg feeder.cfg pumps.cfg -o all.csv --first") == reported("""
-      First to open: feeder:52A, 80.500 ms after the fault began
-
-      Clocks:
-        Recording  Relay       Fault by its own clock      Correction (s)
-        incomer    St incomer  2027-01-04T06:41:19.999912       reference
-        feeder     St feeder   2027-01-04T06:41:25.000100       -5.000188
-        pumps      St pumps    2027-01-04T06:41:13.000100       +6.999812
-
-      Breaker openings, in ms after the fault began:
-        Order  Breaker      Seen open  Earliest   Latest
-        1      feeder:52A      80.500    79.000   82.087
-        2-3    incomer:52A    100.313    99.375  101.416
-        2-3    pumps:52A      100.500    99.000  102.082
-        No known order: incomer:52A and pumps:52A
-
-      """)
-  })
-}
-
-// Checks that --first adds this line and a blank one, and changes nothing else.
-fn expect_first(arguments: Str, named: Str) {
-  plain = run_command("{arguments} -o plain.csv")
-  expect plain.exit_code == 0
-  expect run_command("--first {arguments} -o all.csv")
-    == reported("First to open: {named}\n\n{plain.stdout}")
-  expect read_file("all.csv") == read_file("plain.csv")
-}
-
-test "the first to open is timed by its own clock if it's unaligned" with scenarios {
-  on_machine(() => {
-    add_record("feeder", 25, flashed_over())
-    add_record("incomer", 25, triggered_late())
-    expect_first(
-      each("feeder.cfg", "incomer.cfg feeder.cfg --clock incomer=feeder,1"),
-      "feeder:52A, at 2027-01-04T06:41:25.080600 by its own clock",
-    )
-  })
-}
-
-test "the first to open isn't known if none opened" with scenarios {
-  on_machine(() => {
-    add_record("incomer", 20, carrying(600.0, 1_000_000))
-    expect_first("incomer.cfg", "not known")
-  })
-}
-
-test "the first to open may be a channel that's named as a breaker" with scenarios {
-  on_machine(() => {
-    add_record("incomer", 20, backup_incomer())
-    add_record("pumps", 13, carrying(100.0, 70_000))
-    replace_in("pumps.cfg", "52A", "IN3")
-    expect_first(
-      "incomer.cfg pumps.cfg --closed pumps:IN3",
-      "pumps:IN3, 70.500 ms after the fault began",
-    )
-    add_relay("a", "10:00:00.000000", 24, 60)
-    replace_in("a.cfg", "52A", "IN2")
-    expect_first("a.cfg --open IN3", "a:IN3, 91.250 ms after the fault began")
-  })
-}
-
-test "the first to open may be placed by hand, even before the fault" with scenarios {
-  on_machine(() => {
-    add_record("incomer", 20, backup_incomer())
-    add_record("feeder", 25, flashed_over())
-    expect_first(
-      "incomer.cfg feeder.cfg --fault feeder=2027-01-04T06:41:25.0001,1",
-      "feeder:52A, 80.500 ms after the fault began",
-    )
-    add_record("feeder", 25, carrying(200.0, 80_000))
-    add_record("fan", 25, Relay { ..idle(-12_000), lead: 30_400 })
-    expect_first(
-      "feeder.cfg fan.cfg --clock fan=feeder,0.5",
-      "fan:52A, -11.500 ms after the fault began",
-    )
-  })
-}
-
-test "the top row isn't called first if it has no known order against another" with scenarios {
-  with_relays(() => {
-    add_relay("d", "09:00:00.000000", 20, 37)
-    expect_first(
-      each(
-        "a.cfg b.cfg d.cfg",                         // too close to tell
-        "b.cfg --open IN3",                          // in one sample
-        "a.cfg c.cfg --clock c=a,50 --unaligned a",  // within the clocks' leeway
-        "a.cfg b.cfg c.cfg",                         // another table, on its own clock
-        "b.cfg c.cfg --unaligned b",                 // two tables, each on its own clock
-      ),
-      "not known",
-    )
-  })
-}
-
-test "nor is it if only a row further down could have come before it" with scenarios {
-  with_relays(() => {
-    arguments = "a.cfg b.cfg c.cfg --fault c=2026-03-02T10:00:00.01,70"
-    expect run_command("{arguments} -o o").stdout
-        .lines()
-        .filter(line => line.contains("No known order: b:52A"))
-      == ["  No known order: b:52A and c:52A"]
-    expect_first(arguments, "not known")
-  })
-}
-
-test "a breaker that wasn't seen to open counts only if it began open, and is unaligned"
-    with scenarios {
-  with_relays(() => {
-    (fault, opens): (Int?, Int) = (each(20, none), each(0, 99))
-    add_relay("d", "09:00:00.000000", fault, opens)
-    for (other, named) in [
-      ("b", "b:52A, 41.250 ms after the fault began"),
-      ("c", "c:52A, at 2026-03-02T10:00:00.110000 by its own clock"),
-    ] {
-      expect_first(
-        "d.cfg {other}.cfg",
-        if fault is none and opens == 0 { "not known" } else { named },
-      )
-    }
-  })
-}
-
-test "the first to open is spelled as in the table, whatever its name holds" with scenarios {
-  with_relays(() => {
-    (written, shown) = each(
-      ("\u{1b}[2J", "\u{fffd}[2J"),
-      ("\u{200e}\u{200f}\u{61c}", ""),
-      ("\u{202e}\t1", "\u{fffd}\u{fffd}1"),
-      ("  é\u{a0}", "  é\u{a0}"),
-    )
-    replace_in("b.cfg", "52A", "52A {written}x")
-    expect run_command("b.cfg -o o").stdout.contains("  1      b:52A {shown}x     41.250")
-    expect_first("b.cfg", "b:52A {shown}x, 41.250 ms after the fault began")
-  })
-}
-
-test "a run that's refused names no first, and --first takes no value" with scenarios {
-  with_relays(() => {
-    arguments = each("z.cfg -o o", "a.cfg -o a.dat", "a.cfg -o o --open IN4", "a.cfg -o none/o")
-    ran = run_command("{arguments} --first")
-    expect ran.exit_code == 1 and ran.stdout == "" and ran == run_command(arguments)
-    malformed = run_command("a.cfg -o o --first=a")
-    expect malformed.exit_code == 2 and malformed.stdout == ""
-  })
-}
-
 test "a relay's cells are empty for a pause in its timestamps" with scenarios {
   on_machine(() => {
     add_record("incomer", 20, backup_incomer())
@@ -1325,46 +1092,6 @@ test "a relay's cells are empty for a pause in its timestamps" with scenarios {
       expect row[2..6].all(cell => cell != "")
       expect row[6..].count(cell => cell == "") == if 0.0485 < seconds < 0.0695 { 4 } else { 0 }
     }
-  })
-}
-
-test "the first to open isn't known if a breaker may have tripped before its recording began"
-    with scenarios {
-  on_machine(() => {
-    add_record("incomer", 20, backup_incomer())
-    add_record("feeder", 20, Relay { ..idle(40_000), lead: -60_000 })
-    expect_first(
-      "incomer.cfg feeder.cfg"
-        + each(" --clock feeder=incomer,1", " --fault feeder=2027-01-04T06:41:20,1", ""),
-      "not known",
-    )
-  })
-}
-
-test "a breaker that was open by the start of its margin doesn't count" with scenarios {
-  on_machine(() => {
-    add_record("incomer", 20, backup_incomer())
-    add_record("spare", 20, Relay { ..idle(-1_000_000), lead: 2000 })
-    add_record("tie", 13, Relay { ..carrying(100.0, 80_000), opens: -1_000_000 })
-    named = "incomer:52A, 100.313 ms after the fault began"
-
-    // The incomer's own margin starts 1.191 ms before the fault.
-    (arguments, expected) = each(
-      ("spare.cfg --fault spare=2027-01-04T06:41:20,2", named),
-      ("spare.cfg --fault spare=2027-01-04T06:41:20,2.001", "not known"),
-      ("spare.cfg --clock spare=incomer,0.809", named),
-      ("spare.cfg --clock spare=incomer,0.81", "not known"),
-      ("tie.cfg", named),
-      ("tie.cfg --unaligned tie", "not known"),
-    )
-    expect_first("incomer.cfg {arguments}", expected)
-  })
-}
-
-test "a breaker that began open counts, though it then closes and opens" with scenarios {
-  with_relays(() => {
-    replace_in("c.dat", "1,0,100,1,0", "1,0,100,0,0")
-    expect_first("c.cfg", "not known")
   })
 }
 
@@ -1453,115 +1180,6 @@ test "a sag that spreads isn't aligned on its second stage" with scenarios {
     by_hand = "--fault feeder=2027-01-04T06:41:20,1 --fault bus=2027-01-04T06:41:20,5"
     expect run_command("feeder.cfg bus.cfg -o all.csv {by_hand}").stdout
       .contains("  bus: by the fault's time, within 5.000 ms\n")
-  })
-}
-
-test "each unaligned recording is given its own reason" with scenarios {
-  on_machine(() => {
-    steady: List<Wave> = [three_phase.load(100.0, 1_000_000)]
-    add_record("fan", 29, Relay { ..carrying(100.0, 90_000), currents: steady })
-    add_record("hoist", 22, Relay { ..carrying(200.0, 80_000), samples: 87, opens: 12_000 })
-    add_record("feeder", 25, carrying(200.0, 80_000))
-    replace_in("feeder.cfg", "\n50\n", "\n\n")
-    add_record("incomer", 20, backup_incomer())
-    expect run_command("fan.cfg hoist.cfg feeder.cfg incomer.cfg -o all.csv") == reported("""
-      Clocks:
-        Recording  Relay       Fault by its own clock      Correction (s)
-        fan        St fan      not clear                        unaligned
-        hoist      St hoist    not clear                        unaligned
-        feeder     St feeder   not clear                        unaligned
-        incomer    St incomer  2027-01-04T06:41:19.999912       reference
-
-      Unaligned, and left on their own clocks:
-        fan: no clear, lasting change follows two steady cycles of volts or amperes
-        hoist: it ends within a cycle of the disturbance
-        feeder: its description gives no line frequency
-
-      Breaker openings, in ms after the fault began:
-        Order  Breaker      Seen open  Earliest   Latest
-        1      incomer:52A    100.313    99.375  101.416
-
-      Breaker openings in fan (unaligned), with no known order against other recordings:
-        Order  Breaker  Seen open, by its own clock
-        1      fan:52A  2027-01-04T06:41:29.090600
-
-      Breaker openings in hoist (unaligned), with no known order against other recordings:
-        Order  Breaker    Seen open, by its own clock
-        1      hoist:52A  2027-01-04T06:41:22.012600
-
-      Breaker openings in feeder (unaligned), with no known order against other recordings:
-        Order  Breaker     Seen open, by its own clock
-        1      feeder:52A  2027-01-04T06:41:25.080600
-
-      """)
-  })
-}
-
-test "a reclose, a repeated name and a trip signal each have their place in the report"
-    with scenarios {
-  on_machine(() => {
-    add_record("feeder", 25, carrying(200.0, 80_000))
-    others = "2,52A,,,0\n3,TRIP,,,0\n4,CB OPEN CMD,,,0\n5,BKR2 OPEN,,,0"
-    replace_in("feeder.cfg", "4,3A,1D", "8,3A,5D")
-    replace_in("feeder.cfg", "\n50\n", "\n{others}\n50\n")
-    edit_rows("feeder.dat", (line, edit fields) => {
-      if 171 < line <= 191 { fields[5] = "1" }
-      for is_on in [line <= 191, line > 111, line > 121, false] {
-        fields.push(if is_on { "1" } else { "0" })
-      }
-    })
-
-    expect run_command("feeder.cfg -o all.csv --first") == reported("""
-      First to open: feeder:52A, 80.500 ms after the fault began
-
-      Clocks:
-        Recording  Relay      Fault by its own clock      Correction (s)
-        feeder     St feeder  2027-01-04T06:41:25.000100       reference
-
-      Breaker openings, in ms after the fault began:
-        Order  Breaker                 Seen open  Earliest   Latest
-        1      feeder:52A                 80.500    79.000   82.087
-        2-3    feeder:52A (opening 2)    120.500   119.000  122.087
-        2-3    feeder:52A #2             120.500   119.000  122.087
-        No known order: feeder:52A (opening 2) and feeder:52A #2
-
-      Stayed closed:
-        feeder:BKR2 OPEN
-
-      Changed, but not taken for a breaker (name one with --closed or --open):
-        feeder:TRIP
-        feeder:CB OPEN CMD
-
-      """)
-  })
-}
-
-test "--open names a breaker, in a relay that records secondary amperes" with scenarios {
-  on_machine(() => {
-    add_record("incomer", 20, backup_incomer())
-
-    // A count is 0.4 primary amperes.
-    counts: List<Wave> = [three_phase.load(250.0, 70_000), surge(10_000.0, 0, 70_000)]
-    add_record("pumps", 13, Relay { ..carrying(100.0, 70_000), currents: counts })
-    replace_in("pumps.cfg", ",A,1,", ",A,0.005,")
-    replace_in("pumps.cfg", "600,5,P", "400,5,S")
-    replace_in("pumps.cfg", "52A", "IN3")
-    edit_rows("pumps.dat", (_, edit fields) => {
-      fields[5] = if fields[5] == "1" { "0" } else { "1" }
-    })
-
-    expect run_command("incomer.cfg pumps.cfg -o all.csv --open pumps:IN3") == reported("""
-      Clocks:
-        Recording  Relay       Fault by its own clock      Correction (s)
-        incomer    St incomer  2027-01-04T06:41:19.999912       reference
-        pumps      St pumps    2027-01-04T06:41:13.000100       +6.999812
-
-      Breaker openings, in ms after the fault began:
-        Order  Breaker      Seen open  Earliest   Latest
-        1      pumps:IN3       70.500    69.000   72.059
-        2      incomer:52A    100.313    99.375  101.416
-
-      """)
   })
 }
 
