@@ -5,15 +5,10 @@ import ./breakers
 import ./circuit { Circuit, Witness }
 import ./contacts { Choices }
 import ./disturbance
+import ./draws { between, is_aligned_on, margin_holds, micros }
 import ./finding { Doubt, Finding }
 import ./three_phase { Relay, Wave, load, sag, supply, surge }
 import ./timeline { Source }
-
-fn between(edit rng: random.Rng, low: F64, high: F64) -> F64 { low + (high - low) * rng.float() }
-
-fn micros(relay: Relay, cycles: F64) -> Int {
-  (cycles * 1e6 / relay.line_hertz).ceil().to_int() else panic("a recording is short")
-}
 
 fn per_cycle(relay: Relay) -> F64 { relay.rate / relay.line_hertz }
 
@@ -55,9 +50,7 @@ fn any_gap(edit rng: random.Rng, relay: Relay) -> Int {
 
 fn finding(relay: Relay) -> Finding { disturbance.find(relay.recording()) }
 
-fn has_one_beginning(relay: Relay) -> Bool {
-  finding(relay) is :found(onset) and onset.earliest <= relay.fault <= onset.latest
-}
+fn has_one_beginning(relay: Relay) -> Bool { is_aligned_on(finding(relay), relay.fault) }
 
 // Two beginnings is the last reason to be given, so a first one that can't be placed even when it's
 // `alone` is reported as that.
@@ -131,8 +124,7 @@ test "a fault that grows isn't taken for two because a keener search finds it a 
     new_rate: (11_214, 4063.437),
   }
 
-  expect disturbance.find(witness.recording(fault)) is :found(onset)
-    and onset.earliest <= 0 <= onset.latest
+  expect is_aligned_on(disturbance.find(witness.recording(fault)), 0)
 }
 
 test "a first beginning that can't be placed is the reason given, with a second or without" {
@@ -379,7 +371,7 @@ test "however soon the first beginning comes, a later stage isn't aligned" (seed
       }
     }
 
-    if finding(relay) is :found(onset) { expect onset.earliest <= relay.fault <= onset.latest }
+    if finding(relay) is :found(onset) { expect margin_holds(onset, relay.fault) }
   }
 }
 

@@ -2,14 +2,13 @@
 import math { tau }
 import random
 import ./disturbance
+import ./draws { between, is_aligned_on, sample_count }
 import ./recording { Analog, Recording }
 import ./three_phase {
   Direct, NewRate, Relay, Wave, battery, earth_fault, load, sag, supply, surge, trip_coil,
 }
 
-const draws = 5  // for each seed
-
-fn between(edit rng: random.Rng, low: F64, high: F64) -> F64 { low + (high - low) * rng.float() }
+const draws_per_seed = 5
 
 // A relay with no channels yet. Half of them change their rate.
 fn any_relay(edit rng: random.Rng) -> Relay {
@@ -28,10 +27,6 @@ fn any_relay(edit rng: random.Rng) -> Relay {
     seed: rng.next(),
     phases: [1, 3][rng.below(2)],
   }
-}
-
-fn sample_count(rate: F64, micros: Int) -> Size {
-  (rate * F64(micros) / 1e6).ceil().to_int(0, 2000) else panic("a recording is short")
 }
 
 // It sees a fault begin, or only end, or a leak, or a sag, or nothing.
@@ -89,7 +84,7 @@ fn any_direct(edit rng: random.Rng, relay: Relay) -> Analog {
 
 test "adding a trip coil or a battery to an AC recording never changes its finding" (seed: u64) {
   var rng = random.new(seed)
-  for _ in 0..draws {
+  for _ in 0..draws_per_seed {
     relay = any_witness(edit rng)
     var recording = relay.recording()
     without = disturbance.find(recording)
@@ -118,7 +113,7 @@ test "nor does a coil that's noisy, if it's idle or has only a brief pulse" {
 // here still is, at under five samples a cycle, which is a limit in README.md.
 test "a current counts as AC, however small, brief, distorted or offset it is" (seed: u64) {
   var rng = random.new(seed)
-  for _ in 0..draws {
+  for _ in 0..draws_per_seed {
     amperes = 15.0 * 800.0.pow(rng.float())
     fault = surge(amperes, 0, rng.between(25_000, 250_000), between(edit rng, -2.0, 4.0).exp())
     steady = Wave { ..load(0.2 * amperes * rng.float().powi(3), 250_000), third_harmonic: 0.1 }
@@ -158,8 +153,7 @@ test "an idle channel's noise isn't AC, so it doesn't displace RMS values" {
   rms = Relay { currents: [load(200.0, 80_000), surge(4000.0, 0, 80_000)], is_rms: true }
   idle = Relay { earth: [load(0.0, 0)], noise: each(0.0, 1.0, 3.0, 20.0), seed: u64(each(0..10)) }
   analogs = rms.recording().analogs + idle.recording().analogs
-  expect disturbance.find(Recording { ..rms.recording(), analogs }) is :found(onset)
-    and onset.earliest <= 0 <= onset.latest
+  expect is_aligned_on(disturbance.find(Recording { ..rms.recording(), analogs }), 0)
 }
 
 test "nor does an alternating channel in another unit" {

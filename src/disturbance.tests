@@ -1,5 +1,6 @@
 import math { tau }
 import random
+import ./draws { margin_holds }
 import ./synthetic { Plan, Step }
 
 const fault_at = 80_200
@@ -11,7 +12,7 @@ fn steps(sizes: [F64; 2]) -> List<Step> {
 
 fn verdict(recording: Recording) -> Text {
   match find(recording) {
-    :found(onset) => if onset.earliest <= fault_at <= onset.latest { "found" } else { "wrong" }
+    :found(onset) => if margin_holds(onset, fault_at) { "found" } else { "wrong" }
     :unclear(doubt) => doubt.name
   }
 }
@@ -156,5 +157,5 @@ test "a current that takes three slow samples to show is found" {
     current,
   }
 
-  expect find(plan.recording()) is :found(onset) and onset.earliest <= 54_937 <= onset.latest
+  expect find(plan.recording()) is :found(onset) and margin_holds(onset, 54_937)
 }

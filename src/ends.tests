@@ -3,13 +3,12 @@ import math { tau }
 import random
 import ./circuit { Circuit, Witness }
 import ./disturbance
+import ./draws { between, is_aligned_on, sample_count }
 import ./recording { Analog, Recording }
 import ./three_phase { NewRate, Relay, Wave, earth_fault, load, phase_fault, sag, supply, surge }
 
-const draws = 5          // for each seed, since a wrong answer may need a narrow range of angles
-const clear_depth = 0.2  // A shallower fault may not show as a clear change.
-
-fn between(edit rng: random.Rng, low: F64, high: F64) -> F64 { low + (high - low) * rng.float() }
+const draws_per_seed = 5  // A wrong answer may need a narrow range of angles.
+const clear_depth = 0.2   // A shallower fault may not show as a clear change.
 
 fn any_per_cycle(edit rng: random.Rng) -> F64 {
   match rng.below(3) {
@@ -36,10 +35,6 @@ fn any_relay(edit rng: random.Rng) -> Relay {
     noise: rng.float(),
     seed: rng.next(),
   }
-}
-
-fn sample_count(rate: F64, micros: Int) -> Size {
-  (rate * F64(micros) / 1e6).ceil().to_int(0, 2000) else panic("a recording is short")
 }
 
 // What a fault adds to the supply's voltages, and the current that it draws.
@@ -132,7 +127,7 @@ fn may_set_a_clock(recording: Recording) -> Bool { disturbance.find(recording) i
 
 test "a fault's end never sets a clock" (seed: u64) {
   var rng = random.new(seed)
-  for _ in 0..draws {
+  for _ in 0..draws_per_seed {
     depth = between(edit rng, 0.12, 1.0)
     fault = any_fault(edit rng, depth, -300_000, 0)
     channels = any_channels(edit rng)
@@ -144,7 +139,7 @@ test "a fault's end never sets a clock" (seed: u64) {
 
 test "the end of a fault's current is called an opening" (seed: u64) {
   var rng = random.new(seed)
-  for _ in 0..draws {
+  for _ in 0..draws_per_seed {
     currents: List<Wave> = [
       load(200.0, 200_000),
       surge(between(edit rng, 300.0, 1200.0), -300_000, 0),
@@ -154,15 +149,12 @@ test "the end of a fault's current is called an opening" (seed: u64) {
   }
 }
 
-fn is_aligned_truly(recording: Recording) -> Bool {
-  disturbance.find(recording) is :found(onset) and onset.earliest <= 0 <= onset.latest
-}
+fn is_aligned_truly(recording: Recording) -> Bool { is_aligned_on(disturbance.find(recording), 0) }
 
 // A slow relay that speeds up near the fault may be left unaligned for that alone, as margins.tests
 // checks. Its readings still have to place the fault.
 fn is_placed_truly(recording: Recording) -> Bool {
-  disturbance.find_ignoring_speed_up(recording) is :found(onset)
-    and onset.earliest <= 0 <= onset.latest
+  is_aligned_on(disturbance.find_ignoring_speed_up(recording), 0)
 }
 
 // With so few samples, the margin can be over two cycles, which is a reason of its own.
@@ -177,7 +169,7 @@ fn is_too_slow_to_place(relay: Relay, channels: [Wiring]) -> Bool {
 
 test "a fault's beginning is aligned, and never called an opening" (seed: u64) {
   var rng = random.new(seed)
-  for _ in 0..draws {
+  for _ in 0..draws_per_seed {
     (depth, until) = (between(edit rng, clear_depth, 0.88), rng.between(25_000, 150_000))
     fault = any_fault(edit rng, depth, 0, until)
     bystander = Relay { ..any_relay(edit rng), voltages: [supply()] + fault.voltages }
@@ -314,7 +306,7 @@ test "a supply that's cut is an opening, even if it leaves a trace or is restore
 
 test "a close fault of any kind is never called an opening, if it's seen to clear" (seed: u64) {
   var rng = random.new(seed)
-  for _ in 0..draws {
+  for _ in 0..draws_per_seed {
     (depth, until) = (between(edit rng, 0.88, 0.98), rng.between(40_000, 90_000))
     fault = any_fault(edit rng, depth, 0, until)
     channels = any_channels(edit rng)
@@ -356,7 +348,7 @@ test "a cut supply that runs down is an opening, to a relay that has only voltag
 
 test "a supply that runs down by over 5% a cycle never sets a clock" (seed: u64) {
   var rng = random.new(seed)
-  for _ in 0..draws {
+  for _ in 0..draws_per_seed {
     fault = any_fault(edit rng, 0.6 * rng.float(), -300_000, 300_000)
     relay = Relay { ..any_relay(edit rng), voltages: [supply()] + fault.voltages }
     (left, share) = (between(edit rng, 0.2, 1.0), between(edit rng, 0.3, 0.94))
@@ -366,7 +358,7 @@ test "a supply that runs down by over 5% a cycle never sets a clock" (seed: u64)
 
 test "a sag is aligned, though the supply is then cut and runs down" (seed: u64) {
   var rng = random.new(seed)
-  for _ in 0..draws {
+  for _ in 0..draws_per_seed {
     from = -rng.between(30_000, 60_000)  // README.md's limit is a cycle and a half.
     fault = any_fault(edit rng, between(edit rng, 0.3, 0.8), from, 300_000)
     var relay = Relay { ..any_relay(edit rng), voltages: [supply()] + fault.voltages }
@@ -374,7 +366,7 @@ test "a sag is aligned, though the supply is then cut and runs down" (seed: u64)
     (left, share) = (rng.float(), between(edit rng, 0.3, 0.94))
     found = disturbance.find_ignoring_speed_up(running_down(relay, left, share))
     if found == :unclear(:blurred) and is_slow(relay) { continue }
-    expect found is :found(onset) and onset.earliest <= from <= onset.latest
+    expect is_aligned_on(found, from)
   }
 }
 
@@ -489,17 +481,17 @@ fn any_beginning_on_two_sets(edit rng: random.Rng) -> (Relay, Recording) {
 // A long search can find phases of two sets that match by chance, which is a limit in README.md.
 test "a fault's end is an opening, whatever a second set of voltages does" (seed: u64) {
   var rng = random.new(seed)
-  for _ in 0..draws { expect is_called_an_opening(any_end_on_two_sets(edit rng)) }
+  for _ in 0..draws_per_seed { expect is_called_an_opening(any_end_on_two_sets(edit rng)) }
 }
 
 test "so is the cutting of one of two sets" (seed: u64) {
   var rng = random.new(seed)
-  for _ in 0..draws { expect is_called_an_opening(any_cut_of_one_set(edit rng)) }
+  for _ in 0..draws_per_seed { expect is_called_an_opening(any_cut_of_one_set(edit rng)) }
 }
 
 test "a sag's beginning is aligned, whatever a second set of voltages does" (seed: u64) {
   var rng = random.new(seed)
-  for _ in 0..draws {
+  for _ in 0..draws_per_seed {
     (relay, recording) = any_beginning_on_two_sets(edit rng)
     if is_slow(relay) and disturbance.find_ignoring_speed_up(recording) == :unclear(:blurred) {
       continue

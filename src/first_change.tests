@@ -1,4 +1,5 @@
 import random
+import ./draws { margin_holds }
 import ./recording { Analog }
 import ./synthetic { Plan, Step, any_plan }
 
@@ -17,9 +18,8 @@ test "a fault is found, and it began within its onset" (seed: u64) {
 
   // As in `disturbance.find`, a keen look follows one that found nothing.
   wave = Waveform(plan.amperes(), plan.times(), 1e6 / plan.line_hertz)
-  expect (find(wave, :plain) else find(wave, :keen)) is some(onset)
-    and onset.earliest <= at <= onset.latest
-  if onset_of(plan, plan.volts()) is some(sag) { expect sag.earliest <= at <= sag.latest }
+  expect (find(wave, :plain) else find(wave, :keen)) is some(onset) and margin_holds(onset, at)
+  if onset_of(plan, plan.volts()) is some(sag) { expect margin_holds(sag, at) }
 }
 
 test "a steady load has no onset, even where the rate falls" (seed: u64, slows: Bool) {
@@ -82,6 +82,6 @@ test "a fault just before a voltage zero began within its onset" {
   }
 
   for analog in [plan.amperes(), plan.volts()] {
-    expect onset_of(plan, analog) is some(onset) and onset.earliest <= at <= onset.latest
+    expect onset_of(plan, analog) is some(onset) and margin_holds(onset, at)
   }
 }

@@ -4,15 +4,10 @@ import math { tau }
 import random
 import ./circuit { Circuit, Fault, Witness }
 import ./disturbance
+import ./draws { between, is_aligned_on, margin_holds, sometimes }
 import ./finding { Finding }
 
 const witnesses = 4  // for each fault
-
-fn between(edit rng: random.Rng, low: F64, high: F64) -> F64 { low + (high - low) * rng.float() }
-
-fn sometimes(edit rng: random.Rng, low: F64, high: F64) -> F64 {
-  if rng.chance(0.5) { between(edit rng, low, high) } else { 0.0 }
-}
 
 fn bolted_fault(edit rng: random.Rng) -> Circuit {
   first = rng.below(3)
@@ -72,7 +67,7 @@ test "if a recording is aligned, the fault began within its margin" (seed: u64) 
   fault = any_fault(edit rng).fault()
   for _ in 0..witnesses {
     if finding(fault, any_witness(edit rng, fault.circuit)) is :found(onset) {
-      expect onset.earliest <= 0 <= onset.latest
+      expect margin_holds(onset, 0)
     }
   }
 }
@@ -128,9 +123,10 @@ fn with_stray(fault: Fault, witness: Witness, before: Int, off: F64) -> Finding 
 
 test "a stray reading doesn't put the margin before a fault that comes over a cycle later" {
   fault = Circuit { line_hertz: 60.0, phases: [0, 1, 2] }.fault()
-  expect with_stray(fault, Witness { has_currents: false }, -each(18_000, 21_000, 24_000), 0.45)
-      is :found(onset)
-    and onset.earliest <= 0 <= onset.latest
+  expect is_aligned_on(
+    with_stray(fault, Witness { has_currents: false }, -each(18_000, 21_000, 24_000), 0.45),
+    0,
+  )
 }
 
 // README.md's limit is a stray reading in the last two samples, which looks just like the fault.
@@ -143,7 +139,7 @@ test "wherever a stray reading comes, the fault began within its margin" (seed: 
     two_samples = (2e6 / rate).ceil().to_int(0, 10_000) else panic("it's four a cycle or more")
     before = -rng.between(two_samples, 45_000)
     if with_stray(fault, witness, before, between(edit rng, -3.0, 3.0)) is :found(onset) {
-      expect onset.earliest <= 0 <= onset.latest
+      expect margin_holds(onset, 0)
     }
   }
 }
@@ -167,7 +163,7 @@ test "strong harmonics don't put the margin off the fault, as a slow relay speed
     for _ in 0..witnesses {
       (from, to) = (F64(rng.between(4, 11)), between(edit rng, 12.0, 64.0))
       if finding(fault, changing_witness(edit rng, circuit, from, to)) is :found(onset) {
-        expect onset.earliest <= 0 <= onset.latest
+        expect margin_holds(onset, 0)
         aligned += 1
       }
     }

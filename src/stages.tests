@@ -2,29 +2,15 @@
 import math { tau }
 import random
 import ./disturbance
+import ./draws { between, is_aligned_on, micros, sample_count, sometimes }
 import ./recording { Recording }
 import ./three_phase { NewRate, Relay, Wave, earth_fault, load, phase_fault, sag, supply, surge }
 
-const draws = 10  // for each seed
+const draws_per_seed = 10
 const end = 400_000
-
-fn between(edit rng: random.Rng, low: F64, high: F64) -> F64 { low + (high - low) * rng.float() }
-
-fn sometimes(edit rng: random.Rng, most: F64) -> F64 {
-  if rng.chance(0.5) { most * rng.float() } else { 0.0 }
-}
-
-fn micros(relay: Relay, cycles: F64) -> Int {
-  hertz = relay.line_hertz + min(relay.frequency_error, 0.0)
-  (cycles * 1e6 / hertz).ceil().to_int() else panic("a recording is short")
-}
 
 fn any_per_cycle(edit rng: random.Rng) -> F64 {
   [4.0, F64(rng.between(4, 24)), 4.0 + 36.0 * rng.float().powi(3)][rng.below(3)]
-}
-
-fn sample_count(rate: F64, micros: Int) -> Size {
-  (rate * F64(micros) / 1e6).ceil().to_int(0, 2000) else panic("a recording is short")
 }
 
 // It has no channels yet, and records three steady cycles or more. Its supply is within 1 Hz of the
@@ -68,13 +54,13 @@ fn any_sag(edit rng: random.Rng, depth: F64, until: Int) -> List<Wave> {
 fn any_two_stages(edit rng: random.Rng) -> Relay {
   var relay = any_relay(edit rng)
   depth = 0.15 + 0.45 * rng.float().powi(2)
-  until = if rng.chance(0.3) { micros(relay, 1.0 + sometimes(edit rng, 1.0)) } else { end }
+  until = if rng.chance(0.3) { micros(relay, 1.0 + sometimes(edit rng, 0.0, 1.0)) } else { end }
   second = micros(relay, 1.0 + 5.0 * rng.float().powi(2))
   relay.voltages = [
     Wave {
       ..supply(),
-      third_harmonic: sometimes(edit rng, 0.01),
-      fifth_harmonic: sometimes(edit rng, 0.015),
+      third_harmonic: sometimes(edit rng, 0.0, 0.01),
+      fifth_harmonic: sometimes(edit rng, 0.0, 0.015),
     },
   ] + any_sag(edit rng, depth, until)
   if rng.chance(0.3) { relay.currents = [load(200.0, end)] }
@@ -110,14 +96,14 @@ fn is_aligned_late(recording: Recording) -> Bool {
 
 test "a sag of 15% is never passed over for a later stage" (seed: u64) {
   var rng = random.new(seed)
-  for _ in 0..draws {
+  for _ in 0..draws_per_seed {
     expect not is_aligned_late(any_two_stages(edit rng).recording())
   }
 }
 
 test "nor is a lasting one whose first readings were missed" (seed: u64) {
   var rng = random.new(seed)
-  for _ in 0..draws {
+  for _ in 0..draws_per_seed {
     var relay = any_relay(edit rng)
     first = any_sag(edit rng, between(edit rng, 0.15, 0.6), end)
     relay.voltages = [supply()] + first + [Wave { ..sag(0.4, 60_000, end), phases: [1] }]
@@ -128,7 +114,7 @@ test "nor is a lasting one whose first readings were missed" (seed: u64) {
 
 test "nor is a fault's current whose first readings were missed" (seed: u64) {
   var rng = random.new(seed)
-  for _ in 0..draws {
+  for _ in 0..draws_per_seed {
     currents = [load(200.0, end)] + surge(2000.0, 0, end).spreading(60_000)
     expect not is_aligned_late(with_gap(edit rng, Relay { ..any_relay(edit rng), currents }))
   }
@@ -165,7 +151,7 @@ test "a sag of a fifth is aligned on its first stage, within 1 Hz of the line fr
 
   // At four samples a cycle the first sag can pass for a mere dip, which makes two beginnings.
   if rate == 200.0 and spreads and found == :unclear(:later_sag) { return }
-  expect found is :found(onset) and onset.earliest <= 0 <= onset.latest
+  expect is_aligned_on(found, 0)
 }
 
 test "a neutral's noise isn't a first stage, however long it goes on" {

@@ -1,4 +1,5 @@
-// Makes up the recordings of a simple power system, whose fault is at a known time.
+// Makes up the recordings of a simple power system, whose fault is at a known time. It has
+// one phase, so use three_phase.tests if the phases have to differ. draws.tests compares the two.
 import math { tau }
 import random
 import ./clock { Instant }

@@ -1,5 +1,6 @@
 // Makes up what a relay records on a three-phase supply, where several things may happen in turn.
-// Times are microseconds after the fault that every relay sees.
+// Times are microseconds after the fault that every relay sees. For a test of just one channel,
+// synthetic.tests is simpler. draws.tests compares the two.
 import math { tau }
 import random
 import ./clock { Instant }
