@@ -5,34 +5,23 @@ import ./breakers
 import ./circuit { Circuit, Witness }
 import ./contacts { Choices }
 import ./disturbance
-import ./draws { between, is_aligned_on, margin_holds, micros }
+import ./draws { Ranges, between, is_aligned_on, margin_holds, micros }
 import ./finding { Doubt, Finding }
 import ./three_phase { Relay, Wave, load, sag, supply, surge }
 import ./timeline { Source }
 
 fn per_cycle(relay: Relay) -> F64 { relay.rate / relay.line_hertz }
 
-// A relay with no channels yet. Half of them take only 4 to 12 samples a cycle.
-fn any_relay(edit rng: random.Rng) -> Relay {
-  line_hertz = [50.0, 60.0][rng.below(2)]
-  density = if rng.chance(0.5) {
-    between(edit rng, 4.0, 12.0)
-  } else {
-    between(edit rng, 12.0, 64.0)
-  }
-
-  rate = line_hertz * (if rng.chance(0.5) { density.floor() } else { density })
-  Relay {
-    fault: rng.between(1 << 30, 1 << 50),
-    lead: rng.between(170_000, 180_000),
-    samples: (0.33 * rate).ceil().to_int(0, 2000) else panic("a recording is short"),
-    rate,
-    line_hertz,
-    angle: tau * rng.float(),
-    noise: rng.float(),
-    seed: rng.next(),
-    phases: [1, 3][rng.below(2)],
-  }
+// The lead has room for a first beginning five cycles before the fault. The rate is steady, since
+// the least gap between two beginnings is counted in samples. The clock is far from the other
+// relay's in `is_told_false_order`.
+const ranges = Ranges {
+  per_cycle: :any_of([:whole(4, 11), :even(4.0, 12.0), :whole(12, 63), :even(12.0, 64.0)]),
+  lead: :micros(170_000, 180_000),
+  new_rate_chance: 0.0,
+  new_rate_within: 5000,  // This only varies the length.
+  tail: 155_000,
+  fault: (1 << 30, 1 << 50),
 }
 
 fn any_fault(edit rng: random.Rng, until: Int) -> Wave {
@@ -74,7 +63,7 @@ fn is_told_false_order(relay: Relay, delay: Int) -> Bool {
 }
 
 test "whatever comes before a much larger current, no false order is told" (seed: u64) {
-  var rng = random.new(seed), relay = any_relay(edit rng)
+  var rng = random.new(seed), relay = ranges.any_relay(edit rng)
   gap = any_gap(edit rng, relay)
   fault = any_fault(edit rng, 80_000)
   relay.currents = [load(100.0, 80_000)]
@@ -146,7 +135,7 @@ test "a first beginning that can't be placed is the reason given, with a second 
 }
 
 test "a fault that starts at once has one beginning, at any angle, offset and rate" (seed: u64) {
-  var rng = random.new(seed), relay = any_relay(edit rng)
+  var rng = random.new(seed), relay = ranges.any_relay(edit rng)
   cleared = rng.between(25_000, 150_000)
   relay.currents = [load(600.0 * rng.float(), cleared), any_fault(edit rng, cleared)]
   if rng.chance(0.7) {
@@ -157,7 +146,7 @@ test "a fault that starts at once has one beginning, at any angle, offset and ra
 }
 
 test "a fault that spreads to a third phase has one beginning" (seed: u64) {
-  var rng = random.new(seed), relay = Relay { ..any_relay(edit rng), phases: 3 }
+  var rng = random.new(seed), relay = Relay { ..ranges.any_relay(edit rng), phases: 3 }
   from = any_gap(edit rng, relay)
   relay.currents = [load(200.0, 140_000)] + any_fault(edit rng, 140_000).spreading(from)
   relay.voltages = [supply()] + sag(0.4, 0, 140_000).spreading(from)
@@ -210,7 +199,7 @@ fn is_unaligned_by_sag(relay: Relay) -> Bool {
 }
 
 test "whatever current comes before a sag, no false order is told" (seed: u64) {
-  var rng = random.new(seed), relay = any_relay(edit rng)
+  var rng = random.new(seed), relay = ranges.any_relay(edit rng)
   gap = any_gap(edit rng, relay)
   phases = List.filled_by(rng.between(1, 3), phase => phase)
   relay.opens = rng.between(30_000 - gap, 100_000)
@@ -233,7 +222,7 @@ test "whatever current comes before a sag, no false order is told" (seed: u64) {
 }
 
 test "a fault whose supply is cut has one beginning, however the poles open" (seed: u64) {
-  var rng = random.new(seed), relay = any_relay(edit rng)
+  var rng = random.new(seed), relay = ranges.any_relay(edit rng)
   fault = any_fault(edit rng, 0)
   cut = rng.between(25_000, 160_000)  // It may be as the recording ends.
   is_cleared_first = rng.chance(0.5)
@@ -349,7 +338,7 @@ test "a fault near the start of a recording isn't placed where it spreads to a t
 test "however soon the first beginning comes, a later stage isn't aligned" (seed: u64) {
   var rng = random.new(seed)
   for _ in 0..5 {
-    var relay = Relay { ..any_relay(edit rng), phases: 3 }
+    var relay = Relay { ..ranges.any_relay(edit rng), phases: 3 }
     relay.lead = micros(relay, between(edit rng, 0.5, 2.5))
     (gap, end) = (any_gap(edit rng, relay), 200_000)
     fault = any_fault(edit rng, end)

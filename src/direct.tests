@@ -2,7 +2,7 @@
 import math { tau }
 import random
 import ./disturbance
-import ./draws { between, is_aligned_on, sample_count }
+import ./draws { Ranges, between, is_aligned_on, sample_count }
 import ./recording { Analog, Recording }
 import ./three_phase {
   Direct, NewRate, Relay, Wave, battery, earth_fault, load, sag, supply, surge, trip_coil,
@@ -10,28 +10,17 @@ import ./three_phase {
 
 const draws_per_seed = 5
 
-// A relay with no channels yet. Half of them change their rate.
-fn any_relay(edit rng: random.Rng) -> Relay {
-  line_hertz = [50.0, 60.0][rng.below(2)]
-  rates = List.filled_by(2, _ => line_hertz * 4.0 * 10.0.pow(rng.float()))
-  (rate, next_rate) = (rates[0], rates[rng.below(2)])
-  after = sample_count(rate, rng.between(40_000, 100_000))
-  Relay {
-    lead: rng.between(60_000, 80_000),
-    samples: after + sample_count(next_rate, 170_000),
-    rate,
-    new_rate: NewRate { after, rate: next_rate },
-    line_hertz,
-    angle: tau * rng.float(),
-    noise: 3.0 * rng.float().powi(2),
-    seed: rng.next(),
-    phases: [1, 3][rng.below(2)],
-  }
+// The noise can pass the seven counts under which an idle channel is always DC.
+const ranges = Ranges {
+  per_cycle: :even_by_ratio(4.0, 40.0),
+  new_rate_within: 40_000,
+  tail: 170_000,
+  noise: :mostly_low(0.0, 3.0, 2),
 }
 
 // It sees a fault begin, or only end, or a leak, or a sag, or nothing.
 fn any_witness(edit rng: random.Rng) -> Relay {
-  var relay = any_relay(edit rng)
+  var relay = ranges.any_relay(edit rng)
   (from, until) = ([0, -300_000][rng.below(2)], rng.between(40_000, 100_000))
   match rng.below(5) {
     0 => relay.currents = [load(200.0, until), surge(4000.0, from, until)]
@@ -117,7 +106,7 @@ test "a current counts as AC, however small, brief, distorted or offset it is" (
     amperes = 15.0 * 800.0.pow(rng.float())
     fault = surge(amperes, 0, rng.between(25_000, 250_000), between(edit rng, -2.0, 4.0).exp())
     steady = Wave { ..load(0.2 * amperes * rng.float().powi(3), 250_000), third_harmonic: 0.1 }
-    relay = Relay { ..any_relay(edit rng), phases: 1, noise: 0.0, currents: [steady, fault] }
+    relay = Relay { ..ranges.any_relay(edit rng), phases: 1, noise: 0.0, currents: [steady, fault] }
     alone = relay.recording()
     readings = alone.analogs[0].values.filter_map(value => value)
 

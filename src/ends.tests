@@ -3,38 +3,22 @@ import math { tau }
 import random
 import ./circuit { Circuit, Witness }
 import ./disturbance
-import ./draws { between, is_aligned_on, sample_count }
+import ./draws { Ranges, between, is_aligned_on, sample_count }
 import ./recording { Analog, Recording }
 import ./three_phase { NewRate, Relay, Wave, earth_fault, load, phase_fault, sag, supply, surge }
 
 const draws_per_seed = 5  // A wrong answer may need a narrow range of angles.
 const clear_depth = 0.2   // A shallower fault may not show as a clear change.
 
-fn any_per_cycle(edit rng: random.Rng) -> F64 {
-  match rng.below(3) {
-    0 => [4.0, 8.0, 12.0, 16.0][rng.below(4)]
-    1 => F64(rng.between(4, 32))
-    else => 4.0 + 60.0 * rng.float().powi(3)
-  }
-}
-
-// A relay with no channels yet. Half of them change their rate within two cycles of time 0.
-fn any_relay(edit rng: random.Rng) -> Relay {
-  line_hertz = [50.0, 60.0][rng.below(2)]
-  rate = line_hertz * any_per_cycle(edit rng)
-  second_rate = if rng.chance(0.5) { rate } else { line_hertz * any_per_cycle(edit rng) }
-  lead = rng.between(60_000, 80_000)
-  after = sample_count(rate, lead + rng.between(-30_000, 30_000))
-  Relay {
-    lead,
-    samples: after + sample_count(second_rate, 140_000),
-    rate,
-    new_rate: NewRate { after, rate: second_rate },
-    line_hertz,
-    angle: tau * rng.float(),
-    noise: rng.float(),
-    seed: rng.next(),
-  }
+// It takes more than one phase to tell an end. Most rates are slow, which makes that hardest.
+const ranges = Ranges {
+  per_cycle: :any_of([
+    :any_of([:exactly(4.0), :exactly(8.0), :exactly(12.0), :exactly(16.0)]),
+    :whole(4, 32),
+    :mostly_low(4.0, 64.0, 3),
+  ]),
+  tail: 140_000,
+  phases: [3],
 }
 
 // What a fault adds to the supply's voltages, and the current that it draws.
@@ -72,7 +56,7 @@ fn any_witness(edit rng: random.Rng, fault: Fault) -> Relay {
     else => [Wave { ..steady, peak: 0.0 }]
   }
 
-  Relay { ..any_relay(edit rng), currents, voltages: [supply()] + fault.voltages }
+  Relay { ..ranges.any_relay(edit rng), currents, voltages: [supply()] + fault.voltages }
 }
 
 // A voltage channel, as the share that it takes of each phase.
@@ -144,7 +128,7 @@ test "the end of a fault's current is called an opening" (seed: u64) {
       load(200.0, 200_000),
       surge(between(edit rng, 300.0, 1200.0), -300_000, 0),
     ]
-    relay = Relay { ..any_relay(edit rng), currents, phases: rng.between(1, 3) }
+    relay = Relay { ..ranges.any_relay(edit rng), currents, phases: rng.between(1, 3) }
     expect is_called_an_opening(relay.recording())
   }
 }
@@ -172,7 +156,7 @@ test "a fault's beginning is aligned, and never called an opening" (seed: u64) {
   for _ in 0..draws_per_seed {
     (depth, until) = (between(edit rng, clear_depth, 0.88), rng.between(25_000, 150_000))
     fault = any_fault(edit rng, depth, 0, until)
-    bystander = Relay { ..any_relay(edit rng), voltages: [supply()] + fault.voltages }
+    bystander = Relay { ..ranges.any_relay(edit rng), voltages: [supply()] + fault.voltages }
     feeder = Relay { ..bystander, currents: [surge(4000.0, 0, until)] }
     channels = any_channels(edit rng)
     expect is_placed_truly(rewired(feeder, channels))
@@ -350,7 +334,7 @@ test "a supply that runs down by over 5% a cycle never sets a clock" (seed: u64)
   var rng = random.new(seed)
   for _ in 0..draws_per_seed {
     fault = any_fault(edit rng, 0.6 * rng.float(), -300_000, 300_000)
-    relay = Relay { ..any_relay(edit rng), voltages: [supply()] + fault.voltages }
+    relay = Relay { ..ranges.any_relay(edit rng), voltages: [supply()] + fault.voltages }
     (left, share) = (between(edit rng, 0.2, 1.0), between(edit rng, 0.3, 0.94))
     expect not may_set_a_clock(running_down(relay, left, share))
   }
@@ -361,7 +345,7 @@ test "a sag is aligned, though the supply is then cut and runs down" (seed: u64)
   for _ in 0..draws_per_seed {
     from = -rng.between(30_000, 60_000)  // README.md's limit is a cycle and a half.
     fault = any_fault(edit rng, between(edit rng, 0.3, 0.8), from, 300_000)
-    var relay = Relay { ..any_relay(edit rng), voltages: [supply()] + fault.voltages }
+    var relay = Relay { ..ranges.any_relay(edit rng), voltages: [supply()] + fault.voltages }
     relay.lead -= from
     (left, share) = (rng.float(), between(edit rng, 0.3, 0.94))
     found = disturbance.find_ignoring_speed_up(running_down(relay, left, share))
@@ -456,7 +440,7 @@ fn any_end_on_two_sets(edit rng: random.Rng) -> Recording {
 
 fn any_cut_of_one_set(edit rng: random.Rng) -> Recording {
   currents: List<Wave> = [load(200.0, [0, 300_000][rng.below(2)])]
-  relay = Relay { ..any_relay(edit rng), currents: currents.first_items(rng.below(2)) }
+  relay = Relay { ..ranges.any_relay(edit rng), currents: currents.first_items(rng.below(2)) }
   second = cut_off(edit rng, [supply()])
   with_second_set(edit rng, Relay { ..relay, voltages: [supply()] }, second)
 }
@@ -474,7 +458,7 @@ fn any_beginning_on_two_sets(edit rng: random.Rng) -> (Relay, Recording) {
     else => [Wave { ..supply(), from: 0 }] + fault.voltages
   }
 
-  relay = Relay { ..any_relay(edit rng), voltages: [supply()] + fault.voltages }
+  relay = Relay { ..ranges.any_relay(edit rng), voltages: [supply()] + fault.voltages }
   (relay, with_second_set(edit rng, relay, second))
 }
 

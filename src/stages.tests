@@ -2,41 +2,29 @@
 import math { tau }
 import random
 import ./disturbance
-import ./draws { between, is_aligned_on, micros, sample_count, sometimes }
+import ./draws { Ranges, between, is_aligned_on, micros, sample_count, sometimes }
 import ./recording { Recording }
 import ./three_phase { NewRate, Relay, Wave, earth_fault, load, phase_fault, sag, supply, surge }
 
 const draws_per_seed = 10
 const end = 400_000
 
-fn any_per_cycle(edit rng: random.Rng) -> F64 {
-  [4.0, F64(rng.between(4, 24)), 4.0 + 36.0 * rng.float().powi(3)][rng.below(3)]
-}
-
-// It has no channels yet, and records three steady cycles or more. Its supply is within 1 Hz of the
-// line frequency, and its rate may change near the fault.
-fn any_relay(edit rng: random.Rng) -> Relay {
-  line_hertz = [50.0, 60.0][rng.below(2)]
-  var relay = Relay {
-    line_hertz,
-    frequency_error: [
-      0.0,
-      -1.0,
-      1.0,
-      between(edit rng, -1.0, 1.0),
-      between(edit rng, -0.3, 0.3),
-    ][rng.below(5)],
-    rate: line_hertz * any_per_cycle(edit rng),
-    angle: tau * rng.float(),
-    noise: 20.0 * rng.float().powi(3),
-    seed: rng.next(),
-    phases: [1, 3, 3, 3][rng.below(4)],
-  }
-
-  relay.lead = micros(relay, 3.0 + 4.0 * rng.float().powi(2))
-  after = sample_count(relay.rate, relay.lead + rng.between(-30_000, 30_000))
-  rate = if rng.chance(0.25) { line_hertz * any_per_cycle(edit rng) } else { relay.rate }
-  Relay { ..relay, new_rate: NewRate { after, rate }, samples: after + sample_count(rate, 220_000) }
+// These lean to the edges of what README.md promises: four samples a cycle, three steady cycles,
+// and a supply that's 1 Hz off. The tail has room for a second stage six cycles on.
+const ranges = Ranges {
+  per_cycle: :any_of([:exactly(4.0), :whole(4, 24), :mostly_low(4.0, 40.0, 3)]),
+  lead: :cycles(:mostly_low(3.0, 7.0, 2)),
+  new_rate_chance: 0.25,
+  tail: 220_000,
+  frequency_error: :any_of([
+    :exactly(0.0),
+    :exactly(-1.0),
+    :exactly(1.0),
+    :even(-1.0, 1.0),
+    :even(-0.3, 0.3),
+  ]),
+  noise: :mostly_low(0.0, 20.0, 3),
+  phases: [1, 3, 3, 3],
 }
 
 // It lowers phase A by at least `depth`.
@@ -52,7 +40,7 @@ fn any_sag(edit rng: random.Rng, depth: F64, until: Int) -> List<Wave> {
 // The first stage is a sag of 15% or more, for a cycle or longer. The second is on other phases, or
 // is deeper, or draws a current.
 fn any_two_stages(edit rng: random.Rng) -> Relay {
-  var relay = any_relay(edit rng)
+  var relay = ranges.any_relay(edit rng)
   depth = 0.15 + 0.45 * rng.float().powi(2)
   until = if rng.chance(0.3) { micros(relay, 1.0 + sometimes(edit rng, 0.0, 1.0)) } else { end }
   second = micros(relay, 1.0 + 5.0 * rng.float().powi(2))
@@ -104,7 +92,7 @@ test "a sag of 15% is never passed over for a later stage" (seed: u64) {
 test "nor is a lasting one whose first readings were missed" (seed: u64) {
   var rng = random.new(seed)
   for _ in 0..draws_per_seed {
-    var relay = any_relay(edit rng)
+    var relay = ranges.any_relay(edit rng)
     first = any_sag(edit rng, between(edit rng, 0.15, 0.6), end)
     relay.voltages = [supply()] + first + [Wave { ..sag(0.4, 60_000, end), phases: [1] }]
     relay.currents = [load(200.0, end), surge(4000.0, 60_000, end)]
@@ -116,7 +104,7 @@ test "nor is a fault's current whose first readings were missed" (seed: u64) {
   var rng = random.new(seed)
   for _ in 0..draws_per_seed {
     currents = [load(200.0, end)] + surge(2000.0, 0, end).spreading(60_000)
-    expect not is_aligned_late(with_gap(edit rng, Relay { ..any_relay(edit rng), currents }))
+    expect not is_aligned_late(with_gap(edit rng, Relay { ..ranges.any_relay(edit rng), currents }))
   }
 }
 
