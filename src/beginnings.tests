@@ -302,7 +302,7 @@ test "a sag isn't taken for a cut because a slow relay read the voltage near zer
 }
 
 // This is a wrong answer, and one of README.md's limits. Looking further past a stray reading mends
-// it, but unaligns more recordings that are rightly aligned today.
+// it, but unaligns more recordings that would otherwise be rightly aligned.
 test "at five samples a cycle, a sag after a dip can pass for a stray reading" {
   relay = Relay {
     lead: 179_499,

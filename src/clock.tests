@@ -50,7 +50,9 @@ test "any time in a report can be read back" (at: Instant) {
   expect parse_formatted(format(at)) == at
 }
 
-test "so can any leeway" (leeway: Leeway) { expect parse_leeway(in_milliseconds(leeway)) == leeway }
+test "any leeway in a report can be read back" (leeway: Leeway) {
+  expect parse_leeway(in_milliseconds(leeway)) == leeway
+}
 
 expect parse_leeway("0") == 0 and parse_leeway("2.5") == 2500 and parse_leeway("1000") == 1_000_000
 

@@ -86,7 +86,7 @@ test "adding a trip coil or a battery to an AC recording never changes its findi
   }
 }
 
-test "nor does a coil that's noisy, if it's idle or has only a brief pulse" {
+test "a noisy coil doesn't change the finding, if it's idle or has only a brief pulse" {
   relay = Relay {
     noise: each(3.0, 10.0, 40.0),
     seed: u64(each(0..10)),
@@ -117,13 +117,13 @@ test "a current counts as AC, however small, brief, distorted or offset it is" (
   }
 }
 
-test "so does one whose offset is still dying away for most of the recording" {
+test "a current is AC though its offset is still dying away for most of the recording" {
   currents: List<Wave> = [load(30.0, 250_000), surge(8000.0, 0, each(130_000, 160_000), 50.0)]
   relay = Relay { angle: tau * F64(each(0..12)) / 12.0, samples: 240, phases: 1, currents }
   expect disturbance.find(Relay { ..relay, voltages: [supply()] }.recording()) is :found(_)
 }
 
-test "and one that fills a slow relay's recording, on a feeder that was idle" {
+test "an offset current is AC though it fills a slow relay's recording, on a feeder that was idle" {
   currents: List<Wave> = [surge(757.0, 0, 160_186, 41.6)]
   relay = Relay { angle: 2.6603, rate: 229.436, samples: 58, lead: 75_078, phases: 1, currents }
 
@@ -145,7 +145,7 @@ test "an idle channel's noise isn't AC, so it doesn't displace RMS values" {
   expect is_aligned_on(disturbance.find(Recording { ..rms.recording(), analogs }), 0)
 }
 
-test "nor does an alternating channel in another unit" {
+test "an alternating channel in another unit doesn't displace RMS values" {
   rms = Relay { currents: [load(200.0, 80_000), surge(4000.0, 0, 80_000)], is_rms: true }
   other = Analog { ..Relay { voltages: [supply()] }.recording().analogs[0], unit: :other("mm/s") }
   analogs = rms.recording().analogs + [other]

@@ -468,7 +468,7 @@ test "a fault's end is an opening, whatever a second set of voltages does" (seed
   for _ in 0..draws_per_seed { expect is_called_an_opening(any_end_on_two_sets(edit rng)) }
 }
 
-test "so is the cutting of one of two sets" (seed: u64) {
+test "the cutting of one of two sets of voltages is an opening" (seed: u64) {
   var rng = random.new(seed)
   for _ in 0..draws_per_seed { expect is_called_an_opening(any_cut_of_one_set(edit rng)) }
 }

@@ -108,7 +108,7 @@ fn link(name: Path, to: Path) {
   })
 }
 
-test "nor is one that isn't an input overwritten through a link" with scenarios {
+test "a relay's file isn't overwritten through a link, though it isn't an input" with scenarios {
   with_relays(() => {
     link("latest", "c.dat")
     link("all.csv", "latest")

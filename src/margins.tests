@@ -172,7 +172,7 @@ test "strong harmonics don't put the margin off the fault, as a slow relay speed
   expect aligned > 100
 }
 
-test "nor do they if it speeds up over half a cycle before the fault" {
+test "strong harmonics unalign a slow relay that speeds up over half a cycle before the fault" {
   fault = Circuit { angle: 5.76, harmonics: 0.05, phases: [1, 2] }.fault()
   witness = Witness { has_currents: false, lead: 62_000, rate: 200.0, new_rate: (-12_000, 4000.0) }
   expect finding(fault, witness) == :unclear(:blurred)
@@ -210,7 +210,7 @@ test "strong harmonics can put the margin before the fault, if a slow rate has j
   expect finding(fault, witness) is :found(onset) and onset.latest == -7833
 }
 
-test "far more rarely, they can do that at a steady slow rate" {
+test "strong harmonics can put the margin before the fault at a steady slow rate, though rarely" {
   fault = Circuit {
     frequency_error: -0.11685,
     angle: 1.73093,

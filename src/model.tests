@@ -289,7 +289,7 @@ test "the record has every reading in real amperes, and nothing else" (seed: u64
 // `after` is how long after the fault it really opened.
 data Opened { breaker: Text, after: Int, relay: Relay }
 
-// The ticket's rule, for two openings on one relay's clock or on clocks that are tied to it.
+// README.md's rule, for two openings on one relay's clock or on clocks that are tied to it.
 fn Opened.is_seen_before(self, other: Opened) -> Bool {
   seen_open =
     @relay.times.first_where(at => at >= @relay.fault + @after) else panic("it's recorded")

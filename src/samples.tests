@@ -174,7 +174,7 @@ test "timestamps that agree with the rates show no pause, in any unit" (seed: u6
   expect paused_line(sampling.rates, stamps, tick) is none
 }
 
-test "nor do timestamps that are blank, zero or wrong throughout" (seed: u64) {
+test "timestamps that are blank, zero or wrong throughout show no pause" (seed: u64) {
   var rng = random.new(seed)
   sampling = any_sampling(edit rng)
   factor = each(0.0, 0.001, 0.5, 0.9, 1.1, 2.0, 3.0, 1000.0)

@@ -89,7 +89,7 @@ test "a sag of 15% is never passed over for a later stage" (seed: u64) {
   }
 }
 
-test "nor is a lasting one whose first readings were missed" (seed: u64) {
+test "a lasting sag isn't passed over because its first readings were missed" (seed: u64) {
   var rng = random.new(seed)
   for _ in 0..draws_per_seed {
     var relay = ranges.any_relay(edit rng)
@@ -100,7 +100,7 @@ test "nor is a lasting one whose first readings were missed" (seed: u64) {
   }
 }
 
-test "nor is a fault's current whose first readings were missed" (seed: u64) {
+test "a fault's current isn't passed over because its first readings were missed" (seed: u64) {
   var rng = random.new(seed)
   for _ in 0..draws_per_seed {
     currents = [load(200.0, end)] + surge(2000.0, 0, end).spreading(60_000)
@@ -116,7 +116,7 @@ fn spreading(depth: F64) -> List<Wave> {
   ]
 }
 
-test "nor is a sag that takes up to three cycles to grow" {
+test "a sag that takes up to three cycles to grow isn't passed over for a later stage" {
   (angle, growth) = (tau * F64(each(0..6)) / 12.0, each(10_000, 30_000, 60_000))
   steps = List.filled_by(15, i => Wave { ..sag(0.01, growth * i / 15, end), phases: [0] })
   voltages = [supply()] + steps + [Wave { ..sag(0.5, 100_000, end), phases: [1] }]
@@ -124,7 +124,7 @@ test "nor is a sag that takes up to three cycles to grow" {
   expect not (found is :found(onset) and onset.earliest > growth)
 }
 
-test "nor is a sag in a relay's RMS values" {
+test "a sag in a relay's RMS values isn't passed over for a later stage" {
   (angle, rate) = (tau * F64(each(0..12)) / 24.0, each(200.0, 1000.0))
   relay = Relay { angle, rate, is_rms: true, voltages: spreading(each(0.15, 0.3)) }
   expect not is_aligned_late(relay.recording())

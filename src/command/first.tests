@@ -118,7 +118,8 @@ test "the top row isn't called first if it has no known order against another" w
   })
 }
 
-test "nor is it if only a row further down could have come before it" with scenarios {
+test "the top row isn't called first if only a row further down could have come before it"
+    with scenarios {
   with_relays(() => {
     arguments = "a.cfg b.cfg c.cfg --fault c=2026-03-02T10:00:00.01,70"
     expect run_command("{arguments} -o o").stdout

@@ -186,7 +186,8 @@ test "a channel's name can't control the terminal" with scenarios {
   })
 }
 
-test "nor can it in a table of openings, and nor can a file's name" with scenarios {
+test "no channel's or file's name can control the terminal from a table of openings"
+    with scenarios {
   with_relays(() => {
     replace_in("c.cfg", "IN3", "52B\u{1b}")
     for kind in ["cfg", "dat"] { write_file("\u{1b}.{kind}", saved("c.{kind}")) }
