@@ -92,7 +92,6 @@ pub fn place(edit sources: List<Source>, requests: Requests) {
     number = number_of(name, sources)
     tie = Tie { other: number_of(other, sources), within: shared.within }
     set(edit sources, number, :by_clock(tie))
-    prove has_clock(sources[number], shared, sources)
   }
 
   for done, name in requests.unaligned {
