@@ -13,7 +13,8 @@ Their only known exceptions are README.md's limits.
    unaligned or without an order give way only to `--fault` and `--clock`.
 5. My word stands, even against what the samples show, and the report shows all that I placed by hand.
 6. If a phase's voltage falls by 15% or more, for a cycle or longer, after three steady cycles, the
-   recording is never aligned on a later stage.
+   recording is never aligned on a later stage. It's aligned on the first if that can be placed. That's
+   so from four samples a cycle, and within 1 Hz of the line frequency.
 7. A plain fault that starts at once isn't taken for two, at any angle, DC offset or sample rate. At
    four or more samples a cycle, its beginning is never called a breaker opening.
 8. Adding a trip coil's or a battery's channel to a recording of an AC supply never changes the report.
@@ -34,13 +35,16 @@ Their only known exceptions are README.md's limits.
 - The recordings are trusted to be of one fault, since a relay's clock can be years out.
 - A change is clear if it differs from the cycle before by a tenth of the steady peak and ten times
   the noise, for a third of a cycle. It needs about two steady cycles before it, and one after.
-- If something began too near a recording's start, and a later stage would have been aligned, the
+- If something began in a recording's first two cycles, and a later stage would have been aligned, the
   reason given is that its samples don't show when the disturbance began. So it is if a voltage had
   already fallen by about a tenth, or a current had doubled, for two thirds of a cycle.
 - A supply that's measured to be from 0.15% to 5% off the line frequency is also searched by its own
   cycle. That finding is the one used, unless the line frequency's gave the same beginning.
 - Only channels in volts or amperes are searched. Other units are scaled and copied. That includes
   "MV", which could mean mega or milli.
+- A channel in volts or amperes is DC if its readings stay on one side of zero, but for noise. If the
+  recording also has an AC one, its DC channels play no part in finding or judging the disturbance, but
+  stay in the combined record. A recording with only DC channels, such as RMS values, is searched by them.
 - Readings on one side of zero are noise if they stay within seven counts. They're also noise if they
   don't repeat from cycle to cycle, and stay within about nine standard deviations of the channel's
   noise and ten times the peak of its first two cycles. So an idle channel is DC.
@@ -48,12 +52,14 @@ Their only known exceptions are README.md's limits.
   other side of zero is noise too, and so is one stray reading there.
 - A recording is also unaligned if its start can't be placed within two cycles, or if it has no line
   frequency.
+- A recording whose first change is a current stopping, or a set of voltages recovering or being cut, is
+  unaligned as looking like a breaker opening. That holds across a change of rate.
 - Voltages recover if they rise by 5% together while none falls, or if the phases come back into
   balance. Phases that lose their balance show a fault. A neutral's voltage, which is one under 15% of
   three balanced phases, shows neither by itself. Nor does a channel of seven counts or fewer.
 - Four voltages or more are sorted into sets of three phases, or else two, by which of them balance
-  before the change or after it. Their names and order play no part. Any that are left over are judged
-  together, unless they're cut.
+  before the change or after it. Their names and order play no part. Each set is judged by itself. Any
+  that are left over are judged together, unless they're cut.
 - One set's recovery makes an opening, unless another that was over ten times its size sags, as when a
   dead cable is closed onto a fault. Failing that, a rising current or any set's sag is a beginning, even
   if another set is cut.
@@ -61,12 +67,21 @@ Their only known exceptions are README.md's limits.
   for an end. Failing those, a rising current is a beginning.
 - Voltages that fall under a tenth, while no current rises, are a close fault only if at least a
   hundredth is left, holds steady, and comes back within the recording. Otherwise the supply was cut.
+- A breaker's closing is a disturbance, whatever its contact shows.
 - In the cycle after the rate changes, a change doesn't count if it's only in the harmonics, in a
   neutral's voltage that stays small, or under a twentieth of the largest voltage in its set of three
   phases, or else in the relay.
+- A slow relay's harmonics can't be told from a fault as it speeds up. So where the rate rises from under
+  12 samples a cycle, and the margin starts at or before the last slow sample and ends after it, the
+  recording is unaligned, with or without harmonics. The reason given is that its samples don't show when
+  the disturbance began.
 - A rise in the rate is read from the samples' times, so it counts in a file that has only timestamps.
   It has to hold for two gaps on each side, and shorten them by over a microsecond, or by a tenth if
   they're uneven. The last slow sample is the one that ends the last slow gap, at its time without skew.
+- A recording has two beginnings if a much larger current or a sag comes half a cycle or more after its
+  first disturbance. That current is over three times as large as any from a cycle before the disturbance
+  to half a cycle after it. The sag counts only if every voltage had stayed steady until then, and if no
+  breaker cut the supply.
 - Two beginnings is given only if no other reason applies, but for a margin that spans a rise in the
   rate, which comes last. A larger current comes before a sag.
 - A later sag is the first clear change in any voltage, if one of those that changed is 5% lower over

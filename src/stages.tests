@@ -9,7 +9,7 @@ import ./three_phase { NewRate, Relay, Wave, earth_fault, load, phase_fault, sag
 const draws_per_seed = 10
 const end = 400_000
 
-// These lean to the edges of what README.md promises: four samples a cycle, three steady cycles,
+// These lean to the edges of what NOTES.md promises: four samples a cycle, three steady cycles,
 // and a supply that's 1 Hz off. The tail has room for a second stage six cycles on.
 const ranges = Ranges {
   per_cycle: :any_of([:exactly(4.0), :whole(4, 24), :mostly_low(4.0, 40.0, 3)]),
