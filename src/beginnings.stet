@@ -70,7 +70,7 @@ pub fn has_later_sag(waves: [Waveform], first: Onset, cycle: F64) -> Bool {
 // Whether most of the current stops at `at`, or already had. A voltage that collapses while it goes
 // on flowing shows a close fault.
 fn current_is_cut(waves: [Waveform], first: Onset, at: Int) -> Bool {
-  // By then, all of a breaker's poles have opened.
+  // After three quarters of a cycle, all of a breaker's poles have opened.
   left = largest_peak(waves, :amperes, at, 0.75, 1.5)
   left <= largest_peak(waves, :amperes, at, -1.0, 0.0) / 3.0
     or left <= negligible * largest_peak(waves, :amperes, first.latest, -1.0, 0.5)

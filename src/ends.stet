@@ -13,6 +13,7 @@ const sagged_together = 0.9
 const least_left_by_close_fault = 0.01
 const most_left_by_close_fault = 0.15
 const least_kept_by_close_fault = 0.9  // over the next half cycle
+const least_restored = 0.5  // Once it's cleared, over this share of the voltage comes back.
 
 // A voltage that runs down by 5% a cycle keeps under these shares of itself, with room for noise.
 const most_kept_over_cycle = 0.96
@@ -128,7 +129,7 @@ fn is_close_fault(waves: [Waveform], at: Int) -> Bool {
     and voltage_after(waves, at, 1.0) is some(next)
     and next > least_kept_by_close_fault * left
     and largest_peak(waves, :volts, at, 1.0, F64.infinity())
-      > 0.5 * largest_peak(waves, :volts, at, -1.0, 0.0)
+      > least_restored * largest_peak(waves, :volts, at, -1.0, 0.0)
 }
 
 // Motors hold up a supply that's been cut, so it falls smoothly from the first moment until it's
@@ -139,7 +140,8 @@ fn runs_down(waves: [Waveform], at: Int) -> Bool {
   while voltage_after(waves, at, 0.5 * F64(halves.size)) is some(size) {
     if halves.size >= 2 and size >= most_kept_over_cycle * halves[halves.size - 2] { return false }
     halves.push(size)
-    if size < min(negligible * before, 0.5 * halves[0]) { break }
+    is_gone = size < min(negligible * before, 0.5 * halves[0])
+    if is_gone { break }
   }
 
   halves.size >= 2
