@@ -99,7 +99,8 @@ test "a noisy coil doesn't change the finding, if it's idle or has only a brief 
 }
 
 // The tests above would pass if every channel but one were passed over. About one draw in 600,000
-// here still is, at under five samples a cycle, which is a limit in README.md.
+// here still is, at under five samples a cycle, which is a limit in README.md. A long search can
+// also find a draw whose frequency is mismeasured without the voltages, as in frequency.tests.
 test "a current counts as AC, however small, brief, distorted or offset it is" (seed: u64) {
   var rng = random.new(seed)
   for _ in 0..draws_per_seed {
